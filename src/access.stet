@@ -1,0 +1,66 @@
+// Who is calling, and which tables they may change. A statement takes each table from one of these
+// functions, so a handler can't write to one of the leader's without being given a leader.
+
+import json { Json }
+import keys
+import sql { Row }
+import server/auth
+import server/http { SignedIn, Staff }
+import server/row_ids { Id }
+import server/tables
+
+// ## Callers
+
+pub type Member = SignedIn<Text>  // a bander or a leader
+pub type Leader = Staff<Text>
+
+// In order of rank, since the library knows a role by its number.
+pub type Role = bander | leader
+pub Role is Json
+pub Role is Row
+
+// The first migration adds this account, which is a leader.
+const admin_id: Str = "1"
+
+data TokenOwner is Row { id: Int, role: Role }
+
+// The admin's token is a setting. Every other is stored, as its hash.
+pub fn sign_in(request: http.SignInRequest, admin_token: keys.Key) -> auth.SignIn<Text> {
+  proof = auth.verify_key("ADMIN_TOKEN", request.bearer(), admin_token) catch e {
+    return auth.key_unavailable(e)
+  }
+
+  if proof is not none {
+    return auth.by_proof_lookup(proof, _ => :found(copy admin_id, Int(Role.leader)))
+  }
+
+  auth.by_hash(request.bearer(), hash => {
+    owner = Accounts.whole().find_by_token<TokenOwner>("token_hash", hash) else return :unknown
+    :found("{owner.id}", Int(owner.role))
+  })
+}
+
+// ## Tables
+// The service is for one station, whose members may read all of its records.
+
+pub type Accounts {}
+
+Accounts is tables.OfMember {
+  name = "account"
+  member_column = "id"
+}
+
+pub fn accounts_for(leader: Leader) -> sql.Writable<Accounts, sql.Everyone> {
+  Accounts.whole().for_staff(leader)
+}
+
+pub type Kits {}
+Kits is tables.Shared { name = "kit" }
+
+pub Kits is row_ids.Table {
+  Key = Int
+  fn column() -> row_ids.Column { Kits.whole().ids_in("id") }
+}
+
+pub fn kits() -> sql.Rows<Kits> { Kits.rows().read_only() }
+pub fn kits_for(_: Leader) -> sql.Writable<Kits, sql.Everyone> { Kits.rows() }
