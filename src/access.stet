@@ -64,3 +64,20 @@ pub Kits is row_ids.Table {
 
 pub fn kits() -> sql.Rows<Kits> { Kits.rows().read_only() }
 pub fn kits_for(_: Leader) -> sql.Writable<Kits, sql.Everyone> { Kits.rows() }
+
+pub type Strings {}
+Strings is tables.Shared { name = "band_string" }
+
+pub Strings is row_ids.Table {
+  Key = Int
+  fn column() -> row_ids.Column { Strings.whole().ids_in("id") }
+}
+
+pub fn strings() -> sql.Rows<Strings> { Strings.rows().read_only() }
+pub fn strings_for(_: Leader) -> sql.Writable<Strings, sql.Everyone> { Strings.rows() }
+
+pub type Bands {}
+Bands is tables.Shared { name = "band" }
+
+pub fn bands() -> sql.Rows<Bands> { Bands.rows().read_only() }
+pub fn bands_for(_: Leader) -> sql.Writable<Bands, sql.Everyone> { Bands.rows() }

@@ -24,5 +24,22 @@ pub Migrations is db.Schema {
         """,
     ),
     db.step("create_kit", "create table kit (id bigserial primary key, name text not null unique)"),
+    // A band's row has no status, since that follows from the checkouts and the entries.
+    db.step(
+      "create_band",
+      """
+        create table band_string (
+          id bigserial primary key,
+          size text not null,
+          first text not null,
+          count bigint not null,
+          received_on date not null);
+        create table band (
+          number text primary key,
+          string_id bigint not null references band_string on delete cascade,
+          position bigint not null,
+          unique (string_id, position))
+        """,
+    ),
   ]
 }

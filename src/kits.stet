@@ -7,10 +7,9 @@ import server/http { Created }
 import server/row_ids { Id }
 import server/verbs { Verbs }
 import ./access { Kits, Leader }
+import ./inputs { Name }
 
 pub fn add_routes(edit router: http.Router<Text>) { router.change("POST /kits", add_kit) }
-
-type Name = Text where 1 <= it.char_count() <= 100
 
 data NewKit is Json { name: Name }
 data Kit is Json, Row { id: Id<Kits>, name: Text }

@@ -12,10 +12,12 @@ import ./access { Role }
 import ./accounts
 import ./database
 import ./kits
+import ./strings
 
 fn add_routes(edit router: http.Router<Text>) {
   accounts.add_routes(edit router)
   kits.add_routes(edit router)
+  strings.add_routes(edit router)
   router.health("/healthz", () => true)
 }
 

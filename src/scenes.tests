@@ -33,5 +33,14 @@ pub fn add_kit(name: Str) -> Int {
   leader().post("/kits", json.object().put("name", name).finish()).int_at("id")
 }
 
+pub fn deliver(size: Str, first: Str, count: Int, day: Str = "2020-01-01") -> Reply {
+  body = json.object().put("size", size).put("first", first).put("count", count)
+  leader().post("/strings", body.put("received_on", day).finish())
+}
+
+pub fn add_string(size: Str, first: Str, count: Int) -> Int {
+  deliver(size, first, count).int_at("id")
+}
+
 // Returns a refusal's status and code, as in "409 name_taken".
 pub fn refusal(reply: Reply) -> Text { "{reply.status()} {reply.text_at("code")}" }

@@ -1,0 +1,17 @@
+// Inputs that several routes read.
+import error
+import time { Date }
+import server/owned
+
+// A list's `after` and `limit`, from the query string.
+pub type Paging = owned.Wanted<100>
+
+pub type Name = Text where 1 <= it.char_count() <= 100
+
+// Fails unless the day has begun somewhere. The station's time zone isn't known, and the earliest
+// is 14 hours ahead of UTC.
+pub fn check_has_come(field: Str, day: Date) {
+  if day.start_of_day() > Clock.now() + 14h {
+    fail error.with_field(error.bad_request("That day hasn't come yet.", code: "future_day"), field)
+  }
+}
