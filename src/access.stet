@@ -81,3 +81,9 @@ Bands is tables.Shared { name = "band" }
 
 pub fn bands() -> sql.Rows<Bands> { Bands.rows().read_only() }
 pub fn bands_for(_: Leader) -> sql.Writable<Bands, sql.Everyone> { Bands.rows() }
+
+pub type SpeciesList {}
+SpeciesList is tables.Shared { name = "species" }
+
+pub fn species() -> sql.Rows<SpeciesList> { SpeciesList.rows().read_only() }
+pub fn species_for(_: Leader) -> sql.Writable<SpeciesList, sql.Everyone> { SpeciesList.rows() }

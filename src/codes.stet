@@ -24,6 +24,19 @@ pub BandSize is FromText {
   fn read(text: Str) -> BandSize? { BandSize { code: try normalize(text) } }
 }
 
+// A species' code, such as SOSP.
+pub type SpeciesCode { pub readonly code: Text }
+pub SpeciesCode is Ordered
+
+pub SpeciesCode is Shown {
+  fn text(self) -> Text { @code }
+}
+
+pub SpeciesCode is FromText {
+  misfit = "must be 1 to 16 letters and digits"
+  fn read(text: Str) -> SpeciesCode? { SpeciesCode { code: try normalize(text) } }
+}
+
 // All that's stamped on a band. Leading zeros count, and hyphens and spaces don't.
 pub type BandNumber { pub readonly code: Text }
 pub BandNumber is Ordered

@@ -41,5 +41,14 @@ pub Migrations is db.Schema {
           unique (string_id, position))
         """,
     ),
+    db.step(
+      "create_species",
+      """
+        create table species (
+          code text primary key,
+          name text not null,
+          sizes text[] not null check (cardinality(sizes) > 0))
+        """,
+    ),
   ]
 }

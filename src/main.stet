@@ -12,12 +12,14 @@ import ./access { Role }
 import ./accounts
 import ./database
 import ./kits
+import ./species
 import ./strings
 
 fn add_routes(edit router: http.Router<Text>) {
   accounts.add_routes(edit router)
   kits.add_routes(edit router)
   strings.add_routes(edit router)
+  species.add_routes(edit router)
   router.health("/healthz", () => true)
 }
 

@@ -42,5 +42,10 @@ pub fn add_string(size: Str, first: Str, count: Int) -> Int {
   deliver(size, first, count).int_at("id")
 }
 
+pub fn set_species(code: Str, sizes: [Str]) {
+  body = json.object().put("name", code).put("sizes", sizes).finish()
+  expect leader().put("/species/{code}", body).status() == 204
+}
+
 // Returns a refusal's status and code, as in "409 name_taken".
 pub fn refusal(reply: Reply) -> Text { "{reply.status()} {reply.text_at("code")}" }
