@@ -87,3 +87,20 @@ SpeciesList is tables.Shared { name = "species" }
 
 pub fn species() -> sql.Rows<SpeciesList> { SpeciesList.rows().read_only() }
 pub fn species_for(_: Leader) -> sql.Writable<SpeciesList, sql.Everyone> { SpeciesList.rows() }
+
+pub type Checkouts {}
+Checkouts is tables.Shared { name = "checkout" }
+
+pub Checkouts is row_ids.Table {
+  Key = Int
+  fn column() -> row_ids.Column { Checkouts.whole().ids_in("id") }
+}
+
+pub fn checkouts() -> sql.Rows<Checkouts> { Checkouts.rows().read_only() }
+
+// Any member may add a checkout, or end one that's still open.
+pub fn checkouts_for(_: Member) -> sql.Writable<Checkouts, sql.Everyone> {
+  Checkouts.rows().where("back_on is null")
+}
+
+pub fn checkouts_to_amend(_: Leader) -> sql.Writable<Checkouts, sql.Everyone> { Checkouts.rows() }

@@ -1,5 +1,6 @@
 // The tables, and the rules that the database keeps whichever route writes to them.
 import server/db
+import server/db_rules
 import server/idempotency_sql
 
 pub type Migrations {}
@@ -49,6 +50,31 @@ pub Migrations is db.Schema {
           name text not null,
           sizes text[] not null check (cardinality(sizes) > 0))
         """,
+    ),
+    db.step(
+      "create_checkout",
+      """
+        create table checkout (
+          id bigserial primary key,
+          string_id bigint not null references band_string,
+          kit_id bigint not null references kit,
+          out_on date not null,
+          back_on date check (back_on >= out_on));
+        create index checkout_by_string on checkout (string_id);
+        create index checkout_by_kit on checkout (kit_id)
+        """,
+    ),
+    db_rules.always(
+      "one_kit_at_a_time",
+      "checkout",
+      """
+        not exists (
+          select 1 from checkout other
+          where other.string_id = checkout.string_id and other.id <> checkout.id
+            and (checkout.back_on is null or other.out_on < checkout.back_on)
+            and (other.back_on is null or checkout.out_on < other.back_on))
+        """,
+      message: "That string is checked out for some of those days.",
     ),
   ]
 }

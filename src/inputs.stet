@@ -1,12 +1,24 @@
 // Inputs that several routes read.
 import error
 import time { Date }
+import server/db { Tx }
 import server/owned
+import ./access
 
 // A list's `after` and `limit`, from the query string.
 pub type Paging = owned.Wanted<100>
 
 pub type Name = Text where 1 <= it.char_count() <= 100
+
+pub fn invalid(field: Str, reason: Literal) -> error.Error {
+  error.with_field(error.bad_request("{reason}"), field)
+}
+
+pub fn check_kit(edit tx: Tx, kit_id: Int) {
+  if tx.one<Int>("select id from {access.kits()} where id = {kit_id}") is none {
+    fail invalid("kit_id", "isn't a kit")
+  }
+}
 
 // Fails unless the day has begun somewhere. The station's time zone isn't known, and the earliest
 // is 14 hours ahead of UTC.

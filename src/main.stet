@@ -10,6 +10,7 @@ import server/db { Db, Tx }
 import server/http
 import ./access { Role }
 import ./accounts
+import ./checkouts
 import ./database
 import ./kits
 import ./species
@@ -20,6 +21,7 @@ fn add_routes(edit router: http.Router<Text>) {
   kits.add_routes(edit router)
   strings.add_routes(edit router)
   species.add_routes(edit router)
+  checkouts.add_routes(edit router)
   router.health("/healthz", () => true)
 }
 

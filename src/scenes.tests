@@ -47,5 +47,14 @@ pub fn set_species(code: Str, sizes: [Str]) {
   expect leader().put("/species/{code}", body).status() == 204
 }
 
+pub fn lend(string_id: Int, kit_id: Int, day: Str) -> Reply {
+  body = json.object().put("string_id", string_id).put("kit_id", kit_id).put("out_on", day)
+  leader().post("/checkouts", body.finish())
+}
+
+pub fn give_back(checkout_id: Int, day: Str) -> Reply {
+  leader().post("/checkouts/{checkout_id}/return", json.object().put("back_on", day).finish())
+}
+
 // Returns a refusal's status and code, as in "409 name_taken".
 pub fn refusal(reply: Reply) -> Text { "{reply.status()} {reply.text_at("code")}" }

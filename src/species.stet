@@ -1,5 +1,4 @@
 // The species that the station catches, and the sizes that each can wear.
-import error
 import json { Json }
 import sql { Row }
 import server/db { Page, Tx }
@@ -21,9 +20,7 @@ data Description is Json { name: Name, sizes: Sizes }
 data Species is Json, Row { code: SpeciesCode, name: Text, sizes: List<BandSize> }
 
 fn describe(leader: Leader, edit tx: Tx, code: SpeciesCode, new: Description) {
-  if Set.of(new.sizes).size < new.sizes.size {
-    fail error.with_field(error.bad_request("A size is listed twice."), "sizes")
-  }
+  if Set.of(new.sizes).size < new.sizes.size { fail inputs.invalid("sizes", "has a size twice") }
 
   tx.execute("""
     insert into {access.species_for(leader)} (code, name, sizes)

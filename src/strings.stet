@@ -63,5 +63,9 @@ fn list(_: Member, paging: Paging) -> Page<BandString> {
 
 // For a string that was entered wrongly. Its bands go with it.
 fn remove(leader: Leader, edit tx: Tx, id: Int) {
+  if tx.one<Int>("select id from {access.checkouts()} where string_id = {id} limit 1") is not none {
+    fail error.conflict("Cancel that string's checkouts first.", code: "checked_out")
+  }
+
   tx.must_change("delete from {access.strings_for(leader)} where id = {id}")
 }
