@@ -1,4 +1,4 @@
-fn number(text: Str) -> BandNumber { BandNumber.read(text) else panic("a bad number in a test") }
+import ./samples { number }
 
 fn spelling(text: Str) -> Text? { BandNumber.read(text).map(read => read.text()) }
 

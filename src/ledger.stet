@@ -1,0 +1,183 @@
+// What banders record, and the rules that decide whether a record can be true.
+import json { Json }
+import sql { Row }
+import time { Date }
+import ./codes { BandNumber, BandSize, SpeciesCode }
+
+// ## Entries
+
+pub type Kind = fitted | recaptured | replaced | lost | destroyed
+pub Kind is Json, Row
+
+// One line of a data sheet, as it was written.
+pub data Report {
+  kind: Kind,
+  day: Date,
+  kit_id: Int,
+  band: BandNumber,              // In a replacement, this is the new band.
+  old_band: BandNumber? = none,  // the one that a replacement took off
+  species: SpeciesCode? = none,
+  size: BandSize? = none,    // the size that the bander meant to take
+  is_foreign: Bool = false,  // whether the bird came with a band from outside our stock
+}
+
+pub Report is Json, Row
+
+// Returns the band that this takes out of stock.
+pub fn Report.used(self) -> BandNumber? {
+  // A recapture uses no band, and anything else uses the one that it names.
+  claim if @kind is :recaptured { result is none } else { result == some(@band) }
+
+  match @kind {
+    :fitted | :replaced | :lost | :destroyed => @band
+    :recaptured => none
+  }
+}
+
+// Returns the band that the bird was wearing when it was caught.
+pub fn Report.worn(self) -> BandNumber? {
+  match @kind {
+    :recaptured => @band
+    :replaced => @old_band
+    :fitted | :lost | :destroyed => none
+  }
+}
+
+// Only a counted entry changes a band's status. A held one waits for the leader, who may strike it.
+pub type Standing = counted | held | struck
+pub Standing is Json, Row
+
+// `line` orders a day's entries. A correction has the line of the entry that it corrects.
+pub data Entry { id: Int, line: Int, standing: Standing, report: Report }
+pub Entry is Row
+
+// ## Bands
+
+// A kit has a string on both the day that it goes out and the day that it comes back.
+pub data Loan { kit_id: Int, out_on: Date, back_on: Date? }
+pub Loan is Row
+
+pub data Receipt { string_id: Int, position: Int, size: BandSize, loans: List<Loan> }
+
+// All that's known about a number: where it came from if it's ours, and the entries that name it.
+pub data Band { number: BandNumber, receipt: Receipt?, entries: List<Entry> }
+
+pub spec fn was_in_kit(band: Band, kit_id: Int, day: Date) -> Bool {
+  band.receipt is some(receipt) and any loan in receipt.loans {
+    loan.kit_id == kit_id
+      and not (day < loan.out_on)
+      and not (loan.back_on is some(back_on) and back_on < day)
+  }
+}
+
+pub spec fn uses(report: Report, band: Band) -> Bool {
+  report.kind is not :recaptured and report.band == band.number
+}
+
+pub fn Receipt.is_in_kit(self, kit_id: Int, day: Date) -> Bool {
+  @loans.any(loan => loan.kit_id == kit_id and loan.out_on <= day <= (loan.back_on else day))
+}
+
+// Returns whether any counted entry that names this band passes the test.
+fn Band.has_counted(self, test: fn(Report) -> Bool) -> Bool {
+  @entries.any(entry => entry.standing is :counted and test(entry.report))
+}
+
+// ## Conflicts
+
+pub type Problem =
+  // The band that's used
+  | not_received
+  | already_used
+  | not_in_kit
+  | other_size    // It isn't the size that was written down.
+  | unusual_size  // It isn't one of the species' sizes.
+  // The band that the bird was wearing
+  | worn_not_received
+  | not_on_a_bird
+  | other_species
+  | already_replaced
+  | seen_later  // It was seen on the bird after the day that this takes it off.
+
+pub Problem is Json, Row
+
+// Returns why `report` can't have taken `band` out of stock. `wearable` is its species' sizes, or
+// none if no bird was involved.
+pub fn problems_using(band: Band, report: Report, wearable: List<BandSize>?) -> List<Problem> {
+  // No band is used twice.
+  claim if any entry in band.entries { entry.standing is :counted and uses(entry.report, band) } {
+    result.has(:already_used) or result.has(:not_received)
+  }
+
+  // A band only comes from a kit that had it that day.
+  claim if not was_in_kit(band, report.kit_id, report.day) {
+    result.has(:not_in_kit) or result.has(:not_received)
+  }
+
+  // An entry has no problem just when the band was there, unused and of the right size.
+  claim result.is_empty()
+    == (band.receipt is some(receipt)
+      and was_in_kit(band, report.kit_id, report.day)
+      and (every entry in band.entries {
+        not (entry.standing is :counted and uses(entry.report, band))
+      })
+      and (report.size is none or report.size == some(receipt.size))
+      and not (wearable is some(sizes) and not sizes.has(receipt.size)))
+
+  receipt = band.receipt else return [:not_received]
+  var problems = List<Problem>()
+  if band.has_counted(other => other.used() == band.number) { problems.push(:already_used) }
+  if not receipt.is_in_kit(report.kit_id, report.day) { problems.push(:not_in_kit) }
+  if report.size is some(size) and size != receipt.size { problems.push(:other_size) }
+  if wearable is some(sizes) and not sizes.has(receipt.size) { problems.push(:unusual_size) }
+  problems
+}
+
+// Returns why the bird in `report` can't have been wearing `band`, whose entries mustn't include
+// that report.
+pub fn problems_wearing(band: Band, report: Report) -> List<Problem> {
+  // A band of ours isn't on a bird until it has been fitted.
+  claim if result.is_empty() and band.receipt is not none {
+    any entry in band.entries {
+      entry.standing is :counted
+        and entry.report.kind is :fitted | :replaced
+        and entry.report.band == band.number
+        and not (report.day < entry.report.day)
+    }
+  }
+
+  // One old band never uses up two new ones.
+  claim if result.is_empty() and report.kind is :replaced {
+    every entry in band.entries {
+      not (entry.standing is :counted and entry.report.old_band == some(band.number))
+    }
+  }
+
+  var problems = List<Problem>()
+  if band.receipt is none {
+    if not report.is_foreign { return [:worn_not_received] }
+    if band.has_counted(other => other.species != report.species) { problems.push(:other_species) }
+  } else if not band.has_counted(other => fits(other, band) and other.day <= report.day) {
+    return [:not_on_a_bird]
+  } else if band.has_counted(other => fits(other, band) and other.species != report.species) {
+    problems.push(:other_species)
+  }
+
+  takes_off = report.kind is :replaced
+  if band.has_counted(
+    other => other.old_band == band.number and (takes_off or other.day < report.day)
+  ) {
+    problems.push(:already_replaced)
+  }
+
+  if takes_off
+      and band.has_counted(other => other.worn() == band.number and report.day < other.day) {
+    problems.push(:seen_later)
+  }
+
+  problems
+}
+
+fn fits(report: Report, band: Band) -> Bool {
+  report.kind is :fitted | :replaced and report.band == band.number
+}

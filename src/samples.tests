@@ -1,0 +1,31 @@
+// Values for the tests of the rules. Days are in September 2026.
+import time { Date }
+import ./codes { BandNumber, BandSize, SpeciesCode }
+import ./ledger { Band, Entry, Kind, Loan, Receipt, Report, Standing }
+
+pub fn number(text: Str) -> BandNumber { BandNumber.read(text) else panic("a bad number") }
+pub fn size(text: Str) -> BandSize { BandSize.read(text) else panic("a bad size") }
+pub fn species(text: Str) -> SpeciesCode { SpeciesCode.read(text) else panic("a bad species") }
+pub fn september(day: Int) -> Date { Date.of(2026, 9, day) else panic("a bad day") }
+
+// Returns a report from kit 1 about a sparrow.
+pub fn report(kind: Kind, band: Str, day: Int) -> Report {
+  Report { kind, day: september(day), kit_id: 1, band: number(band), species: species("SOSP") }
+}
+
+pub fn replacement(old_band: Str, band: Str, day: Int) -> Report {
+  Report { ..report(:replaced, band, day), old_band: number(old_band) }
+}
+
+pub fn entry(take written: Report, standing: Standing = :counted, id: Int = 1) -> Entry {
+  Entry { id, line: id, standing, report: written }
+}
+
+// Returns a band of size 1 from a string that begins at 101, and was in kit 1 from the 10th to the
+// 20th.
+pub fn band(text: Str, entries: [Entry] = []) -> Band {
+  loan = Loan { kit_id: 1, out_on: september(10), back_on: september(20) }
+  position = (text.to_int() else panic("a bad number")) - 101
+  receipt = Receipt { string_id: 1, position, size: size("1"), loans: [loan] }
+  Band { number: number(text), receipt, entries }
+}
