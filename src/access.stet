@@ -40,6 +40,10 @@ pub fn sign_in(request: http.SignInRequest, admin_token: keys.Key) -> auth.SignI
   })
 }
 
+pub fn account_id(member: Member) -> Int {
+  member.id.to_int() else panic("sign_in only gives out accounts' ids")
+}
+
 // ## Tables
 // The service is for one station, whose members may read all of its records.
 
@@ -104,3 +108,14 @@ pub fn checkouts_for(_: Member) -> sql.Writable<Checkouts, sql.Everyone> {
 }
 
 pub fn checkouts_to_amend(_: Leader) -> sql.Writable<Checkouts, sql.Everyone> { Checkouts.rows() }
+
+pub type Entries {}
+Entries is tables.Shared { name = "entry" }
+
+pub Entries is row_ids.Table {
+  Key = Int
+  fn column() -> row_ids.Column { Entries.whole().ids_in("id") }
+}
+
+pub fn entries() -> sql.Rows<Entries> { Entries.rows().read_only() }
+pub fn entries_for(_: Member) -> sql.Writable<Entries, sql.Everyone> { Entries.rows() }

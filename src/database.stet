@@ -76,5 +76,71 @@ pub Migrations is db.Schema {
         """,
       message: "That string is checked out for some of those days.",
     ),
+    db.step(
+      "create_entry",
+      """
+        create table entry (
+          id bigserial primary key,
+          line bigserial,
+          kind text not null
+            check (kind in ('fitted', 'recaptured', 'replaced', 'lost', 'destroyed')),
+          day date not null,
+          kit_id bigint not null references kit,
+          band text not null,
+          old_band text check ((old_band is not null) = (kind = 'replaced')),
+          species text references species
+            check ((species is null) = (kind in ('lost', 'destroyed'))),
+          size text,
+          is_foreign boolean not null default false,
+          used text generated always as (case when kind <> 'recaptured' then band end) stored,
+          worn text
+            generated always as (case when kind = 'recaptured' then band else old_band end) stored,
+          standing text not null check (standing in ('counted', 'held', 'struck')),
+          problems text[] not null default array[]::text[],
+          recorded_by bigint not null references account,
+          recorded_at timestamptz not null default now());
+        create unique index used_once on entry (used) where standing = 'counted';
+        create unique index replaced_once on entry (old_band) where standing = 'counted';
+        create index entry_by_used on entry (used);
+        create index entry_by_worn on entry (worn);
+        create index entry_by_day on entry (day, kit_id);
+        create index entry_held on entry (id) where standing = 'held'
+        """,
+    ),
+    db_rules.on_delete("entry_is_kept", "entry", "false"),
+    db_rules.on_update(
+      "entry_stays_as_written",
+      "entry",
+      """
+        (new.line, new.kind, new.day, new.kit_id, new.band, new.old_band, new.species, new.size,
+         new.is_foreign, new.recorded_by)
+        is not distinct from
+        (old.line, old.kind, old.day, old.kit_id, old.band, old.old_band, old.species, old.size,
+         old.is_foreign, old.recorded_by)
+        """,
+    ),
+    db_rules.always(
+      "used_from_its_kit",
+      "entry",
+      """
+        standing <> 'counted' or used is null or exists (
+          select 1 from band join checkout on checkout.string_id = band.string_id
+          where band.number = entry.used and checkout.kit_id = entry.kit_id
+            and entry.day between checkout.out_on and coalesce(checkout.back_on, entry.day))
+        """,
+      message: "Entries show that kit using the string on a day that this would leave out.",
+    ),
+    db_rules.always(
+      "worn_was_fitted",
+      "entry",
+      """
+        standing <> 'counted' or worn is null
+        or (is_foreign and not exists (select 1 from band where band.number = entry.worn))
+        or exists (
+          select 1 from entry fitting
+          where fitting.used = entry.worn and fitting.standing = 'counted'
+            and fitting.kind in ('fitted', 'replaced') and fitting.day <= entry.day)
+        """,
+    ),
   ]
 }

@@ -43,6 +43,11 @@ pub fn Report.worn(self) -> BandNumber? {
   }
 }
 
+// Returns each number that this names, once.
+pub fn Report.numbers(self) -> List<BandNumber> {
+  if @old_band is some(old_band) and old_band != @band { [@band, old_band] } else { [@band] }
+}
+
 // Only a counted entry changes a band's status. A held one waits for the leader, who may strike it.
 pub type Standing = counted | held | struck
 pub Standing is Json, Row

@@ -12,6 +12,7 @@ import ./access { Role }
 import ./accounts
 import ./checkouts
 import ./database
+import ./entries
 import ./kits
 import ./species
 import ./strings
@@ -22,6 +23,7 @@ fn add_routes(edit router: http.Router<Text>) {
   strings.add_routes(edit router)
   species.add_routes(edit router)
   checkouts.add_routes(edit router)
+  entries.add_routes(edit router)
   router.health("/healthz", () => true)
 }
 

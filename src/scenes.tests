@@ -2,11 +2,14 @@
 // and clock. The clock starts on 2027-03-01.
 import json
 import keys { FakeKeys }
+import sql
 import server/db { Schema }
 import server/scenarios { Reply, TestClient, as_user }
 import server/test_db
 import ./database
+import ./ledger { Report }
 import ./main as program
+import ./samples
 
 const admin_token: Str = "the admin's token for tests"
 
@@ -54,6 +57,45 @@ pub fn lend(string_id: Int, kit_id: Int, day: Str) -> Reply {
 
 pub fn give_back(checkout_id: Int, day: Str) -> Reply {
   leader().post("/checkouts/{checkout_id}/return", json.object().put("back_on", day).finish())
+}
+
+// Starts a station that has had these strings of 50 out since 2026-09-01, and a bander.
+// - Kit 1 has size 1 from 101, which SOSP wears, and size 0 from 201, which YEWA wears.
+// - Kit 2 has size 1 from 301.
+pub fn with_station(scene: fn(TestClient)) {
+  with_server(() => {
+    set_species("SOSP", ["1", "1B"])
+    set_species("YEWA", ["0", "0A"])
+    (dune, marsh) = (add_kit("Dune"), add_kit("Marsh"))
+    for (size, first, kit) in [("1", "101", dune), ("0", "201", dune), ("1", "301", marsh)] {
+      expect lend(add_string(size, first, 50), kit, "2026-09-01").status() == 201
+    }
+
+    scene(add_bander("ann"))
+  })
+}
+
+pub fn enter(bander: TestClient, report: Report) -> Reply {
+  bander.post("/entries", json.encode(report))
+}
+
+pub fn fit(bander: TestClient, band: Str, day: Int = 12) -> Reply {
+  enter(bander, samples.report(:fitted, band, day))
+}
+
+// Returns a new entry's standing and its problems, as in "held already_used".
+pub fn outcome(reply: Reply) -> Text {
+  problems = List.filled_by(reply.int_at("problems.size"), i => reply.text_at("problems.{i}"))
+  ([reply.text_at("standing")] + problems).join(" ")
+}
+
+// Returns whether the database refuses a write that doesn't come from a route.
+pub fn refuses(statement: Sql) -> Bool {
+  with db.Pool = db.new_pool(), db.Db = test_db.of_scene() {
+    db.transaction(tx => tx.execute(db.unchecked(statement))) catch _ { return true }
+  }
+
+  false
 }
 
 // Returns a refusal's status and code, as in "409 name_taken".

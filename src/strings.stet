@@ -45,6 +45,13 @@ fn receive(leader: Leader, edit tx: Tx, new: Delivery) -> Created<BandString> {
     fail error.conflict("Some of those bands were already received.", code: "already_received")
   }
 
+  seen = tx.one<Int>("""
+    select id from {access.entries()} where standing = 'counted' and worn = any({numbers}) limit 1
+    """)
+  if seen is some(id) {
+    fail error.conflict("Entry {id} has one of those bands on a foreign bird.", code: "on_a_bird")
+  }
+
   added = row.required(tx.execute_one<BandString>("""
     insert into {access.strings_for(leader)} (size, first, count, received_on)
     values ({new.size}, {new.first}, {new.count}, {new.received_on}) returning *

@@ -1,0 +1,38 @@
+// The routes by which banders record what became of a band.
+import time { Date }
+import server/db { Page, Tx }
+import server/http { Created }
+import server/verbs { Verbs }
+import ./access { Member }
+import ./codes { BandNumber }
+import ./inputs { Paging }
+import ./ledger { Report, Standing }
+import ./records { EntryView }
+
+pub fn add_routes(edit router: http.Router<Text>) {
+  router.change("POST /entries", record)
+  router.read("GET /entries", list)
+}
+
+// An entry that conflicts is saved too, since its bird has flown and the sheet is all that's left.
+fn record(member: Member, edit tx: Tx, report: Report) -> Created<EntryView> {
+  records.check_form(edit tx, report)
+  problems = records.problems_of(edit tx, report)
+  Created(records.add(edit tx, member, report, problems))
+}
+
+data Filter is http.Query {
+  kit_id: Int? = none,
+  day: Date? = none,
+  band: BandNumber? = none,
+  standing: Standing? = none,
+}
+
+fn list(_: Member, filter: Filter, paging: Paging) -> Page<EntryView> {
+  var rows = access.entries()
+  if filter.kit_id is some(id) { rows = rows.where("kit_id = {id}") }
+  if filter.day is some(day) { rows = rows.where("day = {day}") }
+  if filter.band is some(number) { rows = rows.where("used = {number} or worn = {number}") }
+  if filter.standing is some(standing) { rows = rows.where("standing = {standing}") }
+  db.page<EntryView>(rows, "id", paging.page())
+}

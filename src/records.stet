@@ -1,0 +1,119 @@
+// Loads what the ledger's rules need from the database, and saves entries.
+import format { Flat }
+import json { Json }
+import sql { Row }
+import server/db { Tx }
+import server/row
+import server/row_ids { Id }
+import ./access { Entries, Member }
+import ./codes { BandNumber, BandSize }
+import ./inputs
+import ./ledger { Band, Entry, Loan, Problem, Receipt, Report, Standing }
+
+// An entry as clients see it. `problems` says why it was held, if it ever was.
+pub data EntryView {
+  id: Id<Entries>,
+  standing: Standing,
+  problems: List<Problem>,
+  report: Flat<Report>,
+  recorded_by: Int,
+  recorded_at: Moment,
+}
+
+pub EntryView is Json, Row
+
+data BandRow is Row { number: BandNumber, string_id: Int, position: Int, size: BandSize }
+data LoanRow is Row { string_id: Int, loan: Loan }
+
+// Returns a Band for each number, whether or not it was received. Struck entries are left out.
+pub fn load_bands(edit tx: Tx, numbers: [BandNumber]) -> Map<BandNumber, Band> {
+  var bands = Map.of(numbers, number => (number, Band { number, receipt: none, entries: [] }))
+  received = tx.all<BandRow>("""
+    select band.number, band.string_id, band.position, band_string.size
+    from {access.bands()} join {access.strings()} on band_string.id = band.string_id
+    where band.number = any({numbers})
+    """)
+  string_ids = Set.of(received.map(band => band.string_id)).keys()
+  loans = tx.all<LoanRow>("select * from {access.checkouts()} where string_id = any({string_ids})")
+
+  for band in received {
+    bands[band.number].receipt = Receipt {
+      string_id: band.string_id,
+      position: band.position,
+      size: band.size,
+      loans: loans.filter(each => each.string_id == band.string_id).map(each => each.loan),
+    }
+  }
+
+  entries = tx.all<Entry>("""
+    select * from {access.entries()}
+    where standing <> 'struck' and (used = any({numbers}) or worn = any({numbers}))
+    order by day, line
+    """)
+  for entry in entries {
+    for number in entry.report.numbers() {
+      if edit bands.get(number) is some(band) { band.entries.push(entry) }
+    }
+  }
+
+  bands
+}
+
+// Returns the sizes that the report's species can wear, or none if it has no species.
+pub fn wearable_sizes(edit tx: Tx, report: Report) -> List<BandSize>? {
+  code = try report.species
+  tx.one<List<BandSize>>("select sizes from {access.species()} where code = {code}")
+    else fail inputs.invalid("species", "isn't one of the station's species")
+}
+
+// Returns what stops a report that isn't counted yet from being counted.
+pub fn problems_of(edit tx: Tx, report: Report) -> List<Problem> {
+  wearable = wearable_sizes(edit tx, report)
+  bands = load_bands(edit tx, report.numbers())
+  var problems = List<Problem>()
+  if report.used() is some(number) {
+    problems.append(ledger.problems_using(bands[number], report, wearable))
+  }
+
+  if report.worn() is some(number) {
+    problems.append(ledger.problems_wearing(bands[number], report))
+  }
+
+  problems
+}
+
+// Refuses a report that's incomplete or makes no sense, whatever the other entries say.
+pub fn check_form(edit tx: Tx, report: Report) {
+  inputs.check_kit(edit tx, report.kit_id)
+  inputs.check_has_come("day", report.day)
+  if (report.species is none) != (report.kind is :lost | :destroyed) {
+    fail inputs.invalid("species", "is needed for a bird, and only then")
+  }
+
+  if (report.old_band is not none) != (report.kind is :replaced) {
+    fail inputs.invalid("old_band", "is needed for a replacement, and only then")
+  }
+
+  if report.size is not none and report.used() is none {
+    fail inputs.invalid("size", "is only for a band that's taken from the kit")
+  }
+
+  if report.is_foreign and report.worn() is none {
+    fail inputs.invalid("is_foreign", "is only for a bird that already had a band")
+  }
+}
+
+// Saves a report, which is held if it has any problems.
+pub fn add(edit tx: Tx, member: Member, report: Report, problems: [Problem]) -> EntryView {
+  standing: Standing = if problems.is_empty() { :counted } else { :held }
+  row.required(tx.execute_one<EntryView>("""
+    insert into {access.entries_for(member)}
+      (kind, day, kit_id, band, old_band, species, size, is_foreign,
+       standing, problems, recorded_by)
+    values
+      ({report.kind}, {report.day}, {report.kit_id}, {report.band}, {report.old_band},
+       {report.species}, {report.size}, {report.is_foreign},
+       {standing}, {problems}::text[], {access.account_id(member)})
+    returning *
+    """))
+}
