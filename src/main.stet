@@ -15,6 +15,7 @@ import ./database
 import ./entries
 import ./kits
 import ./species
+import ./stock
 import ./strings
 
 fn add_routes(edit router: http.Router<Text>) {
@@ -24,6 +25,7 @@ fn add_routes(edit router: http.Router<Text>) {
   species.add_routes(edit router)
   checkouts.add_routes(edit router)
   entries.add_routes(edit router)
+  stock.add_routes(edit router)
   router.health("/healthz", () => true)
 }
 
