@@ -1,15 +1,21 @@
-// The kits that banders carry to the nets.
+// The kits that banders carry to the nets, and the bands that are left in each.
 import error
 import json { Json }
 import sql { Row }
-import server/db { Tx }
+import time { Date }
+import server/db { Page, Tx }
 import server/http { Created }
 import server/row_ids { Id }
 import server/verbs { Verbs }
-import ./access { Kits, Leader }
-import ./inputs { Name }
+import ./access { Kits, Leader, Member }
+import ./codes { BandNumber, BandSize }
+import ./inputs { Name, Paging }
 
-pub fn add_routes(edit router: http.Router<Text>) { router.change("POST /kits", add_kit) }
+pub fn add_routes(edit router: http.Router<Text>) {
+  router.change("POST /kits", add_kit)
+  router.read("GET /kits", list)
+  router.query("GET /kits/:id/contents", show_contents)
+}
 
 data NewKit is Json { name: Name }
 data Kit is Json, Row { id: Id<Kits>, name: Text }
@@ -22,4 +28,45 @@ fn add_kit(leader: Leader, edit tx: Tx, new: NewKit) -> Created<Kit> {
     else fail error.conflict("Another kit has that name.", code: "name_taken")
 
   Created(kit)
+}
+
+fn list(_: Member, paging: Paging) -> Page<Kit> { db.page<Kit>(access.kits(), "id", paging.page()) }
+
+// Unused bands that are next to each other on a string.
+data Run is Json, Row { string_id: Int, first: BandNumber, last: BandNumber, count: Int }
+data SizedRun is Row { size: BandSize, run: Run }
+data SizeContents is Json { size: BandSize, count: Int, runs: List<Run> }
+data Contents is Json { sizes: List<SizeContents> }
+
+// Asks for the contents at the end of that day. With no day, all that's recorded counts.
+data AsOf is http.Query { day: Date = Date { year: 9999, month: 12, day: 31 } }
+
+fn show_contents(_: Member, edit tx: Tx, id: Int, as_of: AsOf) -> Contents {
+  _ = error.found(tx.find<Kit>(access.kits(), id))
+
+  // Along a run, position and rank go up together, so their difference tells runs apart.
+  runs = tx.all<SizedRun>("""
+    select size, string_id, min(number) as first, max(number) as last, count(*) as count
+    from (
+      select band_string.size, band.string_id, band.number,
+        band.position - rank() over (partition by band.string_id order by band.position) as run
+      from {access.checkouts()}
+        join {access.strings()} on band_string.id = checkout.string_id
+        join {access.bands()} on band.string_id = checkout.string_id
+      where checkout.kit_id = {id} and checkout.out_on <= {as_of.day}
+        and (checkout.back_on is null or checkout.back_on > {as_of.day})
+        and not exists (
+          select 1 from {access.entries()}
+          where entry.used = band.number and entry.standing = 'counted' and entry.day <= {as_of.day})
+    ) unused
+    group by size, string_id, run order by size, string_id, run
+    """)
+
+  sizes = runs.chunks_by(each => each.size).map(same => SizeContents {
+    size: same[0].size,
+    count: same.sum(each => each.run.count),
+    runs: same.map(each => each.run),
+  })
+
+  Contents { sizes }
 }
