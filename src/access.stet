@@ -40,8 +40,8 @@ pub fn sign_in(request: http.SignInRequest, admin_token: keys.Key) -> auth.SignI
   })
 }
 
-pub fn account_id(member: Member) -> Int {
-  member.id.to_int() else panic("sign_in only gives out accounts' ids")
+pub fn account_id(caller_id: Str) -> Int {
+  caller_id.to_int() else panic("sign_in only gives out accounts' ids")
 }
 
 // ## Tables
@@ -119,3 +119,10 @@ pub Entries is row_ids.Table {
 
 pub fn entries() -> sql.Rows<Entries> { Entries.rows().read_only() }
 pub fn entries_for(_: Member) -> sql.Writable<Entries, sql.Everyone> { Entries.rows() }
+pub fn entries_to_settle(_: Leader) -> sql.Writable<Entries, sql.Everyone> { Entries.rows() }
+
+pub type Decisions {}
+Decisions is tables.Shared { name = "decision" }
+
+pub fn decisions() -> sql.Rows<Decisions> { Decisions.rows().read_only() }
+pub fn decisions_for(_: Leader) -> sql.Writable<Decisions, sql.Everyone> { Decisions.rows() }

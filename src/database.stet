@@ -142,5 +142,37 @@ pub Migrations is db.Schema {
             and fitting.kind in ('fitted', 'replaced') and fitting.day <= entry.day)
         """,
     ),
+    db.step(
+      "create_decision",
+      """
+        create table decision (
+          id bigserial primary key,
+          entry_id bigint not null references entry,
+          action text not null,
+          note text not null,
+          leader_id bigint not null references account,
+          decided_at timestamptz not null default now());
+        create index decision_by_entry on decision (entry_id);
+        alter table entry
+          add decision_id bigint references decision,
+          add corrects bigint unique references entry
+        """,
+    ),
+    db_rules.on_insert(
+      "decided_by_a_leader",
+      "decision",
+      "exists (select 1 from account where account.id = new.leader_id and role = 'leader')",
+    ),
+    db_rules.on_update(
+      "settled_by_a_decision",
+      "entry",
+      """
+        (old.standing = 'counted' and new.standing = 'held')
+        or (old.standing <> 'struck' and exists (
+          select 1 from decision
+          where decision.id = new.decision_id and decision.entry_id = new.id
+            and decision.id > coalesce(old.decision_id, 0)))
+        """,
+    ),
   ]
 }

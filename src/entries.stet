@@ -1,4 +1,8 @@
 // The routes by which banders record what became of a band.
+import error
+import format { Flat }
+import json { Json }
+import sql { Row }
 import time { Date }
 import server/db { Page, Tx }
 import server/http { Created }
@@ -6,12 +10,13 @@ import server/verbs { Verbs }
 import ./access { Member }
 import ./codes { BandNumber }
 import ./inputs { Paging }
-import ./ledger { Report, Standing }
+import ./ledger { Action, Report, Standing }
 import ./records { EntryView }
 
 pub fn add_routes(edit router: http.Router<Text>) {
   router.change("POST /entries", record)
   router.read("GET /entries", list)
+  router.query("GET /entries/:id", show)
 }
 
 // An entry that conflicts is saved too, since its bird has flown and the sheet is all that's left.
@@ -35,4 +40,17 @@ fn list(_: Member, filter: Filter, paging: Paging) -> Page<EntryView> {
   if filter.band is some(number) { rows = rows.where("used = {number} or worn = {number}") }
   if filter.standing is some(standing) { rows = rows.where("standing = {standing}") }
   db.page<EntryView>(rows, "id", paging.page())
+}
+
+data Decided is Json, Row { action: Action, note: Text, leader_id: Int, decided_at: Moment }
+data History is Json { entry: Flat<EntryView>, corrected_by: Int?, decisions: List<Decided> }
+
+fn show(_: Member, edit tx: Tx, id: Int) -> History {
+  History {
+    entry: Flat(error.found(tx.find<EntryView>(access.entries(), id))),
+    corrected_by: tx.one<Int>("select id from {access.entries()} where corrects = {id}"),
+    decisions: tx.all<Decided>(
+      "select * from {access.decisions()} where entry_id = {id} order by id"
+    ),
+  }
 }

@@ -52,6 +52,10 @@ pub fn Report.numbers(self) -> List<BandNumber> {
 pub type Standing = counted | held | struck
 pub Standing is Json, Row
 
+// What a leader can do with an entry.
+pub type Action = accept | correct | strike
+pub Action is Json, Row
+
 // `line` orders a day's entries. A correction has the line of the entry that it corrects.
 pub data Entry { id: Int, line: Int, standing: Standing, report: Report }
 pub Entry is Row
@@ -185,4 +189,17 @@ pub fn problems_wearing(band: Band, report: Report) -> List<Problem> {
 
 fn fits(report: Report, band: Band) -> Bool {
   report.kind is :fitted | :replaced and report.band == band.number
+}
+
+// Returns the counted entries that have a bird wearing this band and can't be true, with why not.
+pub fn unfounded(band: Band) -> List<(Entry, List<Problem>)> {
+  band.entries.filter_map(entry => {
+    if entry.standing is not :counted or entry.report.worn() != band.number { return none }
+    problems = problems_wearing(band.without(entry), entry.report)
+    if problems.is_empty() { none } else { (entry, problems) }
+  })
+}
+
+pub fn Band.without(self, entry: Entry) -> Band {
+  Band { ..self, entries: @entries.filter(other => other.id != entry.id) }
 }

@@ -14,6 +14,7 @@ import ./checkouts
 import ./database
 import ./entries
 import ./kits
+import ./resolutions
 import ./species
 import ./stock
 import ./strings
@@ -26,6 +27,7 @@ fn add_routes(edit router: http.Router<Text>) {
   checkouts.add_routes(edit router)
   entries.add_routes(edit router)
   stock.add_routes(edit router)
+  resolutions.add_routes(edit router)
   router.health("/healthz", () => true)
 }
 

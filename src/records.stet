@@ -5,7 +5,7 @@ import sql { Row }
 import server/db { Tx }
 import server/row
 import server/row_ids { Id }
-import ./access { Entries, Member }
+import ./access { Entries, Leader, Member }
 import ./codes { BandNumber, BandSize }
 import ./inputs
 import ./ledger { Band, Entry, Loan, Problem, Receipt, Report, Standing }
@@ -16,6 +16,7 @@ pub data EntryView {
   standing: Standing,
   problems: List<Problem>,
   report: Flat<Report>,
+  corrects: Int?,  // the struck entry whose place this took
   recorded_by: Int,
   recorded_at: Moment,
 }
@@ -106,14 +107,31 @@ pub fn check_form(edit tx: Tx, report: Report) {
 // Saves a report, which is held if it has any problems.
 pub fn add(edit tx: Tx, member: Member, report: Report, problems: [Problem]) -> EntryView {
   standing: Standing = if problems.is_empty() { :counted } else { :held }
+  insert(edit tx, access.entries_for(member), report, """
+    standing = {standing}, problems = {problems}::text[],
+    recorded_by = {access.account_id(member.id)}
+    """)
+}
+
+// Saves a counted report in the place of a struck one.
+pub fn add_correction(edit tx: Tx, leader: Leader, struck: Entry, report: Report) -> EntryView {
+  insert(edit tx, access.entries_to_settle(leader), report, """
+    standing = 'counted', corrects = {struck.id}, line = {struck.line},
+    recorded_by = {access.account_id(leader.id)}
+    """)
+}
+
+fn insert(
+  edit tx: Tx,
+  entries: sql.Writable<Entries, sql.Everyone>,
+  report: Report,
+  other_columns: sql.Assign<Entries, sql.Everyone>,
+) -> EntryView {
   row.required(tx.execute_one<EntryView>("""
-    insert into {access.entries_for(member)}
-      (kind, day, kit_id, band, old_band, species, size, is_foreign,
-       standing, problems, recorded_by)
-    values
-      ({report.kind}, {report.day}, {report.kit_id}, {report.band}, {report.old_band},
-       {report.species}, {report.size}, {report.is_foreign},
-       {standing}, {problems}::text[], {access.account_id(member)})
+    insert into {entries}
+    set kind = {report.kind}, day = {report.day}, kit_id = {report.kit_id}, band = {report.band},
+      old_band = {report.old_band}, species = {report.species}, size = {report.size},
+      is_foreign = {report.is_foreign}, {other_columns}
     returning *
     """))
 }

@@ -89,6 +89,31 @@ pub fn outcome(reply: Reply) -> Text {
   ([reply.text_at("standing")] + problems).join(" ")
 }
 
+// Sends the leader's decisions, each of which is a JSON object.
+pub fn decide(decisions: [Text]) -> Reply {
+  leader()
+    .post("/resolutions", `{"note":"Checked the sheet.","decisions":[` + decisions.join(",") + "]}")
+}
+
+pub fn accepting(id: Int) -> Text {
+  json.object().put("entry_id", id).put("action", "accept").finish()
+}
+
+pub fn striking(id: Int) -> Text {
+  json.object().put("entry_id", id).put("action", "strike").finish()
+}
+
+pub fn correcting(id: Int, band: Str) -> Text {
+  decision = json.object().put("entry_id", id).put("action", "correct")
+  decision.object("changes", json.object().put("band", band)).finish()
+}
+
+// Returns every entry's standing, in the order of their ids.
+pub fn standings() -> Text {
+  page = leader().get("/entries")
+  List.filled_by(page.int_at("items.size"), i => page.text_at("items.{i}.standing")).join(" ")
+}
+
 // Returns whether the database refuses a write that doesn't come from a route.
 pub fn refuses(statement: Sql) -> Bool {
   with db.Pool = db.new_pool(), db.Db = test_db.of_scene() {

@@ -1,0 +1,155 @@
+// How a leader settles entries. What a bander wrote is never changed: a correction strikes the
+// entry and adds another in its place.
+import error
+import json { Json }
+import time { Date }
+import server/db { Tx }
+import server/http
+import server/verbs { Verbs }
+import ./access { Leader }
+import ./codes { BandNumber, BandSize, SpeciesCode }
+import ./inputs
+import ./ledger { Action, Entry, Kind, Problem, Report }
+import ./records { EntryView }
+
+pub fn add_routes(edit router: http.Router<Text>) { router.change("POST /resolutions", resolve) }
+
+// A field that's left out stays as it was written, and a null clears it.
+data Changes {
+  kind: Kind? = none,
+  day: Date? = none,
+  kit_id: Int? = none,
+  band: BandNumber? = none,
+  old_band: BandNumber?? = none,
+  species: SpeciesCode?? = none,
+  size: BandSize?? = none,
+  is_foreign: Bool? = none,
+}
+
+fn Changes.applied_to(self, report: Report) -> Report {
+  Report {
+    kind: @kind else report.kind,
+    day: @day else report.day,
+    kit_id: @kit_id else report.kit_id,
+    band: @band else report.band,
+    old_band: @old_band else report.old_band,
+    species: @species else report.species,
+    size: @size else report.size,
+    is_foreign: @is_foreign else report.is_foreign,
+  }
+}
+
+data Decision {
+  entry_id: Int,
+  action: Action,
+  changes: Changes? = none,
+  allow_unusual_size: Bool = false,
+}
+
+type Decisions = List<Decision> where 1 <= it.size <= 100
+type Note = Text where 1 <= it.char_count() <= 1000
+
+data Resolution is Json { note: Note, decisions: Decisions }
+
+// Every entry that was decided, added as a correction, or held as a result.
+data Resolved is Json { entries: List<EntryView> }
+
+// Entries are struck before any is judged, so that two of them can trade numbers.
+fn resolve(leader: Leader, edit tx: Tx, resolution: Resolution) -> Resolved {
+  var touched = resolution.decisions.map(decision => decision.entry_id)
+  if Set.of(touched).size < touched.size { fail inputs.invalid("decisions", "has an entry twice") }
+
+  var entries = List<Entry>()
+  for decision in resolution.decisions {
+    entries.push(begin(edit tx, leader, decision, resolution.note))
+  }
+
+  for at, decision in resolution.decisions {
+    match decision.action {
+      :accept => accept(edit tx, leader, entries[at], decision)
+      :correct => touched.push(correct(edit tx, leader, entries[at], decision))
+      :strike => {}
+    }
+  }
+
+  freed =
+    entries.filter_map(entry => if entry.standing is :counted { entry.report.used() } else { none })
+  touched.append(hold_unfounded(edit tx, leader, freed))
+  Resolved {
+    entries: tx.all<EntryView>(
+      "select * from {access.entries()} where id = any({touched}) order by id"
+    ),
+  }
+}
+
+// Records the decision, and strikes the entry unless it's to be accepted. Returns it as it was.
+fn begin(edit tx: Tx, leader: Leader, decision: Decision, note: Str) -> Entry {
+  if (decision.changes is not none) != (decision.action is :correct) {
+    fail inputs.invalid("changes", "is needed for a correction, and only then")
+  }
+
+  entry = error.found(tx.find<Entry>(access.entries(), decision.entry_id))
+  if entry.standing is :struck {
+    fail error.conflict("Entry {entry.id} was already struck.", code: "already_struck")
+  }
+
+  if decision.action is :accept and entry.standing is :counted {
+    fail error.conflict("Entry {entry.id} already counts.", code: "already_counted")
+  }
+
+  tx.execute("""
+    insert into {access.decisions_for(leader)} (entry_id, action, note, leader_id)
+    values ({entry.id}, {decision.action}, {note}, {access.account_id(leader.id)})
+    """)
+  if decision.action is not :accept { settle(edit tx, leader, entry, :struck) }
+  entry
+}
+
+fn settle(edit tx: Tx, leader: Leader, entry: Entry, standing: ledger.Standing) {
+  tx.must_change("""
+    update {access.entries_to_settle(leader)} set standing = {standing},
+      decision_id = (
+        select max(decision.id) from {access.decisions()} where decision.entry_id = {entry.id})
+    where id = {entry.id}
+    """)
+}
+
+// A leader can vouch for a bird with an odd leg, but can't make two entries both true.
+fn check_can_count(edit tx: Tx, report: Report, decision: Decision) {
+  problems = records.problems_of(edit tx, report)
+    .filter(problem => not (problem is :unusual_size and decision.allow_unusual_size))
+  if problems.first() is some(problem) {
+    fail error.conflict("Entry {decision.entry_id} would still conflict.", code: "{problem}")
+  }
+}
+
+fn accept(edit tx: Tx, leader: Leader, entry: Entry, decision: Decision) {
+  check_can_count(edit tx, entry.report, decision)
+  settle(edit tx, leader, entry, :counted)
+}
+
+// Returns the id of the entry that takes this one's place.
+fn correct(edit tx: Tx, leader: Leader, entry: Entry, decision: Decision) -> Int {
+  report = (decision.changes else panic("begin checks for changes")).applied_to(entry.report)
+  records.check_form(edit tx, report)
+  check_can_count(edit tx, report, decision)
+  records.add_correction(edit tx, leader, entry, report).id.value
+}
+
+// Holds the entries that have a bird wearing a band whose fitting is now struck, or no longer
+// agrees with them. If that's a replacement, its new band's entries follow. Returns their ids.
+fn hold_unfounded(edit tx: Tx, leader: Leader, take freed: List<BandNumber>) -> List<Int> {
+  var held = List<Int>()
+  while freed.pop() is some(number) {
+    for (entry, problems) in ledger.unfounded(records.load_bands(edit tx, [number])[number]) {
+      tx.must_change("""
+        update {access.entries_to_settle(leader)}
+        set standing = 'held', problems = {problems}::text[] where id = {entry.id}
+        """)
+      held.push(entry.id)
+      if entry.report.used() is some(new_band) { freed.push(new_band) }
+    }
+  }
+
+  held
+}

@@ -1,0 +1,97 @@
+import keys
+import tasks
+import server/scenarios
+import ./samples { replacement, report }
+import ./scenes {
+  accepting, correcting, decide, enter, fit, refusal, refuses, standings, striking, with_station,
+}
+
+with scenarios
+with Keys, keys.KeyChecks = scenes.station_keys()
+
+test "a leader settles a repeat by correcting the first entry and accepting the second" {
+  with_station(ann => {
+    for band in ["108", "108"] { _ = fit(ann, band) }
+    expect ann.post("/resolutions", `{"note":"x","decisions":[{"entry_id":1,"action":"strike"}]}`)
+        .status()
+      == 403
+    expect refusal(decide([accepting(2)])) == "409 already_used"
+    expect refusal(decide([accepting(2), correcting(1, "999")])) == "409 not_received"
+    expect standings() == "counted held"
+
+    expect decide([accepting(2), correcting(1, "103")]).int_at("entries.size") == 3
+    expect standings() == "struck counted counted"
+    original = ann.get("/entries/1")
+    expect original.text_at("band") == "108" and original.text_at("decisions.0.action") == "correct"
+    expect original.int_at("corrected_by") == 3 and ann.get("/entries/3").int_at("corrects") == 1
+    expect ann.get("/bands/103").text_at("status") == "fitted"
+  })
+}
+
+test "two entries can trade numbers, and a struck entry frees its band" {
+  with_station(ann => {
+    for band in ["101", "102"] { _ = fit(ann, band) }
+    expect decide([correcting(1, "102"), correcting(2, "101")]).status() == 200
+    expect decide([striking(4)]).status() == 200
+    expect ann.get("/bands/101").text_at("status") == "in_kit"
+  })
+}
+
+test "a decision has to suit its entry" {
+  with_station(ann => {
+    _ = fit(ann, "101")
+    expect refusal(decide([accepting(1)])) == "409 already_counted"
+    expect decide([striking(9)]).status() == 404
+    expect decide([striking(1), striking(1)]).text_at("field") == "decisions"
+    expect decide([`{"entry_id":1,"action":"correct"}`]).text_at("field") == "changes"
+    expect decide([`{"entry_id":1,"action":"correct","changes":{"kind":"lost"}}`]).status() == 400
+    lost = `{"entry_id":1,"action":"correct","changes":{"kind":"lost","species":null}}`
+    expect decide([lost]).text_at("entries.1.kind") == "lost"
+    expect refusal(decide([accepting(1)])) == "409 already_struck"
+  })
+}
+
+test "a leader may allow an unusual size, but nothing else" {
+  with_station(ann => {
+    for band in ["201", "301"] { _ = fit(ann, band) }
+    expect refusal(decide([accepting(1)])) == "409 unusual_size"
+    expect decide([`{"entry_id":1,"action":"accept","allow_unusual_size":true}`]).status() == 200
+    expect refusal(decide([`{"entry_id":2,"action":"accept","allow_unusual_size":true}`]))
+      == "409 not_in_kit"
+  })
+}
+
+test "entries that rested on a struck fitting are held again, down a line of replacements" {
+  with_station(ann => {
+    _ = fit(ann, "101", 12)
+    _ = enter(ann, replacement("101", "102", 13))
+    _ = enter(ann, report(:recaptured, "102", 14))
+    _ = decide([`{"entry_id":1,"action":"correct","changes":{"day":"2026-09-11"}}`])
+    expect standings() == "struck counted counted counted"
+
+    expect decide([correcting(4, "107")]).int_at("entries.size") == 4
+    expect standings() == "struck held held struck counted"
+    expect ann.get("/entries/3").text_at("problems.0") == "not_on_a_bird"
+  })
+}
+
+test "when two leaders give one band to two entries at once, one is refused" {
+  with_station(ann => {
+    for band in ["998", "999"] { _ = fit(ann, band) }
+    statuses = tasks.map_index(2, i => decide([correcting(i + 1, "101")]).status())
+    expect statuses.sorted() == [200, 409]
+  })
+}
+
+test "the database lets an entry stop being held only by a leader's new decision" {
+  with_station(ann => {
+    _ = fit(ann, "201")
+    expect refuses("update entry set standing = 'struck'")
+    expect refuses("""
+      insert into decision (entry_id, action, note, leader_id) values (1, 'strike', 'by ann', 2)
+      """)
+    _ = decide([`{"entry_id":1,"action":"accept","allow_unusual_size":true}`])
+    expect not refuses("update entry set standing = 'held'")
+    expect refuses("update entry set standing = 'counted'")
+  })
+}
