@@ -1,0 +1,115 @@
+// Works out which band a miscopied entry may have meant.
+import json { Json }
+import sql { Row }
+import time { Date }
+import ./codes { BandNumber, BandSize }
+import ./ledger { Band, Entry, Report, uses, was_in_kit }
+import ./slips { Slip }
+
+// An entry that uses a band, with the band that it names and the sizes that its species can wear.
+pub data Suspect { entry: Entry, band: Band, wearable: List<BandSize>? }
+
+// An entry's claim to have taken a band off a string. Lists of these are in order of day and line.
+pub data Taking { day: Date, line: Int, string_id: Int, position: Int }
+pub Taking is Row
+
+pub data Suggestion {
+  entry_id: Int,
+  written: BandNumber,
+  band: BandNumber,
+  slip: Slip,
+  neighbors: Int,  // from `Suspect.neighbors`
+}
+
+pub Suggestion is Json
+
+// Not even a held entry says that the band was used.
+spec fn is_unused(band: Band) -> Bool {
+  every entry in band.entries { entry.standing is :struck or not uses(entry.report, band) }
+}
+
+spec fn is_right_size(band: Band, suspect: Suspect) -> Bool {
+  band.receipt is some(receipt) and match suspect.entry.report.size {
+    some(size) => size == receipt.size
+    none => not (suspect.wearable is some(sizes) and not sizes.has(receipt.size))
+  }
+}
+
+spec fn is_plausible(band: Band, suspect: Suspect) -> Bool {
+  is_unused(band)
+    and was_in_kit(band, suspect.entry.report.kit_id, suspect.entry.report.day)
+    and is_right_size(band, suspect)
+}
+
+fn Suspect.could_have_used(self, band: Band) -> Bool {
+  claim result == is_plausible(band, self)
+
+  report = @entry.report
+  receipt = band.receipt else return false
+  is_taken = band.entries.any(other => {
+    other.standing is not :struck and other.report.used() == band.number
+  })
+
+  fits = if report.size is some(size) {
+    size == receipt.size
+  } else {
+    @wearable.map(sizes => sizes.has(receipt.size)) else true
+  }
+
+  not is_taken and fits and receipt.is_in_kit(report.kit_id, report.day)
+}
+
+// Bands are taken in order. So this counts how many of the two entries around this one, among those
+// on the band's string, took the bands on either side of it. A string's start counts as one.
+fn Suspect.neighbors(self, band: Band, takings: [Taking]) -> Int {
+  receipt = band.receipt else return 0
+  moment = (@entry.report.day, @entry.line)
+  before = takings.last_where(other => {
+    other.string_id == receipt.string_id and (other.day, other.line) < moment
+  })
+
+  after = takings.first_where(other => {
+    other.string_id == receipt.string_id and (other.day, other.line) > moment
+  })
+
+  follows = (before?.position else -1) + 1 == receipt.position
+  precedes = after?.position == receipt.position + 1
+  [follows, precedes].count(is_next => is_next)
+}
+
+// Returns the corrections that would give the entry one of the candidates.
+pub fn Suspect.suggest(self, candidates: [Band], takings: [Taking]) -> List<Suggestion> {
+  // Each names an unused band of a fitting size, which was in that kit that day.
+  claim every suggestion in result {
+    suggestion.entry_id == @entry.id
+      and any band in candidates { band.number == suggestion.band and is_plausible(band, self) }
+  }
+
+  // No such band is left out, if it's one slip from what was written.
+  claim every band in candidates {
+    if is_plausible(band, self) and slips.between(@entry.report.band, band.number) is not none {
+      any suggestion in result { suggestion.band == band.number }
+    }
+  }
+
+  written = @entry.report.band
+  var found = List<Suggestion>()
+  for band in candidates {
+    if not @could_have_used(band) { continue }
+    slip = slips.between(written, band.number) else continue
+    neighbors = @neighbors(band, takings)
+    found.push(Suggestion { entry_id: @entry.id, written, band: band.number, slip, neighbors })
+  }
+
+  found
+}
+
+// Returns whether the entry is held, and the band that it names can't be the one that was used.
+pub fn Suspect.names_wrong_band(self) -> Bool {
+  @entry.standing is :held and not ledger.problems_using(@band, @entry.report, @wearable).is_empty()
+}
+
+// Puts the likeliest first: those that mend the order best, and then those with a common slip.
+pub fn ranked(found: [Suggestion]) -> List<Suggestion> {
+  found.sorted_by(each => (-each.neighbors, Int(each.slip), each.entry_id, each.band.code[..]))
+}
