@@ -7,6 +7,7 @@ import ./access
 
 // A list's `after` and `limit`, from the query string.
 pub type Paging = owned.Wanted<100>
+pub type ShortPaging = owned.Wanted<20>  // for a list whose items each take several queries
 
 pub type Name = Text where 1 <= it.char_count() <= 100
 

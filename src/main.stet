@@ -11,6 +11,7 @@ import server/http
 import ./access { Role }
 import ./accounts
 import ./checkouts
+import ./conflicts
 import ./database
 import ./entries
 import ./kits
@@ -28,6 +29,7 @@ fn add_routes(edit router: http.Router<Text>) {
   entries.add_routes(edit router)
   stock.add_routes(edit router)
   resolutions.add_routes(edit router)
+  conflicts.add_routes(edit router)
   router.health("/healthz", () => true)
 }
 

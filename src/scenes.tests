@@ -114,6 +114,14 @@ pub fn standings() -> Text {
   List.filled_by(page.int_at("items.size"), i => page.text_at("items.{i}.standing")).join(" ")
 }
 
+// Returns the suggestions for one item of a list, each as "entry:band".
+pub fn suggested(list: Reply, item: Int = 0) -> List<Text> {
+  path = "items.{item}.suggestions"
+  List.filled_by(list.int_at("{path}.size"), i => {
+    "{list.int_at("{path}.{i}.entry_id")}:{list.text_at("{path}.{i}.band")}"
+  })
+}
+
 // Returns whether the database refuses a write that doesn't come from a route.
 pub fn refuses(statement: Sql) -> Bool {
   with db.Pool = db.new_pool(), db.Db = test_db.of_scene() {

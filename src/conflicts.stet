@@ -1,0 +1,58 @@
+// Shows each held entry beside those that it conflicts with, and what may have been meant.
+import json { Json }
+import server/db { Page, Tx }
+import server/http
+import server/verbs { Verbs }
+import ./access { Member }
+import ./evidence
+import ./inputs { ShortPaging }
+import ./ledger { Entry, Problem }
+import ./records { EntryView }
+import ./slips
+import ./suggestions { Suggestion }
+
+pub fn add_routes(edit router: http.Router<Text>) {
+  router.with(http.Options { cpu: 5s }, group => group.query("GET /conflicts", list))
+}
+
+data Conflict is Json {
+  entry: EntryView,
+  problems_now: List<Problem>,  // If there are none left, the leader can accept the entry.
+  related: List<EntryView>,     // the other entries that name its bands
+  suggestions: List<Suggestion>,
+}
+
+fn list(_: Member, edit tx: Tx, paging: ShortPaging) -> Page<Conflict> {
+  page = tx.page<EntryView>(access.entries().where("standing = 'held'"), "id", paging.page())
+  Page { items: page.items.map(held => investigate(edit tx, held)), next: page.next }
+}
+
+fn investigate(edit tx: Tx, held: EntryView) -> Conflict {
+  report = held.report.value
+  numbers = report.numbers()
+  Conflict {
+    entry: held,
+    problems_now: records.problems_of(edit tx, report),
+    related: tx.all<EntryView>("""
+      select * from {access.entries()}
+      where (used = any({numbers}) or worn = any({numbers}))
+        and standing <> 'struck' and id <> {held.id}
+      order by day, line
+      """),
+    suggestions: suggest(edit tx, held),
+  }
+}
+
+// When a number is repeated, the entry that came first is as likely to be the wrong one.
+fn suggest(edit tx: Tx, held: EntryView) -> List<Suggestion> {
+  written = held.report.value.used() else return []
+  suspects = evidence.load_suspects(edit tx, tx.all<Entry>("""
+    select * from {access.entries()}
+    where used = {written} and (id = {held.id} or standing = 'counted')
+    """))
+  if not suspects.any(suspect => suspect.names_wrong_band()) { return [] }
+
+  candidates = records.load_bands(edit tx, slips.near(written)).values()
+  takings = evidence.load_takings(edit tx, candidates)
+  suggestions.ranked(suspects.flat_map(suspect => suspect.suggest(candidates, takings)))
+}

@@ -1,0 +1,78 @@
+import keys
+import server/scenarios { kill, start }
+import ./ledger { Report }
+import ./samples { replacement, report }
+import ./scenes { accepting, correcting, decide, enter, fit, suggested, with_station }
+
+with scenarios
+with Keys, keys.KeyChecks = scenes.station_keys()
+
+test "an 8 that was written for a 3 is found when the real 8 comes up" {
+  with_station(ann => {
+    for band in ["101", "102", "108", "104", "105", "106", "107", "108"] { _ = fit(ann, band) }
+    found = ann.get("/conflicts")
+    expect found.int_at("items.size") == 1 and found.int_at("items.0.entry.id") == 8
+    expect found.int_at("items.0.related.0.id") == 3
+    expect found.json_at("items.0.suggestions.0")
+      == `{"entry_id":3,"written":"108","band":"103","slip":"look_alike","neighbors":2}`
+
+    _ = decide([correcting(3, "103")])
+    waiting = ann.get("/conflicts")
+    expect waiting.json_at("items.0.problems_now") == "[]" and suggested(waiting) == []
+    _ = decide([accepting(8)])
+    expect ann.get("/conflicts").int_at("items.size") == 0
+  })
+}
+
+test "a number that was written twice running suggests the next" {
+  with_station(ann => {
+    for band in ["108", "109", "109", "111"] { _ = fit(ann, band) }
+    expect suggested(ann.get("/conflicts"))[0] == "3:110"
+  })
+}
+
+test "suggestions keep to the kit, the size and the day" {
+  with_station(ann => {
+    _ = fit(ann, "725")
+    expect suggested(ann.get("/conflicts")) == ["1:125"]
+    _ = scenes.give_back(3, "2026-09-13")
+    _ = scenes.lend(3, 1, "2026-09-13")
+    expect suggested(ann.get("/conflicts")) == ["1:125"]
+
+    _ = decide([scenes.striking(1)])
+    _ = enter(ann, Report { ..report(:lost, "725", 13), species: none })
+    expect suggested(ann.get("/conflicts")) == ["2:125", "2:225", "2:325"]
+  })
+}
+
+test "there are no suggestions for a band that a bird was already wearing" {
+  with_station(ann => {
+    _ = enter(ann, report(:recaptured, "108", 12))
+    _ = enter(ann, replacement("109", "101", 12))
+    found = ann.get("/conflicts")
+    expect suggested(found, 0) == [] and suggested(found, 1) == []
+  })
+}
+
+test "a conflict outlasts a restart and a late checkout, until the leader resolves it" {
+  with_station(ann => {
+    string = scenes.add_string("1", "401", 10)
+    _ = fit(ann, "401")
+    _ = scenes.lend(string, 1, "2026-09-01")
+    kill()
+    start([])
+    found = ann.get("/conflicts")
+    expect found.json_at("items.0.entry.problems") == `["not_in_kit"]`
+    expect found.json_at("items.0.problems_now") == "[]"
+    expect decide([accepting(1)]).status() == 200
+    expect ann.get("/conflicts").int_at("items.size") == 0
+  })
+}
+
+test "every conflict is on some page" {
+  with_station(ann => {
+    for band in ["997", "998", "999"] { _ = fit(ann, band) }
+    next = ann.get("/conflicts?limit=2").text_at("next")
+    expect ann.get("/conflicts?after={next}").int_at("items.0.entry.id") == 3
+  })
+}

@@ -1,0 +1,32 @@
+// Loads what's needed to suggest corrections.
+import server/db { Tx }
+import ./access
+import ./ledger { Band, Entry }
+import ./records
+import ./suggestions { Suspect, Taking }
+
+// The entries have to be ones that use a band.
+pub fn load_suspects(edit tx: Tx, entries: [Entry]) -> List<Suspect> {
+  bands = records.load_bands(edit tx, entries.map(entry => entry.report.band))
+  var suspects = List<Suspect>()
+  for entry in entries {
+    wearable = records.wearable_sizes(edit tx, entry.report)
+    suspects.push(Suspect { entry, band: bands[entry.report.band].without(entry), wearable })
+  }
+
+  suspects
+}
+
+// Returns the order in which these bands' strings were used. A held entry from a kit that didn't
+// have the string says nothing about that.
+pub fn load_takings(edit tx: Tx, bands: [Band]) -> List<Taking> {
+  string_ids = Set.of(bands.filter_map(band => band.receipt?.string_id)).keys()
+  tx.all<Taking>("""
+    select entry.day, entry.line, band.string_id, band.position
+    from {access.bands()} join {access.entries()} on entry.used = band.number
+    where band.string_id = any({string_ids})
+      and (entry.standing = 'counted'
+        or (entry.standing = 'held' and 'not_in_kit' <> all(entry.problems)))
+    order by entry.day, entry.line
+    """)
+}
