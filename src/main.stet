@@ -16,6 +16,7 @@ import ./database
 import ./entries
 import ./kits
 import ./resolutions
+import ./skips
 import ./species
 import ./stock
 import ./strings
@@ -30,6 +31,7 @@ fn add_routes(edit router: http.Router<Text>) {
   stock.add_routes(edit router)
   resolutions.add_routes(edit router)
   conflicts.add_routes(edit router)
+  skips.add_routes(edit router)
   router.health("/healthz", () => true)
 }
 

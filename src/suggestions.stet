@@ -104,6 +104,18 @@ pub fn Suspect.suggest(self, candidates: [Band], takings: [Taking]) -> List<Sugg
   found
 }
 
+// Like `suggest`, for bands that were skipped. Most entries near a gap are one digit from it, so an
+// entry that may be right is only blamed if the skipped band would fit the order better.
+pub fn Suspect.suggest_for_gap(self, skipped: [Band], takings: [Taking]) -> List<Suggestion> {
+  claim every suggestion in result {
+    suggestion.entry_id == @entry.id
+      and any band in skipped { band.number == suggestion.band and is_plausible(band, self) }
+  }
+
+  least = if @names_wrong_band() { 0 } else { @neighbors(@band, takings) + 1 }
+  @suggest(skipped, takings).filter(suggestion => suggestion.neighbors >= least)
+}
+
 // Returns whether the entry is held, and the band that it names can't be the one that was used.
 pub fn Suspect.names_wrong_band(self) -> Bool {
   @entry.standing is :held and not ledger.problems_using(@band, @entry.report, @wearable).is_empty()

@@ -1,0 +1,81 @@
+// Finds the numbers that were passed over on a string, and the entries that may have meant them.
+import format { Flat }
+import json { Json }
+import sql { Row }
+import server/db { Page, Tx }
+import server/http
+import server/verbs { Verbs }
+import ./access { Member }
+import ./codes { BandNumber, BandSize }
+import ./evidence
+import ./inputs { ShortPaging }
+import ./ledger { Entry }
+import ./records
+import ./slips
+import ./suggestions { Suggestion }
+
+pub fn add_routes(edit router: http.Router<Text>) {
+  router.with(http.Options { cpu: 5s }, group => group.query("GET /skips", list))
+}
+
+pub data Progress is Row { string_id: Int, furthest: Int }
+
+// Returns the position of the furthest band that's been used, for each string that's been started.
+pub fn progress() -> sql.Rows<Progress> {
+  """
+    select band.string_id, max(band.position) as furthest
+    from {access.bands()} join {access.entries()} on entry.used = band.number
+    where entry.standing = 'counted' group by band.string_id
+    """
+}
+
+// Neighboring bands that no entry accounts for, though a later one on their string has been used.
+data Run is Json, Row {
+  string_id: Int,
+  size: BandSize,
+  first: BandNumber,
+  last: BandNumber,
+  count: Int,
+}
+
+// Along a run, position and rank go up together, so their difference tells runs apart.
+fn runs() -> sql.Rows<Run> {
+  """
+    select string_id, size, min(number) as first, max(number) as last, count(*) as count
+    from (
+      select band.string_id, band_string.size, band.position, band.number,
+        band.position - rank() over (partition by band.string_id order by band.position) as run
+      from {access.bands()}
+        join {access.strings()} on band_string.id = band.string_id
+        join {progress()} progress on progress.string_id = band.string_id
+      where band.position < progress.furthest and not exists (
+        select 1 from {access.entries()}
+        where entry.used = band.number and entry.standing <> 'struck')
+    ) skipped
+    group by string_id, size, run
+    """
+}
+
+data Skip is Json { run: Flat<Run>, suggestions: List<Suggestion> }
+
+fn list(_: Member, edit tx: Tx, paging: ShortPaging) -> Page<Skip> {
+  page = tx.page<Run>(runs(), "string_id, first", paging.page())
+  items = page.items.map(run => Skip { run: Flat(run), suggestions: suggest(edit tx, run) })
+  Page { items, next: page.next }
+}
+
+// Only a run's ends are tried, since a band from its middle would leave a gap on both sides.
+fn suggest(edit tx: Tx, run: Run) -> List<Suggestion> {
+  ends = records.load_bands(edit tx, [run.first, run.last]).values()
+  miscopies = ends.flat_map(band => slips.near(band.number))
+  suspects = evidence.load_suspects(edit tx, tx.all<Entry>("""
+    select * from {access.entries()}
+    where used = any({miscopies}) and standing <> 'struck' and exists (
+      select 1 from {access.checkouts()}
+      where checkout.string_id = {run.string_id} and checkout.kit_id = entry.kit_id
+        and entry.day between checkout.out_on and coalesce(checkout.back_on, entry.day))
+    """))
+
+  takings = evidence.load_takings(edit tx, ends + suspects.map(suspect => suspect.band))
+  suggestions.ranked(suspects.flat_map(suspect => suspect.suggest_for_gap(ends, takings)))
+}
