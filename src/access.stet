@@ -126,3 +126,9 @@ Decisions is tables.Shared { name = "decision" }
 
 pub fn decisions() -> sql.Rows<Decisions> { Decisions.rows().read_only() }
 pub fn decisions_for(_: Leader) -> sql.Writable<Decisions, sql.Everyone> { Decisions.rows() }
+
+pub type PastCatches {}
+PastCatches is tables.Shared { name = "past_catch" }
+
+pub fn past_catches() -> sql.Rows<PastCatches> { PastCatches.rows().read_only() }
+pub fn past_catches_for(_: Leader) -> sql.Writable<PastCatches, sql.Everyone> { PastCatches.rows() }

@@ -174,5 +174,15 @@ pub Migrations is db.Schema {
             and decision.id > coalesce(old.decision_id, 0)))
         """,
     ),
+    db.step(
+      "create_past_catch",
+      """
+        create table past_catch (
+          day date not null,
+          species text not null references species,
+          birds bigint not null check (birds >= 0),
+          primary key (day, species))
+        """,
+    ),
   ]
 }

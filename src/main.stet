@@ -15,6 +15,7 @@ import ./conflicts
 import ./database
 import ./entries
 import ./kits
+import ./past_catches
 import ./resolutions
 import ./skips
 import ./species
@@ -32,6 +33,7 @@ fn add_routes(edit router: http.Router<Text>) {
   resolutions.add_routes(edit router)
   conflicts.add_routes(edit router)
   skips.add_routes(edit router)
+  past_catches.add_routes(edit router)
   router.health("/healthz", () => true)
 }
 

@@ -122,6 +122,15 @@ pub fn suggested(list: Reply, item: Int = 0) -> List<Text> {
   })
 }
 
+// Each total is a day, a species and a number of birds.
+pub fn set_catches(year: Int, totals: [(Str, Str, Int)]) -> Reply {
+  catches = totals.map(((day, species, birds)) => {
+    json.object().put("day", day).put("species", species).put("birds", birds).finish()
+  })
+
+  leader().put("/past-catches/{year}", `{"catches":[` + catches.join(",") + "]}")
+}
+
 // Returns whether the database refuses a write that doesn't come from a route.
 pub fn refuses(statement: Sql) -> Bool {
   with db.Pool = db.new_pool(), db.Db = test_db.of_scene() {
