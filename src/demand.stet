@@ -1,5 +1,6 @@
 // Works out how many bands of each size a repeat of an earlier season would take, and what to
 // order.
+import sql { Row }
 import time { Date }
 import ./codes { BandSize, SpeciesCode }
 
@@ -40,6 +41,7 @@ fn split(birds: Size, among: [Share]) -> List<Int> {
 
 // Birds from an earlier season, on the same day of the coming one.
 pub data Catch { day: Date, species: SpeciesCode, birds: Size }
+pub Catch is Row
 
 // The bands of one size that a season has taken by the end of a day.
 pub data Need { day: Date, bands: Int }

@@ -14,6 +14,7 @@ import ./checkouts
 import ./conflicts
 import ./database
 import ./entries
+import ./forecast
 import ./kits
 import ./past_catches
 import ./resolutions
@@ -34,6 +35,7 @@ fn add_routes(edit router: http.Router<Text>) {
   conflicts.add_routes(edit router)
   skips.add_routes(edit router)
   past_catches.add_routes(edit router)
+  forecast.add_routes(edit router)
   router.health("/healthz", () => true)
 }
 

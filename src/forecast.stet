@@ -1,0 +1,154 @@
+// Tells the leader what to order, by replaying earlier years from today's date against the stock.
+import error
+import json { Json }
+import sql { Row }
+import time { Date }
+import server/db { Tx }
+import server/http
+import server/verbs { Verbs }
+import ./access { Member }
+import ./codes { BandSize, SpeciesCode }
+import ./demand { Catch, Need, Percent, Share, StringLength }
+import ./inputs
+import ./skips
+
+pub fn add_routes(edit router: http.Router<Text>) {
+  router.with(http.Options { cpu: 5s }, group => group.query("GET /forecast", show))
+}
+
+type Years = Int where 1 <= it <= 30
+type LeadDays = Int where 0 <= it <= 365
+
+data Question is http.Query {
+  through: Date,  // the last day of the migration
+  years: Years = 10,
+  margin_percent: Percent = 10,
+  lead_days: LeadDays = 30,
+  string_length: StringLength = 100,
+}
+
+data Season is Json { year: Int, birds: Int }
+data Order is Json { strings: Int, bands: Int, by: Date, is_late: Bool }
+
+data Outlook is Json {
+  size: BandSize,
+  on_hand: Int,
+  needed: Int,
+  runs_out_on: Date?,
+  order: Order?,
+}
+
+data Forecast is Json { from: Date, through: Date, seasons: List<Season>, sizes: List<Outlook> }
+
+fn show(_: Member, edit tx: Tx, question: Question) -> Forecast {
+  today = time.date(Clock.now())
+  if not (today <= question.through < plus_years(today, 1)) {
+    fail inputs.invalid("through", "must be from today to less than a year ahead")
+  }
+
+  shares_of = load_shares(edit tx)
+  var seasons = List<Season>(), needs = Map<BandSize, List<Need>>()
+  for years_ago in 1..=question.years {
+    catches = load_catches(edit tx, today, question.through, years_ago)
+    birds = catches.sum(caught => caught.birds)
+    if birds == 0 { continue }
+    seasons.push(Season { year: today.year - years_ago, birds })
+    demand.add_season(edit needs, catches, shares_of)
+  }
+
+  // An empty forecast would read as "nothing to order".
+  if seasons.is_empty() {
+    fail error.conflict("No earlier year has catches on those days.", code: "no_earlier_seasons")
+  }
+
+  stock = load_on_hand(edit tx)
+  sizes = Set.of(stock.keys() + needs.keys()).keys().sorted().map(size => {
+    outlook(size, stock.get(size) else 0, needs.get(size) else [], question, today)
+  })
+
+  Forecast { from: today, through: question.through, seasons, sizes }
+}
+
+fn outlook(
+  size: BandSize,
+  on_hand: Size,
+  needs: [Need],
+  question: Question,
+  today: Date,
+) -> Outlook {
+  advice = demand.advise(on_hand, needs, question.margin_percent, question.string_length)
+  order = advice.runs_low_on.map(low_on => {
+    by = low_on.plus_days(-question.lead_days) else panic("it's within a year of today")
+    bands = advice.strings * question.string_length
+    Order { strings: advice.strings, bands, by, is_late: by < today }
+  })
+
+  Outlook { size, on_hand, needed: advice.needed, runs_out_on: advice.runs_out_on, order }
+}
+
+// February 29 becomes the 28th in a year that has none.
+fn plus_years(day: Date, years: Int) -> Date {
+  day.plus_months(12 * years) else panic("it's within decades of today")
+}
+
+// Returns the birds that were given a band in that year's season, moved to the coming one. A day
+// that's in both the entries and the past totals counts once, by the larger.
+fn load_catches(edit tx: Tx, from: Date, through: Date, years_ago: Int) -> List<Catch> {
+  // The extra day is for a February 29, which moves to the 28th.
+  (first, last) = (plus_years(from, -years_ago), plus_years(through, -years_ago))
+  totals = tx.all<Catch>("""
+    select day, species, max(birds) as birds from (
+      select day, species, birds from {access.past_catches()}
+      where day between {first} and {last}::date + 1
+      union all
+      select day, species, count(*) as birds from {access.entries()}
+      where day between {first} and {last}::date + 1
+        and kind in ('fitted', 'replaced') and standing <> 'struck' and species is not null
+      group by day, species
+    ) totals group by day, species
+    """)
+
+  totals
+    .map(caught => Catch { ..caught, day: plus_years(caught.day, years_ago) })
+    .filter(caught => from <= caught.day <= through)
+}
+
+data Wearer is Row { code: SpeciesCode, sizes: List<BandSize> }
+data Fittings is Row { species: SpeciesCode, size: BandSize, count: u32 }
+
+fn load_shares(edit tx: Tx) -> Map<SpeciesCode, List<Share>> {
+  fittings = tx.all<Fittings>("""
+    select entry.species, band_string.size, count(*) as count
+    from {access.entries()}
+      join {access.bands()} on band.number = entry.used
+      join {access.strings()} on band_string.id = band.string_id
+    where entry.standing = 'counted' and entry.species is not null
+    group by entry.species, band_string.size
+    """)
+
+  var fitted = Map<SpeciesCode, Map<BandSize, u32>>()
+  for each in fittings {
+    fitted.get_or_insert(each.species, Map())[each.size] = each.count
+  }
+
+  Map.of(tx.all<Wearer>("select code, sizes from {access.species()}"), wearer => {
+    (wearer.code, demand.shares(wearer.sizes, fitted.get(wearer.code) else Map()))
+  })
+}
+
+data OnHand is Row { size: BandSize, count: Size }
+
+// Counts the unused bands in the store and the kits. One that was skipped, or that a held entry
+// says was used, may well be gone, so it's left out.
+fn load_on_hand(edit tx: Tx) -> Map<BandSize, Size> {
+  counts = tx.all<OnHand>("""
+    select band_string.size, count(*) as count
+    from {access.bands()}
+      join {access.strings()} on band_string.id = band.string_id
+      left join {skips.progress()} progress on progress.string_id = band.string_id
+    where band.position > coalesce(progress.furthest, -1) and not exists (
+      select 1 from {access.entries()} where entry.used = band.number and entry.standing = 'held')
+    group by band_string.size
+    """)
+  Map.of(counts, each => (each.size, each.count))
+}
