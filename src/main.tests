@@ -1,5 +1,9 @@
 // Tests of the server as a whole.
+import server/access_test { Customer }
+import server/request_search { Seed }
 import server/scenarios { anonymous }
+import ./ledger { Report }
+import ./samples
 import ./scenes { add_bander, leader, with_server }
 
 with scenarios
@@ -13,4 +17,47 @@ test "only a leader hands out tokens, and a new token ends the last one" {
     expect leader().post("/accounts/2/token", "").status() == 201
     expect ann.post("/accounts/2/token", "").status() == 401
   })
+}
+
+// Sends each route a request that works, for the tests below to copy and vary.
+fn set_up_station(name: Str) -> Customer {
+  bander = add_bander(name)
+  kit = scenes.add_kit(name)
+  scenes.set_species("SOSP", ["1"])
+  _ = scenes.set_catches(2026, [("2026-04-01", "SOSP", 30)])
+
+  string = scenes.add_string("1", "{kit}01", 10)
+  _ = scenes.give_back(scenes.lend(string, kit, "2026-08-01").int_at("id"), "2026-08-02")
+  _ = scenes.lend(string, kit, "2026-09-01")
+  _ = scenes.add_string("1", "{kit}51", 10)
+
+  ids = ["01", "08", "08", "09", "08"].map(ending => {
+    scenes.enter(bander, Report { ..samples.report(:fitted, "{kit}{ending}", 12), kit_id: kit })
+      .int_at("id")
+  })
+
+  _ = scenes.decide([scenes.striking(ids[0])])
+  _ = scenes.decide([scenes.accepting(ids[2], allow_unusual_size: true), scenes.striking(ids[1])])
+  _ = scenes.decide([scenes.correcting(ids[3], "{kit}03")])
+  for path in ["/bands/{kit}01", "/past-catches/2026", "/forecast?through=2027-05-31"] {
+    _ = bander.get(path)
+  }
+
+  Customer {
+    people: [leader(), bander],
+    refused: [
+      (bander, "POST PUT PATCH DELETE /* except /entries /checkouts /checkouts/:id/return"),
+    ],
+  }
+}
+
+// This finds each route by itself, including any that are added later.
+test "a bander can only add entries and move strings, and a stranger can do nothing" {
+  set_time_limit(5m)
+  access_test.run(with_server, set_up_station, [:shared("/*")])
+}
+
+test "no request breaks one of the database's rules, panics or gets a 500" (seed: Seed) {
+  set_time_limit(5m)
+  request_search.run(with_server, seed, set_up_station, requests: 250)
 }

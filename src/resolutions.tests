@@ -55,9 +55,8 @@ test "a leader may allow an unusual size, but nothing else" {
   with_station(ann => {
     for band in ["201", "301"] { _ = fit(ann, band) }
     expect refusal(decide([accepting(1)])) == "409 unusual_size"
-    expect decide([`{"entry_id":1,"action":"accept","allow_unusual_size":true}`]).status() == 200
-    expect refusal(decide([`{"entry_id":2,"action":"accept","allow_unusual_size":true}`]))
-      == "409 not_in_kit"
+    expect decide([accepting(1, allow_unusual_size: true)]).status() == 200
+    expect refusal(decide([accepting(2, allow_unusual_size: true)])) == "409 not_in_kit"
   })
 }
 
@@ -90,7 +89,7 @@ test "the database lets an entry stop being held only by a leader's new decision
     expect refuses("""
       insert into decision (entry_id, action, note, leader_id) values (1, 'strike', 'by ann', 2)
       """)
-    _ = decide([`{"entry_id":1,"action":"accept","allow_unusual_size":true}`])
+    _ = decide([accepting(1, allow_unusual_size: true)])
     expect not refuses("update entry set standing = 'held'")
     expect refuses("update entry set standing = 'counted'")
   })

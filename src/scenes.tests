@@ -95,8 +95,9 @@ pub fn decide(decisions: [Text]) -> Reply {
     .post("/resolutions", `{"note":"Checked the sheet.","decisions":[` + decisions.join(",") + "]}")
 }
 
-pub fn accepting(id: Int) -> Text {
-  json.object().put("entry_id", id).put("action", "accept").finish()
+pub fn accepting(id: Int, allow_unusual_size: Bool = false) -> Text {
+  decision = json.object().put("entry_id", id).put("action", "accept")
+  decision.put("allow_unusual_size", allow_unusual_size).finish()
 }
 
 pub fn striking(id: Int) -> Text {
