@@ -1,0 +1,111 @@
+#!/usr/bin/env python3
+"""Runs two copies of the built server on one database, with racing banders and the largest inputs."""
+import datetime
+import json
+import os
+import subprocess
+import time
+import urllib.error
+import urllib.request
+from concurrent.futures import ThreadPoolExecutor
+
+TOKEN = "a token for this script alone"
+PORTS = [int(os.environ["PORT"]), int(os.environ["PORT"]) + 1]
+TODAY = datetime.datetime.now(datetime.timezone.utc).date()
+LAST_YEAR = TODAY.year - 1
+DAY = f"{LAST_YEAR}-09-12"
+
+
+def call(method, path, body=None, copy=0):
+    request = urllib.request.Request(
+        f"http://127.0.0.1:{PORTS[copy]}{path}",
+        data=None if body is None else json.dumps(body, separators=(",", ":")).encode(),
+        headers={"authorization": f"Bearer {TOKEN}", "content-type": "application/json"},
+        method=method,
+    )
+    try:
+        with urllib.request.urlopen(request, timeout=60) as reply:
+            return json.loads(reply.read() or "null")
+    except urllib.error.HTTPError as refusal:
+        raise AssertionError(f"{method} {path}: {refusal.code} {refusal.read()}") from None
+
+
+def wait_for(copy):
+    for _ in range(600):
+        try:
+            return call("GET", "/kits", copy=copy)
+        except OSError:
+            time.sleep(0.1)
+    raise AssertionError("the server didn't start")
+
+
+def stock_kit(kit, first, count):
+    string = call("POST", "/strings", {"size": "1", "first": first, "count": count, "received_on": DAY})
+    call("POST", "/checkouts", {"string_id": string["id"], "kit_id": kit, "out_on": DAY})
+
+
+def fit(kit, band, copy=0):
+    entry = {"kind": "fitted", "day": DAY, "kit_id": kit, "band": band, "species": "S0"}
+    return call("POST", "/entries", entry, copy)
+
+
+def race():
+    """Each of 25 numbers is sent four times at once, to both copies."""
+    kit = call("POST", "/kits", {"name": "Dune"})["id"]
+    stock_kit(kit, "2811-12301", 100)
+    with ThreadPoolExecutor(4) as pool:
+        for band in range(281112301, 281112326):
+            entries = pool.map(lambda i: fit(kit, str(band), i % 2), range(4))
+            assert sorted(entry["standing"] for entry in entries) == ["counted"] + ["held"] * 3
+    (stock,) = call("GET", "/stock")["sizes"]
+    assert (stock["fitted"], stock["in_kit"]) == (25, 75), stock
+
+
+def largest_string():
+    """A string of 1000 with the longest numbers, full pages of findings, and 100 decisions at once."""
+    kit = call("POST", "/kits", {"name": "Marsh"})["id"]
+    first = 1234567890123000
+    stock_kit(kit, str(first), 1000)
+    ids = [fit(kit, str(first + 2 * i))["id"] for i in range(100)]
+    assert len(call("GET", "/skips")["items"]) == 20
+    assert len(call("GET", "/conflicts")["items"]) == 20
+
+    decisions = [
+        {"entry_id": id, "action": "correct", "changes": {"band": str(first + i)}}
+        for i, id in enumerate(ids)
+    ]
+    assert len(call("POST", "/resolutions", {"note": "x" * 1000, "decisions": decisions})["entries"]) == 200
+    assert call("GET", "/skips")["items"] == []
+    assert call("GET", f"/kits/{kit}/contents")["sizes"][0]["count"] == 900
+
+
+def largest_years():
+    """Three years in which 110 species are caught every day, which nearly fills a request."""
+    for year in range(LAST_YEAR - 3, LAST_YEAR):
+        days = [str(datetime.date(year, 1, 1) + datetime.timedelta(n)) for n in range(365)]
+        catches = [{"day": day, "species": f"S{n}", "birds": 9} for day in days for n in range(110)]
+        call("PUT", f"/past-catches/{year}", {"catches": catches})
+        assert len(call("GET", f"/past-catches/{year}")["catches"]) == len(catches)
+
+    forecast = call("GET", f"/forecast?through={TODAY + datetime.timedelta(363)}&years=30")
+    (outlook,) = forecast["sizes"]
+    assert outlook["needed"] == max(season["birds"] for season in forecast["seasons"]) > 350_000
+    assert outlook["on_hand"] + outlook["order"]["bands"] >= outlook["needed"] * 1.1
+
+
+servers = []
+try:
+    for copy, port in enumerate(PORTS):
+        settings = {**os.environ, "PORT": str(port), "ADMIN_TOKEN": TOKEN}
+        servers.append(subprocess.Popen([os.environ["PROGRAM"]], env=settings))
+        wait_for(copy)
+    for n in range(110):
+        call("PUT", f"/species/S{n}", {"name": f"Species {n}", "sizes": ["1"]})
+    for check in [race, largest_string, largest_years]:
+        started = time.monotonic()
+        check()
+        print(f"{check.__name__}: {time.monotonic() - started:.1f} s")
+finally:
+    for server in servers:
+        server.terminate()
+        server.wait()
