@@ -53,6 +53,7 @@ pub fn add_season(
   shares_of: Map<SpeciesCode, List<Share>>,
 ) {
   var birds = Map<SpeciesCode, Size>(), bands = Map<BandSize, Int>()
+  var by_day = Map<BandSize, Map<Date, Int>>()
   for caught in catches.sorted_by(each => each.day) {
     // Splitting the running total keeps each day's rounding from adding up.
     among = shares_of[caught.species]
@@ -63,8 +64,12 @@ pub fn add_season(
       if after == before[at] { continue }
       edit total = bands.get_or_insert(among[at].size, 0)
       total += after - before[at]
-      needs.get_or_insert(among[at].size, []).push(Need { day: caught.day, bands: total })
+      by_day.get_or_insert(among[at].size, Map())[caught.day] = total
     }
+  }
+
+  for size, totals in by_day {
+    needs.get_or_insert(size, []).append(totals.map((day, total) => Need { day, bands: total }))
   }
 }
 

@@ -15,9 +15,14 @@ test "species that share a size add up, whatever order the catches come in" {
   half = [Share { size: size("0"), weight: 1 }, Share { size: size("1"), weight: 1 }]
   shares_of =
     Map.of_pairs([(species("SOSP"), shares([size("1")], Map())), (species("YEWA"), copy half[..])])
-  catches = [(3, "YEWA", 1), (1, "SOSP", 5), (2, "YEWA", 1), (4, "YEWA", 4)].map(
-    ((day, code, birds)) => Catch { day: september(day), species: species(code), birds }
-  )
+  catches = [
+    (3, "YEWA", 1),
+    (1, "SOSP", 2),
+    (1, "SOSP", 3),
+    (2, "YEWA", 1),
+    (4, "YEWA", 3),
+    (4, "YEWA", 1),
+  ].map(((day, code, birds)) => Catch { day: september(day), species: species(code), birds })
 
   var needs = Map<BandSize, List<Need>>()
   add_season(edit needs, catches, shares_of)
