@@ -23,3 +23,33 @@ The spec is silent on these. Each has the answer that the program gives today.
 5. A string is in one kit at a time, and a band only counts as used from a kit that had it.
 6. If I order what the forecast says, I have enough bands for a repeat of any season that it
    looked at.
+
+## Other rules
+- The service is for one station. Any member may read everything, and record for any kit.
+- Case doesn't matter in a number, a size or a species' code. Nor do hyphens and spaces in a number,
+  but leading zeros do.
+- A day that hasn't begun anywhere on Earth is refused. The forecast's "today" is in UTC.
+- A kit has a string on the day it goes out and the day it comes back, so on the day of a handover
+  both kits may use it. Its contents for that day are as at the end of it.
+- A checkout can't be ended, amended or canceled so as to leave out a counted use. The leader settles
+  that entry first.
+- A band that's lost or destroyed in the store has to be checked out to a kit to be recorded.
+- A string isn't received if a counted entry has one of its numbers on a foreign bird.
+- An entry with an unknown kit or species, or the wrong fields for its kind, is refused and not held.
+- A held entry changes no status and no kit's contents. It stays held even if its problem goes away,
+  as by a late checkout.
+- A resolution's strikes happen first, and then its entries are judged in the order given. So list a
+  fitting before its recaptures. A struck entry can't be brought back.
+- If a fitting is struck or changed, the recaptures and replacements that no longer agree with it
+  are held again.
+- Changing a species' sizes doesn't reopen entries that already count.
+- A number is skipped if a later one on its string has a counted use, and no counted or held entry
+  uses it. It stops being listed once one does, with no decision from the leader.
+- Suggestions take a day's entries to be in the order that they were recorded. They never name a
+  band that a held entry says was used. They have the size that was written, if one was.
+- The forecast doesn't count on skipped bands, or on those that a held entry says were used.
+- A season's catch is its fittings and replacements, counted or held. Where a past total has the
+  same day and species, the larger is used. Lost and destroyed bands are left to the margin.
+- A species' birds are split among its sizes in the proportions that it has been fitted with, and
+  its usual size starts ten birds ahead.
+- A year with no catches on the forecast's days is left out. If all are, the forecast is refused.

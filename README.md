@@ -1,3 +1,140 @@
 # Bands Left in the Kit
 
-An HTTP service that accounts for a bird station's numbered leg bands. SPEC.md describes it.
+An HTTP service that accounts for a bird station's numbered leg bands. Banders record the strings
+that they check out and the bands that they fit, lose or destroy. The service derives what's left in
+each kit, holds entries that conflict, suggests which digits were misread, and tells the leader what
+to order before migration. It keeps its data in Postgres 14 or later.
+
+## Running it
+
+    stet build
+    export ADMIN_TOKEN=$(openssl rand -hex 16)   # signs in the first leader
+    kit/bin/with-database tmp/main               # on a development database
+
+In production, set `DATABASE_URL` and run the program itself, which creates its own tables. It
+listens on 127.0.0.1:8080 unless you set `HOST` and `PORT`, and `HOSTS` lists the names that it
+answers to. Several copies can share a database.
+
+In another shell with the same `ADMIN_TOKEN`, stock a kit, and write an 8 for a 3:
+
+    api() { curl -s -X "$1" "127.0.0.1:8080$2" -H "Authorization: Bearer $ADMIN_TOKEN" ${3:+--json "$3"}; echo; }
+    api PUT /species/SOSP '{"name": "Song Sparrow", "sizes": ["1B", "1"]}'
+    api POST /kits '{"name": "Dune"}'
+    api POST /strings '{"size": "1B", "first": "2811-12301", "count": 100, "received_on": "2026-08-01"}'
+    api POST /checkouts '{"string_id": 1, "kit_id": 1, "out_on": "2026-09-01"}'
+    for n in 1 2 8 4 5 6 7 8; do
+      api POST /entries '{"kind": "fitted", "day": "2026-09-12", "kit_id": 1, "species": "SOSP", "band": "2811-1230'$n'"}'
+    done
+
+The last entry is held. The first suggestion is that entry 3 meant 281112303, so settle it that way:
+
+    api GET /conflicts
+    api POST /resolutions '{"note": "The 3 was smudged.", "decisions": [
+      {"entry_id": 3, "action": "correct", "changes": {"band": "2811-12303"}},
+      {"entry_id": 8, "action": "accept"}]}'
+    api GET /kits/1/contents
+
+Add an earlier spring's catches, and ask what to order. `through` has to be within the coming year.
+
+    api PUT /past-catches/2026 '{"catches": [{"day": "2026-04-20", "species": "SOSP", "birds": 150}]}'
+    api GET '/forecast?through=2027-05-31'
+
+## Routes
+
+Every route but `/healthz` needs a bearer token. Those marked L are for leaders. Send a write with
+an `Idempotency-Key` header, or a retry of an entry will look like a repeated number. A list has
+`items` and perhaps `next`, and takes `limit` and `after`. A refusal has an `error`, and often a
+`code` or a `field`.
+
+| Route | | What it takes or gives |
+|-|-|-|
+| `POST /accounts` | L | `name`, and a `role` of `bander` or `leader` |
+| `POST /accounts/:id/token` | L | A new token, which ends the last one |
+| `PUT /species/:code` | L | `name`, and `sizes` with the usual one first |
+| `POST /kits` | L | `name` |
+| `POST /strings` | L | `size`, `first`, `count` (up to 1000), `received_on` |
+| `DELETE /strings/:id` | L | Removes a string that has no checkouts |
+| `GET /species`, `/kits`, `/strings` | | Lists |
+| `POST /checkouts` | | `string_id`, `kit_id`, `out_on`, and `back_on` if it's already back |
+| `POST /checkouts/:id/return` | | `back_on` |
+| `PUT`, `DELETE /checkouts/:id` | L | Amends or cancels a checkout |
+| `GET /checkouts` | | Filters: `string_id`, `kit_id` |
+| `POST /entries` | | See Entries |
+| `GET /entries` | | Filters: `kit_id`, `day`, `band`, `standing` |
+| `GET /entries/:id` | | The entry, and the decisions about it |
+| `GET /bands/:number` | | Its entries, and its status: `in_store`, `in_kit`, `fitted`, `replaced`, `lost` or `destroyed` |
+| `GET /stock` | | The bands of each size in each status |
+| `GET /kits/:id/contents` | | Its unused bands now, or at the end of `day` |
+| `GET /conflicts` | | Each held entry, its `problems_now`, `related` entries and `suggestions` |
+| `GET /skips` | | Runs of numbers that were passed over, with `suggestions` |
+| `POST /resolutions` | L | See Resolutions |
+| `PUT /past-catches/:year` | L | Replaces that year's `catches`, each a `day`, `species` and `birds` |
+| `GET /past-catches/:year` | | Those totals |
+| `GET /forecast` | | See The forecast |
+
+### Entries
+
+An entry has a `kind`, a `day`, a `kit_id` and a `band`.
+
+| `kind` | `band` is | It also needs | It may have |
+|-|-|-|-|
+| `fitted` | put on an unbanded bird | `species` | `size` |
+| `recaptured` | read on a bird | `species` | `is_foreign` |
+| `replaced` | the new band | `species`, `old_band` | `size`, `is_foreign` |
+| `lost`, `destroyed` | gone from the kit | | `size` |
+
+`size` is the size that the bander meant to take. `is_foreign` says that the bird came with a band
+from outside this stock. An entry's `standing` is `counted`, or `held` if it has `problems`:
+
+- The band that's used: `not_received`, `already_used`, `not_in_kit`, `other_size` (than was
+  written) or `unusual_size` (for the species).
+- The band that the bird wore: `worn_not_received`, `not_on_a_bird`, `other_species`,
+  `already_replaced` or `seen_later` (than this replacement).
+
+A suggestion says that entry `entry_id` may have meant `band`. Its `slip` is `look_alike`,
+`swapped`, `one_behind`, `dropped_digit`, `extra_digit` or `wrong_digit`. Its `neighbors`, from 0 to
+2, says how well that band fits between the entries before and after. The likeliest come first.
+
+### Resolutions
+
+A resolution has a `note` and up to 100 `decisions`, and all of them are made or none is. Each has
+an `entry_id` and an `action`:
+
+- `accept` counts a held entry whose problems are gone. `allow_unusual_size` waives that problem.
+- `strike` stops an entry counting. It stays on record, as `struck`.
+- `correct` strikes it, and adds a copy with the fields in `changes`. A null clears a field.
+
+### The forecast
+
+It replays each of the last `years` (10) from today's date `through` the one that you give, against
+the bands `on_hand`. For each size, `needed` is the busiest season's use, and `runs_out_on` is the
+earliest day that any season would run out. An `order` is in whole strings of `string_length` (100),
+and covers `needed` plus `margin_percent` (10). Place it `by` the day shown, which is `lead_days`
+(30) before the stock stops covering that margin. If that day has passed, it `is_late`.
+
+## What's proved, and what isn't
+
+**Proved,** of the functions that decide, for whatever records they're given:
+
+- A band is cleared for use exactly when it was received, was in that kit that day, has no counted
+  use, and is of the right size.
+- A recapture takes no band from stock. One of our bands is only cleared as being on a bird if it
+  was fitted by that day, and no band is cleared to be replaced twice.
+- The six statuses add up to the bands received, and a band shows as in the store or a kit exactly
+  when it's unused.
+- A suggestion names an unused band of a fitting size that was in that kit that day.
+- Given each season's needs, the order is the fewest strings that cover all of them with the margin,
+  and `runs_out_on` is the first day that one of them exceeds the stock.
+- Splitting a species' birds among its sizes never gives fewer bands than birds.
+
+**Checked by the database on every write:** a band has at most one counted use and one counted
+replacement. A counted use is from a kit that had the string, and a string is in one kit at a time.
+A counted recapture of our band follows its fitting. An entry is never deleted or rewritten, and
+only stops being held by a leader's decision.
+
+**Only tested:** loading those records and acting on the answers, the other conflicts, kits'
+contents, finding skips, which slips are recognized and how they're ranked, turning catches into
+each season's needs, who may call what, retries and races. One test checks NOTES.md's first four
+rules after each step of a random series of entries and decisions.
+
+On 420,000 bands and 500,000 entries, recording an entry took 2 ms, and each report under 2 s.
