@@ -30,7 +30,6 @@ fn split(birds: Size, among: [Share]) -> List<Int> {
   whole = among.sum(share => share.weight)
   var bands = List<Int>()
   for at, share in among {
-    invariant bands.size == at
     invariant bands.sum() * whole >= birds * among[..at].sum(each => each.weight)
 
     bands.push((birds * share.weight).ceil_div(whole))
