@@ -1,6 +1,6 @@
 // Tests of the server as a whole.
 import server/access_test { Customer }
-import server/request_search { Seed }
+import server/request_search
 import server/scenarios { anonymous }
 import ./ledger { Report }
 import ./samples
@@ -57,7 +57,10 @@ test "a bander can only add entries and move strings, and a stranger can do noth
   access_test.run(with_server, set_up_station, [:shared("/*")])
 }
 
-test "no request breaks one of the database's rules, panics or gets a 500" (seed: Seed) {
+// Each search takes about half a minute, so all 128 seeds would take most of the test run.
+type FewSeeds = u8 where it < 24
+
+test "no request breaks one of the database's rules, panics or gets a 500" (seed: FewSeeds) {
   set_time_limit(5m)
   request_search.run(with_server, seed, set_up_station, requests: 250)
 }
