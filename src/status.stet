@@ -13,9 +13,23 @@ pub Use is Row
 pub data Facts { is_checked_out: Bool, used_as: Use?, was_taken_off: Bool }
 pub Facts is Row
 
+spec fn describes(status: Status, facts: Facts) -> Bool {
+  match status {
+    :in_store => facts.used_as is none and not facts.is_checked_out
+    :in_kit => facts.used_as is none and facts.is_checked_out
+    :fitted => facts.used_as is some(:fitted) and not facts.was_taken_off
+    :replaced => facts.used_as is some(:fitted) and facts.was_taken_off
+    :lost => facts.used_as is some(:lost)
+    :destroyed => facts.used_as is some(:destroyed)
+  }
+}
+
 pub fn Facts.status(self) -> Status {
   // A band that was used never shows as there to be taken, and an unused one always does.
   claim (result is :in_store | :in_kit) == (@used_as is none)
+
+  // These facts fit one status and no other.
+  claim every status: Status { describes(status, self) == (status == result) }
 
   used_as = @used_as else return if @is_checked_out { :in_kit } else { :in_store }
   match used_as {
@@ -41,6 +55,10 @@ pub data Tally {
 
 pub Tally is Json
 
+spec fn bands_that_are(status: Status, groups: [Group]) -> Int {
+  groups.sum(group => if describes(status, group.facts) { Int(group.count) } else { 0 })
+}
+
 pub fn tally(groups: [Group]) -> Tally {
   // Every band is counted under exactly one status.
   claim result.received == groups.sum(group => Int(group.count))
@@ -51,6 +69,14 @@ pub fn tally(groups: [Group]) -> Tally {
       + result.replaced
       + result.lost
       + result.destroyed
+
+  // And that's its own status.
+  claim result.in_store == bands_that_are(:in_store, groups)
+  claim result.in_kit == bands_that_are(:in_kit, groups)
+  claim result.fitted == bands_that_are(:fitted, groups)
+  claim result.replaced == bands_that_are(:replaced, groups)
+  claim result.lost == bands_that_are(:lost, groups)
+  claim result.destroyed == bands_that_are(:destroyed, groups)
 
   Tally {
     received: groups.sum(group => Int(group.count)),
