@@ -34,8 +34,15 @@ pub fn Report.used(self) -> BandNumber? {
   }
 }
 
+spec fn wears(report: Report, number: BandNumber) -> Bool {
+  (report.kind is :recaptured and report.band == number)
+    or (report.kind is :replaced and report.old_band == some(number))
+}
+
 // Returns the band that the bird was wearing when it was caught.
 pub fn Report.worn(self) -> BandNumber? {
+  claim every number: BandNumber { (result == some(number)) == wears(self, number) }
+
   match @kind {
     :recaptured => @band
     :replaced => @old_band
@@ -45,6 +52,10 @@ pub fn Report.worn(self) -> BandNumber? {
 
 // Returns each number that this names, once.
 pub fn Report.numbers(self) -> List<BandNumber> {
+  claim every number: BandNumber {
+    result.count_of(number) == if number == @band or some(number) == @old_band { 1 } else { 0 }
+  }
+
   if @old_band is some(old_band) and old_band != @band { [@band, old_band] } else { [@band] }
 }
 
@@ -92,6 +103,46 @@ fn Band.has_counted(self, test: fn(Report) -> Bool) -> Bool {
   @entries.any(entry => entry.standing is :counted and test(entry.report))
 }
 
+spec fn any_counted(band: Band, test: fn(Report) -> Bool) -> Bool {
+  any entry in band.entries { entry.standing is :counted and test(entry.report) }
+}
+
+spec fn puts_on(report: Report, band: Band) -> Bool {
+  uses(report, band) and report.kind is not :lost | :destroyed
+}
+
+// One of ours has to have been fitted by that day, and any other has to be called foreign.
+spec fn was_on_a_bird(band: Band, report: Report) -> Bool {
+  if band.receipt is none { return report.is_foreign }
+  any_counted(band, other => puts_on(other, band) and not (report.day < other.day))
+}
+
+// A foreign band has no fitting here, so every sighting of it speaks for the species.
+spec fn is_on_another_species(band: Band, report: Report) -> Bool {
+  any_counted(band, other => {
+    (band.receipt is none or puts_on(other, band)) and other.species != report.species
+  })
+}
+
+// A band may still be seen on the day that it comes off, but it only comes off once.
+spec fn had_come_off(band: Band, report: Report) -> Bool {
+  any_counted(band, other => {
+    other.old_band == some(band.number) and (report.kind is :replaced or other.day < report.day)
+  })
+}
+
+spec fn comes_off_too_soon(band: Band, report: Report) -> Bool {
+  report.kind is :replaced
+    and any_counted(band, other => wears(other, band.number) and report.day < other.day)
+}
+
+spec fn could_be_worn(band: Band, report: Report) -> Bool {
+  was_on_a_bird(band, report)
+    and not is_on_another_species(band, report)
+    and not had_come_off(band, report)
+    and not comes_off_too_soon(band, report)
+}
+
 // ## Conflicts
 
 pub type Problem =
@@ -133,6 +184,16 @@ pub fn problems_using(band: Band, report: Report, wearable: List<BandSize>?) -> 
       and (report.size is none or report.size == some(receipt.size))
       and not (wearable is some(sizes) and not sizes.has(receipt.size)))
 
+  // Each problem is named just when it's there. A leader may waive `unusual_size`, so that one
+  // mustn't stand for any other.
+  claim result.has(:not_received) == (band.receipt is none)
+  claim if band.receipt is some(receipt) {
+    result.has(:already_used) == any_counted(band, other => uses(other, band))
+      and result.has(:not_in_kit) == not was_in_kit(band, report.kit_id, report.day)
+      and result.has(:other_size) == (report.size is some(size) and size != receipt.size)
+      and result.has(:unusual_size) == (wearable is some(sizes) and not sizes.has(receipt.size))
+  }
+
   receipt = band.receipt else return [:not_received]
   var problems = List<Problem>()
   if band.has_counted(other => other.used() == band.number) { problems.push(:already_used) }
@@ -161,6 +222,25 @@ pub fn problems_wearing(band: Band, report: Report) -> List<Problem> {
       not (entry.standing is :counted and entry.report.old_band == some(band.number))
     }
   }
+
+  // A bird never changes its species, even by being called foreign.
+  claim if result.is_empty() {
+    not any_counted(band, other => puts_on(other, band) and other.species != report.species)
+  }
+
+  // A sighting that could be true is never held, and any other is.
+  claim result.is_empty() == could_be_worn(band, report)
+
+  // Each problem is named just when it's there. A band that wasn't on a bird has no others.
+  spec is_on = was_on_a_bird(band, report)
+  claim result.has(:worn_not_received) == (not is_on and band.receipt is none)
+  claim result.has(:not_on_a_bird) == (not is_on and band.receipt is not none)
+  claim result.has(:other_species) == (is_on and is_on_another_species(band, report))
+  claim result.has(:already_replaced) == (is_on and had_come_off(band, report))
+  claim result.has(:seen_later) == (is_on and comes_off_too_soon(band, report))
+
+  // None of them is the one that a leader may waive.
+  claim not result.has(:unusual_size)
 
   var problems = List<Problem>()
   if band.receipt is none {
@@ -191,8 +271,49 @@ fn fits(report: Report, band: Band) -> Bool {
   report.kind is :fitted | :replaced and report.band == band.number
 }
 
+// Sheets come in in any order. Two sightings of a band that can't both be true are never both
+// cleared, whichever is recorded first.
+pub proof fn sightings_clash_in_either_order(
+  band: Band,
+  a: Entry,
+  b: Entry,
+  with_a: Band,
+  with_b: Band,
+) {
+  require every entry in [a, b] {
+    entry.standing is :counted
+      and wears(entry.report, band.number)
+      and (entry.report.old_band is none or entry.report.kind is :replaced)
+      and could_be_worn(band, entry.report)
+  }
+
+  require with_a == Band { ..band, entries: with_a.entries }
+    and with_a.entries == band.entries + [a]
+  require with_b == Band { ..band, entries: with_b.entries }
+    and with_b.entries == band.entries + [b]
+
+  claim could_be_worn(with_a, b.report) == could_be_worn(with_b, a.report)
+}
+
+spec fn is_unfounded(entry: Entry, band: Band) -> Bool {
+  others = Band { ..band, entries: band.entries.filter(other => other.id != entry.id) }
+  entry.standing is :counted
+    and wears(entry.report, band.number)
+    and not could_be_worn(others, entry.report)
+}
+
 // Returns the counted entries that have a bird wearing this band and can't be true, with why not.
 pub fn unfounded(band: Band) -> List<(Entry, List<Problem>)> {
+  claim every found in result {
+    band.entries.has(found.0) and is_unfounded(found.0, band) and not found.1.is_empty()
+  }
+
+  claim every entry in band.entries {
+    if is_unfounded(entry, band) {
+      any found in result { found.0 == entry }
+    }
+  }
+
   band.entries.filter_map(entry => {
     if entry.standing is not :counted or entry.report.worn() != band.number { return none }
     problems = problems_wearing(band.without(entry), entry.report)
