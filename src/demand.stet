@@ -12,12 +12,28 @@ pub data Share { size: BandSize, weight: Size }
 // The usual size starts this many birds ahead, so that a few odd ones don't decide the split.
 const head_start = 10
 
+pub spec fn whole_of(among: [Share]) -> Int { among.sum(share => share.weight) }
+
 // `sizes` has the usual one first, and `fitted` counts the bands that the species has been given.
 pub fn shares(sizes: [BandSize], fitted: Map<BandSize, u32>) -> List<Share> {
+  claim result.size == sizes.size
+  claim every at, share in result {
+    share.size == sizes[at]
+      and share.weight == (fitted.get(share.size) else 0) + if at == 0 { 10 } else { 0 }
+  }
+
+  // Even a species that was never fitted can be split.
+  claim sizes.is_empty() or whole_of(result) > 0
+
   List.filled_by(sizes.size, at => Share {
     size: sizes[at],
     weight: Int(fitted.get(sizes[at]) else 0) + if at == 0 { head_start } else { 0 },
   })
+}
+
+// One size's part of a species' birds, rounded up.
+spec fn part_of(birds: Int, share: Share, among: [Share]) -> Int {
+  if whole_of(among) > 0 { (birds * share.weight).ceil_div(whole_of(among)) } else { 0 }
 }
 
 // Returns the bands of each size that this many birds need.
@@ -27,10 +43,17 @@ fn split(birds: Size, among: [Share]) -> List<Int> {
   // Rounding never leaves a bird without a band.
   claim result.size == among.size and result.sum() >= birds
 
+  // Each size gets its own part, and rounding adds less than a band to each.
+  claim every at, share in among { result[at] == part_of(birds, share, among) }
+  claim result.sum() < birds + among.size
+
   whole = among.sum(share => share.weight)
   var bands = List<Int>()
   for at, share in among {
     invariant bands.sum() * whole >= birds * among[..at].sum(each => each.weight)
+    invariant bands.sum() * whole <= birds * among[..at].sum(each => each.weight) + at * (whole - 1)
+    invariant bands.size == at
+    invariant every i in 0..at { bands[i] == part_of(birds, among[i], among) }
 
     bands.push((birds * share.weight).ceil_div(whole))
   }
@@ -88,6 +111,16 @@ spec fn covers(stock: Int, need: Need, margin: Int) -> Bool {
   stock * 100 >= need.bands * (100 + margin)
 }
 
+// Says that `found` is the first day on which the stock doesn't cover a need, or none if it always
+// does.
+spec fn is_first_short_day(found: Date?, stock: Int, needs: [Need], margin: Int) -> Bool {
+  day = found else return every need in needs { covers(stock, need, margin) }
+  (any need in needs { need.day == day and not covers(stock, need, margin) })
+    and every need in needs {
+      if need.day < day { covers(stock, need, margin) }
+    }
+}
+
 // `needs` has those of all the seasons, in any order.
 pub fn advise(on_hand: Size, needs: [Need], margin: Percent, length: StringLength) -> Advice {
   // With the order, no season runs out on any day, and the margin is still there.
@@ -109,8 +142,22 @@ pub fn advise(on_hand: Size, needs: [Need], margin: Percent, length: StringLengt
     any need in needs { need.day == day and need.bands > on_hand }
   }
 
-  // An order always comes with a day to have it by.
+  // An order always comes with a day to have it by, which is the first that eats into the margin.
   claim (result.strings > 0) == (result.runs_low_on is not none)
+  claim is_first_short_day(result.runs_low_on, on_hand, needs, margin)
+
+  // The warning never comes after the bands have run out.
+  claim if result.runs_out_on is some(out_on) {
+    result.runs_low_on is some(low_on) and not (out_on < low_on)
+  }
+
+  // What's needed is the most that any season takes.
+  claim every need in needs { need.bands <= result.needed }
+  claim if needs.is_empty() {
+    result.needed == 0
+  } else {
+    any need in needs { need.bands == result.needed }
+  }
 
   needed = needs.map(need => need.bands).max() else 0
   lacking = with_margin(needed, margin) - on_hand
@@ -125,5 +172,7 @@ pub fn advise(on_hand: Size, needs: [Need], margin: Percent, length: StringLengt
 fn with_margin(bands: Int, margin: Percent) -> Int { (bands * (100 + margin)).ceil_div(100) }
 
 fn first_short_day(on_hand: Size, needs: [Need], margin: Percent) -> Date? {
+  claim is_first_short_day(result, on_hand, needs, margin)
+
   needs.filter(need => with_margin(need.bands, margin) > on_hand).map(need => need.day).min()
 }

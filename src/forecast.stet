@@ -77,13 +77,25 @@ fn outlook(
   today: Date,
 ) -> Outlook {
   advice = demand.advise(on_hand, needs, question.margin_percent, question.string_length)
-  order = advice.runs_low_on.map(low_on => {
-    by = low_on.plus_days(-question.lead_days) else panic("it's within a year of today")
-    bands = advice.strings * question.string_length
-    Order { strings: advice.strings, bands, by, is_late: by < today }
-  })
-
+  order = order_for(advice, question, today)
   Outlook { size, on_hand, needed: advice.needed, runs_out_on: advice.runs_out_on, order }
+}
+
+fn order_for(advice: demand.Advice, question: Question, today: Date) -> Order? {
+  claim (result is none) == (advice.runs_low_on is none)
+
+  // Placed on the day that's shown, the bands come on the day that the stock runs low.
+  claim if result is some(order) and advice.runs_low_on is some(low_on) {
+    order.strings == advice.strings
+      and order.bands == advice.strings * question.string_length
+      and order.by.day_number() + question.lead_days == low_on.day_number()
+      and order.is_late == (order.by < today)
+  }
+
+  low_on = try advice.runs_low_on
+  by = low_on.plus_days(-question.lead_days) else panic("it's within a year of today")
+  bands = advice.strings * question.string_length
+  Order { strings: advice.strings, bands, by, is_late: by < today }
 }
 
 // February 29 becomes the 28th in a year that has none.
