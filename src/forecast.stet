@@ -7,6 +7,7 @@ import server/db { Tx }
 import server/http
 import server/verbs { Verbs }
 import ./access { Member }
+import ./calendar { Days, plus_years }
 import ./codes { BandSize, SpeciesCode }
 import ./demand { Catch, Need, Percent, Share, StringLength }
 import ./inputs
@@ -49,7 +50,7 @@ fn show(_: Member, edit tx: Tx, question: Question) -> Forecast {
   shares_of = load_shares(edit tx)
   var seasons = List<Season>(), needs = Map<BandSize, List<Need>>()
   for years_ago in 1..=question.years {
-    catches = load_catches(edit tx, today, question.through, years_ago)
+    catches = load_catches(edit tx, Days { first: today, last: question.through }, years_ago)
     birds = catches.sum(caught => caught.birds)
     if birds == 0 { continue }
     seasons.push(Season { year: today.year - years_ago, birds })
@@ -98,31 +99,23 @@ fn order_for(advice: demand.Advice, question: Question, today: Date) -> Order? {
   Order { strings: advice.strings, bands, by, is_late: by < today }
 }
 
-// February 29 becomes the 28th in a year that has none.
-fn plus_years(day: Date, years: Int) -> Date {
-  day.plus_months(12 * years) else panic("it's within decades of today")
-}
-
 // Returns the birds that were given a band in that year's season, moved to the coming one. A day
 // that's in both the entries and the past totals counts once, by the larger.
-fn load_catches(edit tx: Tx, from: Date, through: Date, years_ago: Int) -> List<Catch> {
-  // The extra day is for a February 29, which moves to the 28th.
-  (first, last) = (plus_years(from, -years_ago), plus_years(through, -years_ago))
+fn load_catches(edit tx: Tx, coming: Days, years_ago: Int) -> List<Catch> {
+  Days { first, last } = coming.earlier(years_ago)
   totals = tx.all<Catch>("""
     select day, species, max(birds) as birds from (
       select day, species, birds from {access.past_catches()}
-      where day between {first} and {last}::date + 1
+      where day between {first} and {last}
       union all
       select day, species, count(*) as birds from {access.entries()}
-      where day between {first} and {last}::date + 1
+      where day between {first} and {last}
         and kind in ('fitted', 'replaced') and standing <> 'struck' and species is not null
       group by day, species
     ) totals group by day, species
     """)
 
-  totals
-    .map(caught => Catch { ..caught, day: plus_years(caught.day, years_ago) })
-    .filter(caught => from <= caught.day <= through)
+  coming.replayed(totals, years_ago)
 }
 
 data Wearer is Row { code: SpeciesCode, sizes: List<BandSize> }
