@@ -1,5 +1,7 @@
 // Works out how many bands of each size a repeat of an earlier season would take, and what to
 // order.
+part proofs/demand
+
 import sql { Row }
 import time { Date }
 import ./codes { BandSize, SpeciesCode }
@@ -8,11 +10,12 @@ import ./codes { BandSize, SpeciesCode }
 
 // How many of a species' birds take this size, relative to its other sizes.
 pub data Share { size: BandSize, weight: Size }
+pub type Shares = Map<SpeciesCode, List<Share>>
 
 // The usual size starts this many birds ahead, so that a few odd ones don't decide the split.
 const head_start = 10
 
-pub spec fn whole_of(among: [Share]) -> Int { among.sum(share => share.weight) }
+spec fn whole_of(among: [Share]) -> Int { among.sum(share => share.weight) }
 
 // `sizes` has the usual one first, and `fitted` counts the bands that the species has been given.
 pub fn shares(sizes: [BandSize], fitted: Map<BandSize, u32>) -> List<Share> {
@@ -61,6 +64,8 @@ fn split(birds: Size, among: [Share]) -> List<Int> {
   bands
 }
 
+// ## From a season's catches to its needs
+
 // Birds from an earlier season, on the same day of the coming one.
 pub data Catch { day: Date, species: SpeciesCode, birds: Size }
 pub Catch is Row
@@ -68,30 +73,137 @@ pub Catch is Row
 // The bands of one size that a season has taken by the end of a day.
 pub data Need { day: Date, bands: Int }
 
-// Adds one season's needs to each size's. `shares_of` has to have every species that was caught.
-pub fn add_season(
-  edit needs: Map<BandSize, List<Need>>,
-  catches: [Catch],
-  shares_of: Map<SpeciesCode, List<Share>>,
-) {
-  var birds = Map<SpeciesCode, Size>(), bands = Map<BandSize, Int>()
-  var by_day = Map<BandSize, Map<Date, Int>>()
-  for caught in catches.sorted_by(each => each.day) {
-    // Splitting the running total keeps each day's rounding from adding up.
-    among = shares_of[caught.species]
+spec fn birds_by(day: Date, species: SpeciesCode, catches: [Catch]) -> Int {
+  catches.sum(caught => {
+    if caught.species == species and not (day < caught.day) { caught.birds } else { 0 }
+  })
+}
+
+spec fn bands_for(birds: Int, size: BandSize, among: [Share]) -> Int {
+  among.sum(share => if share.size == size { part_of(birds, share, among) } else { 0 })
+}
+
+// The bands of one size that a repeat of a season takes, from its start to the end of `day`.
+pub spec fn taken_by(day: Date, size: BandSize, catches: [Catch], shares_of: Shares) -> Int {
+  shares_of.entry_list().sum(each => bands_for(birds_by(day, each.key, catches), size, each.value))
+}
+
+// The bands of each size that a season has taken so far, and by each day on which that changed.
+type Totals { latest: Map<BandSize, Int> = Map(), by_day: Map<(BandSize, Date), Int> = Map() }
+
+spec fn Totals.so_far(self, size: BandSize) -> Int { @latest.get(size) else 0 }
+
+// Splitting a species' running total keeps each day's rounding from adding up.
+fn Totals.add(edit self, day: Date, among: [Share], birds_before: Size, birds_after: Size) {
+  claim every size: BandSize {
+    @so_far(size)
+      == (old self).so_far(size)
+        + bands_for(birds_after, size, among)
+        - bands_for(birds_before, size, among)
+  }
+
+  claim notes_changes(old self, self, day)
+
+  before = split(birds_before, among)
+  for at, after in split(birds_after, among) {
+    invariant every size: BandSize {
+      @so_far(size)
+        == (old self).so_far(size) + among[..at].filter(share => share.size == size).sum(share => {
+          part_of(birds_after, share, among) - part_of(birds_before, share, among)
+        })
+    }
+
+    invariant notes_changes(old self, self, day)
+
+    if after == before[at] { continue }
+    edit total = @latest.get_or_insert(among[at].size, 0)
+    total += after - before[at]
+    @by_day[(among[at].size, day)] = total
+  }
+}
+
+fn daily_totals(catches: [Catch], shares_of: Shares) -> Map<(BandSize, Date), Int> {
+  claim are_right(result, catches, shares_of)
+  claim are_complete(result, catches, shares_of)
+
+  in_order = catches.sorted_by(each => each.day)
+  var birds = Map<SpeciesCode, Size>(), totals = Totals {}
+  spec var now = Date { year: 0, month: 1, day: 1 }
+  proof nothing_taken(shares_of)
+  for at, caught in in_order {
+    invariant at == in_order.size or not (in_order[at].day < now)
+    invariant every species: SpeciesCode {
+      (birds.get(species) else 0) == birds_by(now, species, in_order[..at])
+    }
+
+    invariant is_up_to(now, totals, in_order[..at], shares_of)
+
+    spec before = totals
     edit so_far = birds.get_or_insert(caught.species, 0)
-    before = split(so_far, among)
+    totals.add(caught.day, shares_of[caught.species], so_far, so_far + caught.birds)
     so_far += caught.birds
-    for at, after in split(so_far, among) {
-      if after == before[at] { continue }
-      edit total = bands.get_or_insert(among[at].size, 0)
-      total += after - before[at]
-      by_day.get_or_insert(among[at].size, Map())[caught.day] = total
+    proof one_more_catch(now, before, totals, in_order[..at], caught, shares_of)
+    prove in_order[..at] + [caught] == in_order[..at + 1]
+    spec now = caught.day
+  }
+
+  proof order_is_ignored(in_order, catches, shares_of)
+  totals.by_day
+}
+
+spec fn has_need(needs: Map<BandSize, List<Need>>, size: BandSize, need: Need) -> Bool {
+  needs.get(size) is some(listed) and listed.has(need)
+}
+
+spec fn is_needed_by(
+  day: Date,
+  needs: Map<BandSize, List<Need>>,
+  size: BandSize,
+  bands: Int,
+) -> Bool {
+  bands == 0 or any need: Need {
+    has_need(needs, size, need) and need.bands == bands and not (day < need.day)
+  }
+}
+
+// Adds one season's needs to each size's. `shares_of` has to have every species that was caught.
+pub fn add_season(edit needs: Map<BandSize, List<Need>>, catches: [Catch], shares_of: Shares) {
+  // No earlier need is lost, and each new one is what the season has taken by its day.
+  claim every size: BandSize {
+    every need: Need {
+      if has_need(old needs, size, need) {
+        has_need(needs, size, need)
+      } else if has_need(needs, size, need) {
+        need.bands == taken_by(need.day, size, catches, shares_of)
+      }
     }
   }
 
-  for size, totals in by_day {
-    needs.get_or_insert(size, []).append(totals.map((day, total) => Need { day, bands: total }))
+  // Whatever the season has taken by any day is needed by that day.
+  claim every size: BandSize {
+    every day: Date {
+      is_needed_by(day, needs, size, taken_by(day, size, catches, shares_of))
+    }
+  }
+
+  totals = daily_totals(catches, shares_of)
+  for (size, day), bands in totals {
+    invariant every each: BandSize {
+      every need: Need {
+        has_need(needs, each, need)
+          == (has_need(old needs, each, need)
+            or (totals.get((each, need.day)) == some(need.bands)
+              and not _rest.has((each, need.day))))
+      }
+    }
+
+    needs.get_or_insert(size, []).push(Need { day, bands })
+  }
+
+  prove every size: BandSize {
+    every day: Date {
+      if totals.get((size, day)) is some(bands) { has_need(needs, size, Need { day, bands }) }
+    }
   }
 }
 
