@@ -167,7 +167,7 @@ spec fn is_needed_by(
 }
 
 // Adds one season's needs to each size's. `shares_of` has to have every species that was caught.
-pub fn add_season(edit needs: Map<BandSize, List<Need>>, catches: [Catch], shares_of: Shares) {
+fn add_season(edit needs: Map<BandSize, List<Need>>, catches: [Catch], shares_of: Shares) {
   // No earlier need is lost, and each new one is what the season has taken by its day.
   claim every size: BandSize {
     every need: Need {
@@ -234,7 +234,7 @@ spec fn is_first_short_day(found: Date?, stock: Int, needs: [Need], margin: Int)
 }
 
 // `needs` has those of all the seasons, in any order.
-pub fn advise(on_hand: Size, needs: [Need], margin: Percent, length: StringLength) -> Advice {
+fn advise(on_hand: Size, needs: [Need], margin: Percent, length: StringLength) -> Advice {
   // With the order, no season runs out on any day, and the margin is still there.
   claim every need in needs { on_hand + result.strings * length >= need.bands }
   claim every need in needs { covers(on_hand + result.strings * length, need, margin) }
@@ -287,4 +287,116 @@ fn first_short_day(on_hand: Size, needs: [Need], margin: Percent) -> Date? {
   claim is_first_short_day(result, on_hand, needs, margin)
 
   needs.filter(need => with_margin(need.bands, margin) > on_hand).map(need => need.day).min()
+}
+
+// ## From all the seasons' catches to an order
+
+// What repeats of some seasons would need. Their catches aren't kept, except for the proof.
+pub type Demand {
+  pub readonly shares_of: Shares,
+  pub readonly seasons: ProofOnly<List<List<Catch>>>,
+  needs: Map<BandSize, List<Need>>,
+}
+  // Each need comes from a season.
+  claim every size: BandSize {
+    every need: Need {
+      if has_need(@needs, size, need) {
+        any season in @seasons { need.bands == taken_by(need.day, size, season, @shares_of) }
+      }
+    }
+  }
+
+  // No day of any season is missed.
+  claim every season in @seasons {
+    every size: BandSize {
+      every day: Date {
+        is_needed_by(day, @needs, size, taken_by(day, size, season, @shares_of))
+      }
+    }
+  }
+
+pub fn Demand.new(take shares_of: Shares) -> Demand {
+  claim result.seasons.is_empty() and identical(result.shares_of, old shares_of)
+
+  Demand { shares_of, seasons: proof_only([]), needs: Map() }
+}
+
+pub fn Demand.add(edit self, catches: List<Catch>) {
+  claim @seasons == old @seasons + [catches] and identical(@shares_of, old @shares_of)
+
+  add_season(edit @needs, catches, @shares_of)
+  @seasons = proof_only(@seasons + [catches])
+}
+
+// Says that by the end of `day`, some season has left less of the stock than the margin.
+pub spec fn Demand.is_short_on(self, day: Date, size: BandSize, stock: Int, margin: Int) -> Bool {
+  any season in @seasons {
+    stock * 100 < taken_by(day, size, season, @shares_of) * (100 + margin)
+  }
+}
+
+pub spec fn Demand.is_met_by(self, size: BandSize, stock: Int, margin: Int) -> Bool {
+  every day: Date { not @is_short_on(day, size, stock, margin) }
+}
+
+// `found` is none if the stock never falls short.
+pub spec fn Demand.is_first_short_on(
+  self,
+  found: Date?,
+  size: BandSize,
+  stock: Int,
+  margin: Int,
+) -> Bool {
+  first = found else return @is_met_by(size, stock, margin)
+  @is_short_on(first, size, stock, margin) and every day: Date {
+    if day < first { not @is_short_on(day, size, stock, margin) }
+  }
+}
+
+// Says that it takes this many strings to meet the demand, and that one fewer wouldn't do.
+pub spec fn Demand.calls_for(
+  self,
+  strings: Int,
+  length: Int,
+  size: BandSize,
+  stock: Int,
+  margin: Int,
+) -> Bool {
+  @is_met_by(size, stock + strings * length, margin)
+    and (strings == 0
+      or (strings > 0 and not @is_met_by(size, stock + (strings - 1) * length, margin)))
+}
+
+// Says that the busiest season takes exactly this many bands.
+pub spec fn Demand.peaks_at(self, size: BandSize, bands: Int) -> Bool {
+  @is_met_by(size, bands, 0) and (bands == 0 or not @is_met_by(size, bands - 1, 0))
+}
+
+pub fn Demand.advice(
+  self,
+  size: BandSize,
+  on_hand: Size,
+  margin: Percent,
+  length: StringLength,
+) -> Advice {
+  claim @calls_for(result.strings, length, size, on_hand, margin)
+  claim @peaks_at(size, result.needed)
+  claim @is_first_short_on(result.runs_out_on, size, on_hand, 0)
+  claim @is_first_short_on(result.runs_low_on, size, on_hand, margin)
+  claim (result.strings > 0) == (result.runs_low_on is not none)
+
+  needs = @needs.get(size) else []
+  prove every need: Need { needs.has(need) == has_need(@needs, size, need) }
+  prove every need in needs { has_need(@needs, size, need) }
+  advice = advise(on_hand, needs, margin, length)
+  proof needs_stand_for_seasons(self, size, needs, on_hand, 0)
+  proof needs_stand_for_seasons(self, size, needs, on_hand, margin)
+  proof needs_stand_for_seasons(self, size, needs, advice.needed, 0)
+  advice
+}
+
+pub fn Demand.sizes(self) -> List<BandSize> {
+  claim every size: BandSize { result.has(size) or @is_met_by(size, 0, 0) }
+
+  @needs.keys()
 }

@@ -9,7 +9,7 @@ import server/verbs { Verbs }
 import ./access { Member }
 import ./calendar { Days, plus_years }
 import ./codes { BandSize, SpeciesCode }
-import ./demand { Catch, Need, Percent, Share, StringLength }
+import ./demand { Advice, Catch, Demand, Percent, Shares, StringLength, taken_by }
 import ./inputs
 import ./skips
 
@@ -47,14 +47,13 @@ fn show(_: Member, edit tx: Tx, question: Question) -> Forecast {
     fail inputs.invalid("through", "must be from today to less than a year ahead")
   }
 
-  shares_of = load_shares(edit tx)
-  var seasons = List<Season>(), needs = Map<BandSize, List<Need>>()
+  var seasons = List<Season>(), needs = Demand(load_shares(edit tx))
   for years_ago in 1..=question.years {
     catches = load_catches(edit tx, Days { first: today, last: question.through }, years_ago)
     birds = catches.sum(caught => caught.birds)
     if birds == 0 { continue }
     seasons.push(Season { year: today.year - years_ago, birds })
-    demand.add_season(edit needs, catches, shares_of)
+    needs.add(catches)
   }
 
   // An empty forecast would read as "nothing to order".
@@ -62,27 +61,70 @@ fn show(_: Member, edit tx: Tx, question: Question) -> Forecast {
     fail error.conflict("No earlier year has catches on those days.", code: "no_earlier_seasons")
   }
 
-  stock = load_on_hand(edit tx)
-  sizes = Set.of(stock.keys() + needs.keys()).keys().sorted().map(size => {
-    outlook(size, stock.get(size) else 0, needs.get(size) else [], question, today)
-  })
-
+  sizes = outlooks(load_on_hand(edit tx), needs, question, today)
   Forecast { from: today, through: question.through, seasons, sizes }
+}
+
+fn outlooks(
+  stock: Map<BandSize, Size>,
+  needs: Demand,
+  question: Question,
+  today: Date,
+) -> List<Outlook> {
+  // If I order what this says, I have enough of every size on every day of every season.
+  claim every size: BandSize {
+    every season in needs.seasons {
+      every day: Date {
+        lacking = taken_by(day, size, season, needs.shares_of) - (stock.get(size) else 0)
+        lacking <= 0 or any listed in result {
+          listed.size == size and listed.order is some(order) and order.bands >= lacking
+        }
+      }
+    }
+  }
+
+  claim every listed in result {
+    listed.on_hand == (stock.get(listed.size) else 0) and is_right(listed, needs, question, today)
+  }
+
+  Set.of(stock.keys() + needs.sizes()).keys().sorted().map(size => {
+    outlook(size, stock.get(size) else 0, needs, question, today)
+  })
+}
+
+spec fn is_right(found: Outlook, needs: Demand, question: Question, today: Date) -> Bool {
+  (size, on_hand, margin) = (found.size, found.on_hand, question.margin_percent)
+  needs.peaks_at(size, found.needed)
+    and needs.is_first_short_on(found.runs_out_on, size, on_hand, 0)
+    and match found.order {
+      none => needs.is_met_by(size, on_hand, margin)
+      some(order) => order.strings > 0
+        and needs.calls_for(order.strings, question.string_length, size, on_hand, margin)
+        and order.bands == order.strings * question.string_length
+        and order.is_late == (order.by < today)
+        and any low_on: Date {
+          needs.is_first_short_on(low_on, size, on_hand, margin)
+            and time.epoch_day(order.by) + question.lead_days == time.epoch_day(low_on)
+        }
+    }
 }
 
 fn outlook(
   size: BandSize,
   on_hand: Size,
-  needs: [Need],
+  needs: Demand,
   question: Question,
   today: Date,
 ) -> Outlook {
-  advice = demand.advise(on_hand, needs, question.margin_percent, question.string_length)
+  claim result.size == size and result.on_hand == on_hand
+  claim is_right(result, needs, question, today)
+
+  advice = needs.advice(size, on_hand, question.margin_percent, question.string_length)
   order = order_for(advice, question, today)
   Outlook { size, on_hand, needed: advice.needed, runs_out_on: advice.runs_out_on, order }
 }
 
-fn order_for(advice: demand.Advice, question: Question, today: Date) -> Order? {
+fn order_for(advice: Advice, question: Question, today: Date) -> Order? {
   claim (result is none) == (advice.runs_low_on is none)
 
   // Placed on the day that's shown, the bands come on the day that the stock runs low.
@@ -121,7 +163,7 @@ fn load_catches(edit tx: Tx, coming: Days, years_ago: Int) -> List<Catch> {
 data Wearer is Row { code: SpeciesCode, sizes: List<BandSize> }
 data Fittings is Row { species: SpeciesCode, size: BandSize, count: u32 }
 
-fn load_shares(edit tx: Tx) -> Map<SpeciesCode, List<Share>> {
+fn load_shares(edit tx: Tx) -> Shares {
   fittings = tx.all<Fittings>("""
     select entry.species, band_string.size, count(*) as count
     from {access.entries()}

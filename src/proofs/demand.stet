@@ -1,4 +1,5 @@
-// Why the running totals in `daily_totals` equal `taken_by`, which works each day out afresh.
+// Why the running totals in `daily_totals` equal `taken_by`, which works each day out afresh, and
+// why advice on the needs is advice on the seasons.
 part of demand
 
 // Each total that changed is noted under `day`, and no other day is touched.
@@ -120,5 +121,32 @@ proof fn one_more_catch(
   } by {
     taken_with(caught, day, size, done, shares_of)
     level_after(now, day, size, done, shares_of)
+  }
+}
+
+proof fn none_comes_back(day: Date, size: BandSize, catches: [Catch], shares_of: Shares) {
+  about taken_by(day, size, catches, shares_of)
+  claim taken_by(day, size, catches, shares_of) >= 0
+}
+
+proof fn needs_stand_for_seasons(
+  all: Demand,
+  size: BandSize,
+  needs: [Need],
+  stock: Int,
+  margin: Int,
+) {
+  require stock >= 0, margin >= 0
+  require every need: Need { needs.has(need) == has_need(all.needs, size, need) }
+
+  claim every need in needs { need.bands >= 0 }
+  claim every need in needs {
+    covers(stock, need, margin) or all.is_short_on(need.day, size, stock, margin)
+  }
+
+  claim every day: Date {
+    if all.is_short_on(day, size, stock, margin) {
+      any need in needs { not (day < need.day) and not covers(stock, need, margin) }
+    }
   }
 }
