@@ -41,7 +41,7 @@ The spec is silent on these. Each has the answer that the program gives today.
 - A resolution's strikes happen first, and then its entries are judged in the order given. So list a
   fitting before its recaptures. A struck entry can't be brought back.
 - If a fitting is struck or changed, the recaptures and replacements that no longer agree with it
-  are held again.
+  are held again. So are replacements that are left in a ring, with no first fitting.
 - Changing a species' sizes doesn't reopen entries that already count.
 - A number is skipped if a later one on its string has a counted use, and no counted or held entry
   uses it. It stops being listed once one does, with no decision from the leader.

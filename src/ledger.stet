@@ -321,6 +321,11 @@ pub fn unfounded(band: Band) -> List<(Entry, List<Problem>)> {
   })
 }
 
+// Returns the counted entry that put this band on a bird.
+pub fn Band.fitting(self) -> Entry? {
+  @entries.first_where(entry => entry.standing is :counted and fits(entry.report, self))
+}
+
 pub fn Band.without(self, entry: Entry) -> Band {
   Band { ..self, entries: @entries.filter(other => other.id != entry.id) }
 }

@@ -141,7 +141,7 @@ fn correct(edit tx: Tx, leader: Leader, entry: Entry, decision: Decision) -> Int
 fn hold_unfounded(edit tx: Tx, leader: Leader, take freed: List<BandNumber>) -> List<Int> {
   var held = List<Int>()
   while freed.pop() is some(number) {
-    for (entry, problems) in ledger.unfounded(records.load_bands(edit tx, [number])[number]) {
+    for (entry, problems) in find_unfounded(edit tx, number) {
       tx.must_change("""
         update {access.entries_to_settle(leader)}
         set standing = 'held', problems = {problems}::text[] where id = {entry.id}
@@ -152,4 +152,27 @@ fn hold_unfounded(edit tx: Tx, leader: Leader, take freed: List<BandNumber>) -> 
   }
 
   held
+}
+
+// Replacements on one day can form a ring, in which each takes off the band that the last put on.
+// They all agree, but nothing says how the bird got its first band.
+fn find_unfounded(edit tx: Tx, number: BandNumber) -> List<(Entry, List<Problem>)> {
+  band = records.load_bands(edit tx, [number])[number]
+  if band.fitting() is some(fitting) and closes_ring(edit tx, fitting.report) {
+    return [(fitting, [:not_on_a_bird])]
+  }
+
+  ledger.unfounded(band)
+}
+
+// Follows a bird's bands back. Each is replaced only once, so the trail can't loop without coming
+// back to its start.
+fn closes_ring(edit tx: Tx, fitting: Report) -> Bool {
+  var earlier = fitting.old_band
+  while earlier is some(number) {
+    if number == fitting.band { return true }
+    earlier = records.load_bands(edit tx, [number])[number].fitting()?.report.old_band
+  }
+
+  false
 }

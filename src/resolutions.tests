@@ -74,6 +74,23 @@ test "entries that rested on a struck fitting are held again, down a line of rep
   })
 }
 
+test "replacements can't vouch for each other in a ring, even on one day" {
+  with_station(ann => {
+    last_day = each(12, 13)
+    _ = fit(ann, "101", 12)
+    _ = enter(ann, replacement("101", "102", 12))
+    _ = enter(ann, replacement("102", "103", 12))
+    _ = enter(ann, report(:recaptured, "101", 12))
+    _ = enter(ann, replacement("103", "101", last_day))
+    expect standings() == "counted counted counted counted held"
+
+    // Without the fitting, nothing says how the bird got its first band.
+    expect decide([striking(1), accepting(5)]).status() == 200
+    expect standings() == "struck held held held held"
+    expect ann.get("/stock").int_at("sizes.1.replaced") == 0
+  })
+}
+
 test "when two leaders give one band to two entries at once, one is refused" {
   with_station(ann => {
     for band in ["998", "999"] { _ = fit(ann, band) }
