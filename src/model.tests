@@ -1,159 +1,277 @@
 // Sends the server a random muddle of entries, handovers and decisions about a few bands. After
-// each, it checks NOTES.md's rules against a plain reading of the entries, which shares no code
-// with the server.
+// each, it checks NOTES.md's rules, and compares the server with the station in plain.tests.
 import json { Json }
 import keys
 import random { Rng }
 import server/scenarios { TestClient }
+import ./plain { BandString, Line, Species, Station, Stay }
 import ./scenes { accepting, correcting, decide, striking }
 
 with scenarios
 with Keys, keys.KeyChecks = scenes.station_keys()
 
-const received: List<Text> = ["101", "102", "103", "104", "105", "106"]
-const written: List<Text> = received + ["108"]
-
-data Line is Json {
-  id: Int,
-  standing: Text,
-  kind: Text,
-  day: Text,
-  kit_id: Int,
-  band: Text,
-  old_band: Text?,
+fn items<T: Json + Owned>(client: TestClient, path: Str) -> List<T> {
+  var reply = client.get(path), found = List<T>()
+  loop {
+    found.append(json.decode<List<T>>(reply.json_at("items")))
+    if not reply.body.contains(`"next":"`) { return found }
+    reply = client.get("{path}?after={reply.text_at("next")}")
+  }
 }
 
-data Stay is Json { id: Int, kit_id: Int, out_on: Text, back_on: Text? }
-data Hint is Json { entry_id: Int, band: Text }
-data Finding is Json { entry: Line?, suggestions: List<Hint> }
+fn read_station(client: TestClient) -> Station {
+  Station {
+    species: items<Species>(client, "/species"),
+    strings: items<BandString>(client, "/strings"),
+    stays: items<Stay>(client, "/checkouts"),
+    lines: items<Line>(client, "/entries"),
+  }
+}
 
-fn items<T: Json + Owned>(client: TestClient, path: Str) -> List<T> {
-  reply = client.get(path)
-  expect not reply.body.contains(`"next":"`)
-  json.decode<List<T>>(reply.json_at("items"))
+// ## Steps
+
+// The last two are never received.
+const written: List<Text> = [
+  "101", "102", "103", "104", "105", "106", "107", "108", "201", "202", "203", "701", "702",
+]
+
+fn set_up() {
+  scenes.set_species("SOSP", ["1"])
+  scenes.set_species("YEWA", ["0", "1"])
+  for name in ["Dune", "Marsh"] { _ = scenes.add_kit(name) }
+  for (size, first, count, kit) in [("1", "101", 6, 1), ("0", "201", 3, 1), ("1", "107", 2, 2)] {
+    _ = scenes.lend(scenes.add_string(size, first, count), kit, "2026-09-10")
+  }
 }
 
 fn pick(edit rng: Rng, choices: [Text]) -> Text { choices[rng.below(choices.size)] }
 fn pick_day(edit rng: Rng) -> Text { "2026-09-1{rng.below(4)}" }
 
-fn record(edit rng: Rng, bander: TestClient) {
-  kind = pick(edit rng, ["fitted", "fitted", "recaptured", "replaced", "lost", "destroyed"])
-  var body = json.object().put("kind", kind).put("day", pick_day(edit rng))
-  body = body.put("kit_id", if rng.below(4) == 0 { 2 } else { 1 })
-  body = body.put("band", pick(edit rng, written))
-  if kind == "replaced" { body = body.put("old_band", pick(edit rng, written)) }
-  if kind != "lost" and kind != "destroyed" { body = body.put("species", "SOSP") }
-
-  before = bander.get("/stock").body
-  expect bander.post("/entries", body.finish()).status() == 201
-  if kind == "recaptured" { expect bander.get("/stock").body == before }
+fn pick_kind(edit rng: Rng) -> Text {
+  if rng.chance(0.15) { return pick(edit rng, ["lost", "destroyed"]) }
+  pick(edit rng, ["fitted", "recaptured", "replaced"])
 }
 
-fn hand_over(edit rng: Rng, bander: TestClient) {
-  open = items<Stay>(bander, "/checkouts").first_where(stay => stay.back_on is none)
+fn any_line(edit rng: Rng, kind: Text) -> Line {
+  var line = Line {
+    kind,
+    day: pick_day(edit rng),
+    kit_id: rng.between(1, 2),
+    band: pick(edit rng, written),
+  }
+
+  if kind == "replaced" { line.old_band = pick(edit rng, written) }
+  if kind is not "lost" | "destroyed" { line.species = pick(edit rng, ["SOSP", "YEWA"]) }
+  if kind != "recaptured" and rng.chance(0.3) { line.size = pick(edit rng, ["0", "1"]) }
+  line.is_foreign = line.worn() is not none and rng.chance(0.2)
+  line
+}
+
+// Draws one field again.
+fn miscopied(edit rng: Rng, line: Line) -> Line {
+  other = any_line(edit rng, line.kind)
+  match rng.below(7) {
+    0 => Line { ..line, day: other.day }
+    1 => Line { ..line, kit_id: other.kit_id }
+    2 => Line { ..line, band: other.band }
+    3 => Line { ..line, old_band: other.old_band }
+    4 => Line { ..line, species: other.species }
+    5 => Line { ..line, size: other.size }
+    else => Line { ..line, is_foreign: other.is_foreign }
+  }
+}
+
+// Chance alone would seldom give a bird a history, so most lines are sound, or one slip from it.
+fn draw_line(edit rng: Rng, station: Station) -> Line {
+  kind = pick_kind(edit rng)
+  var line = any_line(edit rng, kind)
+  if rng.chance(0.25) { return line }
+  for _ in 0..200 {
+    if station.problems(line).is_empty() { break }
+    line = any_line(edit rng, kind)
+  }
+
+  if rng.chance(0.5) { miscopied(edit rng, line) } else { line }
+}
+
+// Returns each field that a bander writes, as a member of a JSON object.
+fn members(line: Line) -> List<Text> {
+  [
+    `"kind":` + json.encode(line.kind),
+    `"day":` + json.encode(line.day),
+    `"kit_id":` + json.encode(line.kit_id),
+    `"band":` + json.encode(line.band),
+    `"old_band":` + json.encode(line.old_band),
+    `"species":` + json.encode(line.species),
+    `"size":` + json.encode(line.size),
+    `"is_foreign":` + json.encode(line.is_foreign),
+  ]
+}
+
+fn record(edit rng: Rng, edit station: Station, bander: TestClient) {
+  line = draw_line(edit rng, station)
+  problems = station.problems(line)
+  standing: Text = if problems.is_empty() { "counted" } else { "held" }
+
+  before = bander.get("/stock").body
+  reply = bander.post("/entries", `{` + members(line).join(",") + `}`)
+  expect reply.status() == 201 and scenes.outcome(reply) == ([standing] + problems).join(" ")
+  if line.kind == "recaptured" { expect bander.get("/stock").body == before }
+  station.lines.push(Line { ..line, id: reply.int_at("id"), standing })
+}
+
+fn hand_over(edit rng: Rng, edit station: Station, bander: TestClient) {
+  string_id = rng.between(1, 3)
+  open = station.stays.first_where(stay => stay.string_id == string_id and stay.back_on is none)
   reply = if open is some(stay) {
     scenes.give_back(stay.id, pick_day(edit rng))
   } else {
-    scenes.lend(1, 1 + rng.below(2), pick_day(edit rng))
+    scenes.lend(string_id, 1 + rng.below(2), pick_day(edit rng))
   }
 
   expect reply.status() is 200 | 201 | 400 | 409
+  station.stays = items<Stay>(bander, "/checkouts")
 }
 
-// Returns the entry that was decided, unless the decision was refused.
-fn settle(edit rng: Rng, lines: [Line]) -> Int? {
-  id = (try rng.choice(lines)).id
+fn settle(edit rng: Rng, edit station: Station) {
+  id = (rng.choice(station.lines) else return).id
   decision = pick(edit rng, [accepting(id), striking(id), correcting(id, pick(edit rng, written))])
   status = decide([decision]).status()
   expect status is 200 | 409
-  if status == 200 { id } else { none }
+  if status == 409 { return }
+
+  before = replace(edit station.lines, items<Line>(scenes.leader(), "/entries"))
+  for at, line in before {
+    expect station.lines[at] == Line { ..line, standing: station.lines[at].standing }
+    if line.standing == "held" and line.id != id { expect station.lines[at].standing == "held" }
+  }
 }
 
-fn was_in_kit(stays: [Stay], line: Line) -> Bool {
-  stays.any(stay => {
-    stay.kit_id == line.kit_id and stay.out_on <= line.day <= (stay.back_on else "9999")
-  })
-}
+// ## Checks
 
-fn check_statuses(client: TestClient, counted: [Line], stays: [Stay]) {
-  var statuses = List<Text>()
-  for band in received {
-    uses = counted.filter(line => line.band == band and line.kind != "recaptured")
-    removals = counted.filter(line => line.old_band == band)
-    expect uses.size <= 1 and removals.size <= 1
-    expected: Text = match uses {
-      [] => if stays.any(stay => stay.back_on is none) { "in_kit" } else { "in_store" }
-      [use] if use.kind == "lost" or use.kind == "destroyed" => use.kind
-      else => if removals.is_empty() { "fitted" } else { "replaced" }
+data BandView is Json { size: Text, status: Text, kit_id: Int?, is_disputed: Bool }
+
+fn check_statuses(client: TestClient, station: Station) {
+  var views = List<BandView>()
+  for string in station.strings {
+    for band in string.bands() {
+      status = station.status(band)
+      expected = BandView {
+        size: string.size,
+        status,
+        kit_id: if status == "in_kit" { station.kit_with(band) } else { none },
+        is_disputed: station.lines.any(line => {
+          line.standing == "held" and (line.band == band or line.old_band == band)
+        }),
+      }
+
+      expect json.decode<BandView>(client.get("/bands/{band}").body) == expected
+      views.push(expected)
     }
-
-    expect client.get("/bands/{band}").text_at("status") == expected
-    statuses.push(expected)
   }
 
   stock = client.get("/stock")
-  for status in ["in_store", "in_kit", "fitted", "replaced", "lost", "destroyed"] {
-    expect stock.int_at("sizes.0.{status}") == statuses.count(each => each == status)
+  for at, size in ["0", "1"] {
+    sized = views.filter(view => view.size == size)
+    expect stock.text_at("sizes.{at}.size") == size
+      and stock.int_at("sizes.{at}.received") == sized.size
+    for status in ["in_store", "in_kit", "fitted", "replaced", "lost", "destroyed"] {
+      expect stock.int_at("sizes.{at}.{status}") == sized.count(view => view.status == status)
+    }
   }
 }
 
-// The counted entries have to tell a story that could have happened.
-fn check_story(counted: [Line], stays: [Stay]) {
+// The counted entries have to tell a story that could have happened. This doesn't ask
+// `Station.problems`, so it would notice a mistake in the rules themselves.
+fn check_story(station: Station) {
+  counted = station.counted()
+  for band in written {
+    expect counted.count(line => line.uses(band)) <= 1
+    expect counted.count(line => line.old_band == band) <= 1
+    wearers = counted.filter(line => line.puts_on(band) or line.worn() == band)
+    expect wearers.all(line => line.species == wearers[0].species)
+  }
+
   for line in counted {
-    if line.kind != "recaptured" { expect received.has(line.band) and was_in_kit(stays, line) }
-    worn =
-      (if line.kind == "recaptured" { some(copy line.band) } else { line.old_band }) else continue
-    expect counted.any(other => {
-      other.band == worn and ["fitted", "replaced"].has(other.kind) and other.day <= line.day
-    })
+    if line.kind != "recaptured" { expect station.was_in_kit(line.band, line.kit_id, line.day) }
+    worn = line.worn() else continue
+    if station.string_of(worn) is none {
+      expect line.is_foreign
+    } else {
+      expect counted.any(other => other.puts_on(worn) and other.day <= line.day)
+    }
 
     expect not counted.any(other => other.old_band == worn and other.day < line.day)
   }
 }
 
-fn check_findings(client: TestClient, lines: [Line], stays: [Stay]) {
-  conflicts = items<Finding>(client, "/conflicts")
-  expect conflicts.filter_map(found => found.entry) == lines.filter(line => line.standing == "held")
-  for found in conflicts + items<Finding>(client, "/skips") {
-    for hint in found.suggestions {
-      expect received.has(hint.band)
-      expect lines.any(line => line.id == hint.entry_id and was_in_kit(stays, line))
-      expect not lines.any(line => {
-        line.band == hint.band and line.kind != "recaptured" and line.standing != "struck"
-      })
+data Hint is Json { entry_id: Int, band: Text }
+data Conflict is Json { entry: Line, problems_now: List<Text>, suggestions: List<Hint> }
+data Skip is Json { suggestions: List<Hint> }
+
+fn could_have_meant(station: Station, line: Line, band: Text) -> Bool {
+  size = (station.string_of(band) else return false).size
+  station.was_in_kit(band, line.kit_id, line.day)
+    and not station.is_spoken_for(band)
+    and if line.size is none { station.can_wear(line.species, size) } else { line.size == size }
+}
+
+fn check_hints(station: Station, hints: [Hint]) {
+  for hint in hints {
+    expect station.lines.any(line => {
+      line.id == hint.entry_id
+        and line.standing != "struck"
+        and could_have_meant(station, line, hint.band)
+    })
+  }
+}
+
+fn check_conflicts(client: TestClient, station: Station) {
+  conflicts = items<Conflict>(client, "/conflicts")
+  expect conflicts.map(found => found.entry)
+    == station.lines.filter(line => line.standing == "held")
+  for found in conflicts {
+    held = found.entry
+    expect found.problems_now == station.problems(held)
+    check_hints(station, found.suggestions)
+
+    // If the number can't be right, no band that fits and is one digit from it is left out.
+    if not found.problems_now.any(problem => problem is "not_received" | "already_used") {
+      continue
+    }
+
+    for band in written {
+      is_near = [0, 1, 2].count(at => band[at] != held.band[at]) == 1
+      if is_near and could_have_meant(station, held, band) {
+        expect found.suggestions.has(Hint { entry_id: held.id, band })
+      }
     }
   }
+}
+
+fn check_skips(client: TestClient, station: Station) {
+  for skip in items<Skip>(client, "/skips") { check_hints(station, skip.suggestions) }
 }
 
 test "the rules hold through any muddle" (seed: u64) {
   set_time_limit(120s)
   scenes.with_server(() => {
-    scenes.set_species("SOSP", ["1"])
-    for name in ["Dune", "Marsh"] { _ = scenes.add_kit(name) }
-    _ = scenes.lend(scenes.add_string("1", "101", received.size), 1, "2026-09-10")
+    set_up()
     ann = scenes.add_bander("ann")
-
-    var rng = random.new(seed), lines = List<Line>()
+    var rng = random.new(seed), station = read_station(ann)
     for _ in 0..20 {
-      var decided: Int? = none
       match rng.below(10) {
-        0 => hand_over(edit rng, ann)
-        1..=3 => decided = settle(edit rng, lines)
-        else => record(edit rng, ann)
+        0 => hand_over(edit rng, edit station, ann)
+        1..=3 => settle(edit rng, edit station)
+        else => record(edit rng, edit station, ann)
       }
 
       // No entry is lost or rewritten, and only a decision about it lets one stop being held.
-      before = replace(edit lines, items<Line>(ann, "/entries"))
-      for at, line in before {
-        expect lines[at] == Line { ..line, standing: lines[at].standing }
-        if line.standing == "held" and decided != line.id { expect lines[at].standing == "held" }
-      }
-
-      stays = items<Stay>(ann, "/checkouts")
-      counted = lines.filter(line => line.standing == "counted")
-      check_statuses(ann, counted, stays)
-      check_story(counted, stays)
-      check_findings(ann, lines, stays)
+      expect read_station(ann) == station
+      check_story(station)
+      check_statuses(ann, station)
+      check_conflicts(ann, station)
+      check_skips(ann, station)
     }
   })
 }

@@ -1,0 +1,122 @@
+// A station as plain lists, with README.md's and NOTES.md's rules written the slow way. It shares
+// no code with the server.
+import json { Json }
+
+pub data Line {
+  id: Int = 0,
+  standing: Text = "counted",
+  kind: Text,
+  day: Text,
+  kit_id: Int,
+  band: Text,
+  old_band: Text? = none,
+  species: Text? = none,
+  size: Text? = none,
+  is_foreign: Bool = false,
+}
+
+pub data BandString { id: Int, size: Text, first: Text, count: Int, received_on: Text }
+pub data Stay { id: Int, string_id: Int, kit_id: Int, out_on: Text, back_on: Text? }
+pub data Species { code: Text, sizes: List<Text> }
+pub Line is Json
+pub BandString is Json
+pub Stay is Json
+pub Species is Json
+
+pub data Station {
+  species: List<Species>,
+  strings: List<BandString>,
+  stays: List<Stay>,
+  lines: List<Line>,
+}
+
+// ## Bands
+
+pub fn Line.uses(self, band: Str) -> Bool { @kind != "recaptured" and @band == band }
+pub fn Line.puts_on(self, band: Str) -> Bool { @kind is "fitted" | "replaced" and @band == band }
+
+pub fn Line.worn(self) -> Text? {
+  if @kind == "recaptured" { @band } else { @old_band }
+}
+
+pub fn BandString.bands(self) -> List<Text> {
+  List.filled_by(@count, at => "{(@first.to_int() else panic("a bad number")) + at}")
+}
+
+pub fn Station.counted(self) -> List<Line> { @lines.filter(line => line.standing == "counted") }
+
+pub fn Station.string_of(self, band: Text) -> BandString? {
+  @strings.first_where(string => string.bands().has(band))
+}
+
+pub fn Station.was_in_kit(self, band: Text, kit_id: Int, day: Text) -> Bool {
+  @stays.any(stay => {
+    stay.string_id == @string_of(band)?.id
+      and stay.kit_id == kit_id
+      and stay.out_on <= day <= (stay.back_on else "9999")
+  })
+}
+
+pub fn Station.kit_with(self, band: Text) -> Int? {
+  @stays.first_where(
+    stay => stay.string_id == @string_of(band)?.id and stay.back_on is none
+  )?.kit_id
+}
+
+// Returns whether a counted or a held entry says that the band was used.
+pub fn Station.is_spoken_for(self, band: Str) -> Bool {
+  @lines.any(line => line.uses(band) and line.standing != "struck")
+}
+
+pub fn Station.can_wear(self, code: Text?, size: Text) -> Bool {
+  code is none or @species.any(each => each.code == code and each.sizes.has(size))
+}
+
+pub fn Station.status(self, band: Text) -> Text {
+  counted = @counted()
+  use = counted.first_where(line => line.uses(band))
+    else return if @kit_with(band) is none { "in_store" } else { "in_kit" }
+
+  if use.kind is "lost" | "destroyed" { return use.kind }
+  if counted.any(line => line.old_band == band) { "replaced" } else { "fitted" }
+}
+
+// ## Entries
+
+fn those_found(checks: [(Str, Bool)]) -> List<Text> {
+  checks.filter(((_, is_found)) => is_found).map(((name, _)) => copy name)
+}
+
+fn Station.problems_using(self, line: Line) -> List<Text> {
+  if line.kind == "recaptured" { return [] }
+  string = @string_of(line.band) else return ["not_received"]
+  those_found([
+    ("already_used", @counted().any(other => other.uses(line.band))),
+    ("not_in_kit", not @was_in_kit(line.band, line.kit_id, line.day)),
+    ("other_size", (line.size else string.size) != string.size),
+    ("unusual_size", not @can_wear(line.species, string.size)),
+  ])
+}
+
+fn Station.problems_wearing(self, line: Line) -> List<Text> {
+  worn = line.worn() else return []
+  others = @counted().filter(other => other.id != line.id)
+  sightings = others.filter(other => other.worn() == worn)
+  fittings = others.filter(other => other.puts_on(worn) and other.day <= line.day)
+  is_ours = @string_of(worn) is not none
+  if is_ours and fittings.is_empty() { return ["not_on_a_bird"] }
+  if not is_ours and not line.is_foreign { return ["worn_not_received"] }
+
+  witnesses = if is_ours { fittings } else { sightings }
+  (removals, is_removal) =
+    (sightings.filter(other => other.kind == "replaced"), line.kind == "replaced")
+  those_found([
+    ("other_species", witnesses.any(other => other.species != line.species)),
+    ("already_replaced", removals.any(other => is_removal or other.day < line.day)),
+    ("seen_later", is_removal and sightings.any(other => other.day > line.day)),
+  ])
+}
+
+pub fn Station.problems(self, line: Line) -> List<Text> {
+  @problems_using(line) + @problems_wearing(line)
+}
