@@ -1,10 +1,11 @@
 // Sends the server a random muddle of entries, handovers and decisions about a few bands. After
 // each, it checks NOTES.md's rules, and compares the server with the station in plain.tests.
+import format { Flat }
 import json { Json }
 import keys
 import random { Rng }
 import server/scenarios { TestClient }
-import ./plain { BandString, Line, Species, Station, Stay }
+import ./plain { BandString, Line, Run, Species, Station, Stay }
 import ./scenes { accepting, correcting, decide, striking }
 
 with scenarios
@@ -207,7 +208,7 @@ fn check_story(station: Station) {
 
 data Hint is Json { entry_id: Int, band: Text }
 data Conflict is Json { entry: Line, problems_now: List<Text>, suggestions: List<Hint> }
-data Skip is Json { suggestions: List<Hint> }
+data Skip is Json { run: Flat<Run>, suggestions: List<Hint> }
 
 fn could_have_meant(station: Station, line: Line, band: Text) -> Bool {
   size = (station.string_of(band) else return false).size
@@ -250,7 +251,30 @@ fn check_conflicts(client: TestClient, station: Station) {
 }
 
 fn check_skips(client: TestClient, station: Station) {
-  for skip in items<Skip>(client, "/skips") { check_hints(station, skip.suggestions) }
+  skips = items<Skip>(client, "/skips")
+  expect skips.map(skip => skip.run.value) == station.skips()
+  for skip in skips {
+    check_hints(station, skip.suggestions)
+    expect skip.suggestions.all(hint => skip.run.value.first <= hint.band <= skip.run.value.last)
+  }
+}
+
+data Left is Json { size: Text, count: Int, runs: List<Run> }
+
+fn check_kits(client: TestClient, station: Station, day: Text?) {
+  query = day.map(given => "?day={given}") else ""
+  for kit_id in 1..=2 {
+    var expected = List<Left>()
+    for size in ["0", "1"] {
+      runs = station.left_in(kit_id, size, day else "2027-03-01")
+      if not runs.is_empty() {
+        expected.push(Left { size, count: runs.sum(run => run.count), runs })
+      }
+    }
+
+    reply = client.get("/kits/{kit_id}/contents{query}")
+    expect json.decode<List<Left>>(reply.json_at("sizes")) == expected
+  }
 }
 
 test "the rules hold through any muddle" (seed: u64) {
@@ -272,6 +296,7 @@ test "the rules hold through any muddle" (seed: u64) {
       check_statuses(ann, station)
       check_conflicts(ann, station)
       check_skips(ann, station)
+      check_kits(ann, station, if rng.chance(0.3) { none } else { pick_day(edit rng) })
     }
   })
 }

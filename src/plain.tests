@@ -120,3 +120,35 @@ fn Station.problems_wearing(self, line: Line) -> List<Text> {
 pub fn Station.problems(self, line: Line) -> List<Text> {
   @problems_using(line) + @problems_wearing(line)
 }
+
+// ## Kits and skips
+
+pub data Run { string_id: Int, first: Text, last: Text, count: Int }
+pub Run is Json
+
+// Groups the bands that pass the test with their neighbors on the string.
+fn BandString.runs(self, test: fn(Text) -> Bool) -> List<Run> {
+  @bands().split_where(band => not test(band)).filter_map(bands => {
+    Run { string_id: @id, first: try bands.first(), last: try bands.last(), count: bands.size }
+  })
+}
+
+// Returns what's left of one size at the end of that day.
+pub fn Station.left_in(self, kit_id: Int, size: Str, day: Text) -> List<Run> {
+  spent = @counted().filter(line => line.day <= day)
+  stays = @stays.filter(stay => {
+    stay.kit_id == kit_id and stay.out_on <= day and day < (stay.back_on else "9999")
+  })
+
+  @strings
+    .filter(string => string.size == size and stays.any(stay => stay.string_id == string.id))
+    .flat_map(string => string.runs(band => not spent.any(line => line.uses(band))))
+}
+
+pub fn Station.skips(self) -> List<Run> {
+  counted = @counted()
+  @strings.flat_map(string => string.runs(band => {
+    not @is_spoken_for(band)
+      and string.bands().any(later => later > band and counted.any(line => line.uses(later)))
+  }))
+}
