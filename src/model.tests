@@ -5,8 +5,8 @@ import json { Json }
 import keys
 import random { Rng }
 import server/scenarios { TestClient }
-import ./plain { BandString, Line, Run, Species, Station, Stay }
-import ./scenes { accepting, correcting, decide, striking }
+import ./plain { BandString, Line, Refused, Run, Species, Station, Stay }
+import ./scenes { accepting, correcting, decide, leader, striking }
 
 with scenarios
 with Keys, keys.KeyChecks = scenes.station_keys()
@@ -31,7 +31,7 @@ fn read_station(client: TestClient) -> Station {
 
 // ## Steps
 
-// The last two are never received.
+// 701 is received late if at all, and 702 never is.
 const written: List<Text> = [
   "101", "102", "103", "104", "105", "106", "107", "108", "201", "202", "203", "701", "702",
 ]
@@ -121,17 +121,92 @@ fn record(edit rng: Rng, edit station: Station, bander: TestClient) {
   station.lines.push(Line { ..line, id: reply.int_at("id"), standing })
 }
 
-fn hand_over(edit rng: Rng, edit station: Station, bander: TestClient) {
-  string_id = rng.between(1, 3)
-  open = station.stays.first_where(stay => stay.string_id == string_id and stay.back_on is none)
-  reply = if open is some(stay) {
-    scenes.give_back(stay.id, pick_day(edit rng))
-  } else {
-    scenes.lend(string_id, 1 + rng.below(2), pick_day(edit rng))
+type Move = check_out(Stay) | bring_back(Stay, Text) | amend(Stay) | cancel(Stay)
+
+fn any_move(edit rng: Rng, station: Station, kind: Int) -> Move {
+  new = Stay {
+    id: 0,
+    string_id: station.strings[rng.below(station.strings.size)].id,
+    kit_id: rng.between(1, 2),
+    out_on: pick_day(edit rng),
+    back_on: if rng.chance(0.7) { none } else { pick_day(edit rng) },
   }
 
-  expect reply.status() is 200 | 201 | 400 | 409
-  station.stays = items<Stay>(bander, "/checkouts")
+  stay = rng.choice(station.stays) else return :check_out(new)
+  match kind {
+    0 => :cancel(stay)
+    1 | 2 => :bring_back(stay, pick_day(edit rng))
+    3 | 4 => :amend(Stay { ..new, id: stay.id })
+    else => :check_out(new)
+  }
+}
+
+fn moved(station: Station, move: Move) -> Station {
+  stays = station.stays
+  match move {
+    :check_out(new) => station.with_stays(stays + [new])
+    :cancel(gone) => station.with_stays(stays.filter(stay => stay.id != gone.id))
+    :amend(new) => station.with_stays(stays.map(stay => if stay.id == new.id { new } else { stay }))
+    :bring_back(stay, day) => {
+      if stay.back_on is not none { fail Refused { status: 409 } }
+      moved(station, :amend(Stay { ..stay, back_on: day }))
+    }
+  }
+}
+
+fn terms(stay: Stay) -> Text { json.encode(stay).replace(`"id":` + "{stay.id},", "") }
+
+fn hand_over(edit rng: Rng, edit station: Station, bander: TestClient) {
+  kind = rng.below(7)
+  var move = any_move(edit rng, station, kind)
+  for _ in 0..rng.below(5) {
+    if not is_refused(() => moved(station, move)) { break }
+    move = any_move(edit rng, station, kind)
+  }
+
+  (reply, success) = match move {
+    :check_out(new) => (bander.post("/checkouts", terms(new)), 201)
+    :bring_back(stay, day) => (scenes.give_back(stay.id, day), 200)
+    :amend(new) => (leader().put("/checkouts/{new.id}", terms(new)), 200)
+    :cancel(gone) => (leader().delete("/checkouts/{gone.id}"), 204)
+  }
+
+  station = moved(station, move) catch refused {
+    expect reply.status() == refused.status
+    return
+  }
+
+  expect reply.status() == success
+  for edit stay in station.stays {
+    if stay.id == 0 { stay.id = reply.int_at("id") }
+  }
+}
+
+fn is_refused(change: fn() -> Station fails Refused) -> Bool {
+  _ = change() catch _ { return true }
+  false
+}
+
+// Receives a string late, after its number may have been written down, or removes it again.
+fn restock(edit rng: Rng, edit station: Station) {
+  if station.string_of("701")?.id is some(id) {
+    is_out = station.stays.any(stay => stay.string_id == id)
+    expect leader().delete("/strings/{id}").status() == if is_out { 409 } else { 204 }
+    if not is_out { station.strings.retain(string => string.id != id) }
+    return
+  }
+
+  reply = scenes.deliver("0", "701", 1, pick_day(edit rng))
+  is_on_a_bird = station.counted().any(line => line.worn() == "701")
+  expect reply.status() == if is_on_a_bird { 409 } else { 201 }
+  if not is_on_a_bird { station.strings.push(json.decode<BandString>(reply.body)) }
+}
+
+fn change_sizes(edit rng: Rng, edit station: Station) {
+  at = rng.below(station.species.size)
+  size = pick(edit rng, ["0", "1"])
+  scenes.set_species(station.species[at].code, [size])
+  station.species[at].sizes = [size]
 }
 
 fn settle(edit rng: Rng, edit station: Station) {
@@ -283,10 +358,12 @@ test "the rules hold through any muddle" (seed: u64) {
     set_up()
     ann = scenes.add_bander("ann")
     var rng = random.new(seed), station = read_station(ann)
-    for _ in 0..20 {
-      match rng.below(10) {
-        0 => hand_over(edit rng, edit station, ann)
-        1..=3 => settle(edit rng, edit station)
+    for _ in 0..30 {
+      match rng.below(30) {
+        0 => restock(edit rng, edit station)
+        1 => change_sizes(edit rng, edit station)
+        2..=6 => hand_over(edit rng, edit station, ann)
+        7..=13 => settle(edit rng, edit station)
         else => record(edit rng, edit station, ann)
       }
 

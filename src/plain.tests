@@ -152,3 +152,36 @@ pub fn Station.skips(self) -> List<Run> {
       and string.bands().any(later => later > band and counted.any(line => line.uses(later)))
   }))
 }
+
+// ## Checkouts
+
+// A change that the server should refuse, with this status.
+pub data Refused { status: Int }
+
+fn Stay.is_over_by(self, day: Text) -> Bool { @back_on is some(back_on) and back_on <= day }
+
+// Returns the station with these checkouts in place of its own.
+pub fn Station.with_stays(self, stays: [Stay]) -> Station {
+  for stay in stays {
+    had_come =
+      @strings.any(string => string.id == stay.string_id and string.received_on <= stay.out_on)
+    if not had_come or (stay.back_on else "9999") < stay.out_on { fail Refused { status: 400 } }
+  }
+
+  for at, stay in stays {
+    for other in stays[..at].filter(each => each.string_id == stay.string_id) {
+      if not stay.is_over_by(other.out_on) and not other.is_over_by(stay.out_on) {
+        fail Refused { status: 409 }
+      }
+    }
+  }
+
+  after = Station { ..self, stays }
+  for line in @counted() {
+    if line.kind != "recaptured" and not after.was_in_kit(line.band, line.kit_id, line.day) {
+      fail Refused { status: 409 }
+    }
+  }
+
+  after
+}
