@@ -5,8 +5,8 @@ import json { Json }
 import keys
 import random { Rng }
 import server/scenarios { TestClient }
-import ./plain { BandString, Line, Refused, Run, Species, Station, Stay }
-import ./scenes { accepting, correcting, decide, leader, striking }
+import ./plain { BandString, Decision, Line, Refused, Run, Species, Station, Stay, Verdict }
+import ./scenes { leader }
 
 with scenarios
 with Keys, keys.KeyChecks = scenes.station_keys()
@@ -209,18 +209,69 @@ fn change_sizes(edit rng: Rng, edit station: Station) {
   station.species[at].sizes = [size]
 }
 
-fn settle(edit rng: Rng, edit station: Station) {
-  id = (rng.choice(station.lines) else return).id
-  decision = pick(edit rng, [accepting(id), striking(id), correcting(id, pick(edit rng, written))])
-  status = decide([decision]).status()
-  expect status is 200 | 409
-  if status == 409 { return }
-
-  before = replace(edit station.lines, items<Line>(scenes.leader(), "/entries"))
-  for at, line in before {
-    expect station.lines[at] == Line { ..line, standing: station.lines[at].standing }
-    if line.standing == "held" and line.id != id { expect station.lines[at].standing == "held" }
+fn any_decision(edit rng: Rng, line: Line, others: [Line]) -> Decision {
+  verdict: Verdict = match rng.below(7) {
+    0 | 1 => :accept
+    2 => :strike
+    3 | 4 => :correct(miscopied(edit rng, line))
+    5 => :correct(Line { ..line, band: pick(edit rng, others.map(other => other.band)) })
+    else => :correct(Line { ..any_line(edit rng, pick_kind(edit rng)), band: line.band })
   }
+
+  Decision { line, verdict, allows_unusual_size: rng.chance(0.3) }
+}
+
+// Decisions affect each other most when their entries name the same band.
+fn draw_decisions(edit rng: Rng, station: Station, first: Line) -> List<Decision> {
+  var lines = station.lines.filter(line => {
+    is_related =
+      line.band == first.band or line.old_band == first.band or line.band == first.old_band
+    line == first or (line.standing != "struck" and rng.chance(if is_related { 0.4 } else { 0.08 }))
+  })
+
+  var tries = if rng.chance(0.3) { 1 } else { 30 }
+  loop {
+    rng.shuffle(edit lines)
+    decisions = lines.map(line => any_decision(edit rng, line, lines))
+    tries -= 1
+    if tries == 0 or not is_refused(() => station.resolved(decisions)) { return decisions }
+  }
+}
+
+fn wording(decision: Decision) -> Text {
+  start = json.object()
+    .put("entry_id", decision.line.id)
+    .put("allow_unusual_size", decision.allows_unusual_size)
+  match decision.verdict {
+    :accept => start.put("action", "accept").finish()
+    :strike => start.put("action", "strike").finish()
+    :correct(new) => {
+      changed = members(new).filter(member => not members(decision.line).has(member))
+      changes = json.decode<json.RawJson>(`{` + changed.join(",") + `}`)
+      start.put("action", "correct").put("changes", changes).finish()
+    }
+  }
+}
+
+fn settle(edit rng: Rng, edit station: Station) {
+  decisions = draw_decisions(edit rng, station, rng.choice(station.lines) else return)
+  reply = scenes.decide(decisions.map(wording))
+  var after = station.resolved(decisions) catch refused {
+    expect reply.status() == refused.status
+    return
+  }
+
+  expect reply.status() == 200
+  touched = json.decode<List<Line>>(reply.json_at("entries"))
+  for at, correction in touched.last_items(after.lines.size - station.lines.size) {
+    after.lines[station.lines.size + at].id = correction.id
+  }
+
+  expect touched == after.lines.filter(line => {
+    not station.lines.has(line) or decisions.any(decision => decision.line.id == line.id)
+  })
+
+  station = after
 }
 
 // ## Checks
@@ -270,6 +321,7 @@ fn check_story(station: Station) {
 
   for line in counted {
     if line.kind != "recaptured" { expect station.was_in_kit(line.band, line.kit_id, line.day) }
+    expect station.has_origin(line)
     worn = line.worn() else continue
     if station.string_of(worn) is none {
       expect line.is_foreign

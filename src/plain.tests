@@ -185,3 +185,61 @@ pub fn Station.with_stays(self, stays: [Stay]) -> Station {
 
   after
 }
+
+// ## Resolutions
+
+pub type Verdict = accept | strike | correct(Line)
+pub data Decision { line: Line, verdict: Verdict, allows_unusual_size: Bool }
+
+// Returns whether the bird's bands lead back to a first fitting, or to a foreign band.
+pub fn Station.has_origin(self, line: Line) -> Bool {
+  counted = @counted()
+  var worn = line.worn()
+  for _ in 0..=counted.size {
+    band = worn else return true
+    if @string_of(band) is none { return true }
+    worn = (counted.first_where(other => other.puts_on(band)) else return false).worn()
+  }
+
+  false
+}
+
+fn Station.set_standing(edit self, id: Int, standing: Str) {
+  for edit line in @lines {
+    if line.id == id { line.standing = standing }
+  }
+}
+
+// Corrections get negative ids, since it's the server that chooses the real ones.
+pub fn Station.resolved(take self, decisions: [Decision]) -> Station {
+  for Decision { line, verdict, .. } in decisions {
+    if line.standing == "struck" or (verdict is :accept and line.standing == "counted") {
+      fail Refused { status: 409 }
+    }
+
+    if verdict is not :accept { @set_standing(line.id, "struck") }
+  }
+
+  for decision in decisions {
+    line = match decision.verdict {
+      :strike => continue
+      :accept => decision.line
+      :correct(new) => Line { ..new, id: -decision.line.id, standing: "counted" }
+    }
+
+    if not @problems(line)
+        .all(problem => problem == "unusual_size" and decision.allows_unusual_size) {
+      fail Refused { status: 409 }
+    }
+
+    if decision.verdict is :accept { @set_standing(line.id, "counted") } else { @lines.push(line) }
+  }
+
+  loop {
+    counted = @counted()
+    unfounded = counted.first_where(
+      line => not (@problems_wearing(line).is_empty() and @has_origin(line))
+    ) else return self
+    @set_standing(unfounded.id, "held")
+  }
+}
