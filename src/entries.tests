@@ -94,3 +94,47 @@ test "the database refuses to erase an entry, or to use a band twice" {
       """)
   })
 }
+
+test "the database refuses a counted entry whose band wasn't in the kit, or wasn't on the bird" {
+  with_station(ann => {
+    _ = fit(ann, "101", 12)
+    _ = enter(ann, replacement("101", "102", 13))
+    _ = enter(ann, Report { ..report(:lost, "103", 12), species: none })
+    expect refuses_counted(report(:fitted, "301", 12))
+    expect refuses_counted(report(:fitted, "999", 12))
+    for band in ["102", "103", "104", "999"] {
+      expect refuses_counted(report(:recaptured, band, 12))
+    }
+
+    expect refuses_counted(Report { ..report(:recaptured, "104", 12), is_foreign: true })
+    expect refuses_counted(replacement("101", "104", 13))
+
+    expect not refuses_counted(report(:recaptured, "102", 13))
+    expect not refuses_counted(Report { ..report(:recaptured, "999", 12), is_foreign: true })
+    expect not refuses_counted(replacement("102", "104", 13))
+  })
+}
+
+fn refuses_counted(written: Report) -> Bool {
+  refuses("""
+    insert into entry (kind, day, kit_id, band, old_band, species, is_foreign, standing, recorded_by)
+    values ({written.kind}, {written.day}, {written.kit_id}, {written.band}, {written.old_band},
+      {written.species}, {written.is_foreign}, 'counted', 1)
+    """)
+}
+
+// The database has no rule for these, so only the transactions' isolation keeps them apart.
+test "of two sightings at once that can't both be true, one counts and one is held" {
+  with_station(ann => {
+    _ = fit(ann, "101", 12)
+    foreign = Report { ..report(:recaptured, "999", 12), is_foreign: true }
+    pairs = [
+      [replacement("101", "102", 13), report(:recaptured, "101", 14)],
+      [foreign, Report { ..foreign, species: samples.species("YEWA") }],
+    ]
+    for pair in pairs {
+      standings = tasks.map_index(2, i => enter(ann, pair[i]).text_at("standing"))
+      expect standings.sorted() == ["counted", "held"]
+    }
+  })
+}

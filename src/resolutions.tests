@@ -99,6 +99,24 @@ test "when two leaders give one band to two entries at once, one is refused" {
   })
 }
 
+test "a recapture that comes in while its fitting's species is corrected ends up held" {
+  with_station(ann => {
+    _ = fit(ann, "101")
+    correction =
+      `{"entry_id":1,"action":"correct","changes":{"species":"YEWA"},"allow_unusual_size":true}`
+    statuses = simulate(only: [], () => tasks.map_index(2, i => {
+      (if i == 0 {
+        decide([correction])
+      } else {
+        enter(ann, report(:recaptured, "101", 13))
+      }).status()
+    }))
+
+    expect statuses == [200, 201]
+    expect ann.get("/entries?day=2026-09-13").text_at("items.0.standing") == "held"
+  })
+}
+
 test "the database lets an entry stop being held only by a leader's new decision" {
   with_station(ann => {
     _ = fit(ann, "201")
