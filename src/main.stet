@@ -17,11 +17,23 @@ import ./entries
 import ./forecast
 import ./kits
 import ./past_catches
+import ./records
 import ./resolutions
 import ./skips
 import ./species
 import ./stock
 import ./strings
+
+// Whichever route saves a bander's entry, it has just been judged in the same transaction.
+claim before records.add(_, _, report, problems) inside db.change {
+  last records.problems_of(_, report) returned found and found == problems
+}
+
+// So has a correction, and it has no problem but one that a leader may waive.
+claim before records.add_correction(_, _, _, report) inside db.change {
+  last records.problems_of(_, report) returned found
+    and found.all(problem => problem is :unusual_size)
+}
 
 fn add_routes(edit router: http.Router<Text>) {
   accounts.add_routes(edit router)

@@ -56,6 +56,13 @@ data Resolved is Json { entries: List<EntryView> }
 
 // Entries are struck before any is judged, so that two of them can trade numbers.
 fn resolve(leader: Leader, edit tx: Tx, resolution: Resolution) -> Resolved {
+  // A held entry is only counted if it has no problem but one that a leader may waive.
+  claim before settle(_, _, entry, standing) {
+    standing is :struck
+      or (last records.problems_of(_, entry.report) returned found
+        and found.all(problem => problem is :unusual_size))
+  }
+
   var touched = resolution.decisions.map(decision => decision.entry_id)
   if Set.of(touched).size < touched.size { fail inputs.invalid("decisions", "has an entry twice") }
 

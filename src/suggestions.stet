@@ -123,5 +123,8 @@ pub fn Suspect.names_wrong_band(self) -> Bool {
 
 // Puts the likeliest first: those that mend the order best, and then those with a common slip.
 pub fn ranked(found: [Suggestion]) -> List<Suggestion> {
+  // Ranking neither adds a suggestion nor loses one.
+  claim is_permutation(result, found)
+
   found.sorted_by(each => (-each.neighbors, Int(each.slip), each.entry_id, each.band.code[..]))
 }
