@@ -3,6 +3,10 @@
 ## Open questions
 The spec is silent on these. Each has the answer that the program gives today.
 
+- **Does a repeat of a season (rule 6) have the same birds, or the same sizes too?** The same birds,
+  split by their species' shares over all years. If the only ten sparrows so far all took their
+  second size, a repeat needs five of each size, so six of the second in stock would bring no order.
+  A year with an odd mix of legs is left to the margin.
 - **Is a second checkout of a string a "conflicting entry"?** No. It's refused at once, since the
   bander has the string in hand and can look. An entry about a band describes a bird that has
   flown, so one that conflicts is kept and held for the leader.
@@ -41,7 +45,9 @@ The spec is silent on these. Each has the answer that the program gives today.
 - A resolution's strikes happen first, and then its entries are judged in the order given. So list a
   fitting before its recaptures. A struck entry can't be brought back.
 - If a fitting is struck or changed, the recaptures and replacements that no longer agree with it
-  are held again. So are replacements that are left in a ring, with no first fitting.
+  are held again. So are replacements that are left in a ring, with no first fitting. That comes
+  last, so it may hold an entry that the same resolution accepted.
+- `is_foreign` makes no difference if the number is one of ours.
 - Changing a species' sizes doesn't reopen entries that already count.
 - A number is skipped if a later one on its string has a counted use, and no counted or held entry
   uses it. It stops being listed once one does, with no decision from the leader.

@@ -114,27 +114,54 @@ and covers `needed` plus `margin_percent` (10). Place it `by` the day shown, whi
 
 ## What's proved, and what isn't
 
-**Proved,** of the functions that decide, for whatever records they're given:
+The proofs are of the functions that decide, for whatever records they're given, and cover the calls
+that return. They stop at the SQL: what a statement loads or saves is only tested.
+
+**Proved of entries and bands:**
 
 - A band is cleared for use exactly when it was received, was in that kit that day, has no counted
   use, and is of the right size.
-- A recapture takes no band from stock. One of our bands is only cleared as being on a bird if it
-  was fitted by that day, and no band is cleared to be replaced twice.
-- The six statuses add up to the bands received, and a band shows as in the store or a kit exactly
-  when it's unused.
+- The band that a bird wore is cleared exactly when it was fitted by that day (or isn't ours, and is
+  called foreign), is on the same species, and hadn't come off. A replacement also has to be that
+  band's only one, with no later sighting.
+- Each problem is named just when it's there, except that a band that wasn't received, or wasn't on
+  a bird, gets no others. Two sightings that clash do so whichever is recorded first.
+- The routes judge an entry in the transaction that saves it. They only accept or correct one if
+  that finds no problem but `unusual_size`.
+- A recapture takes no band from stock.
+- A band's facts fit exactly one of the six statuses. That's the one that it's given and counted
+  under, and the counts add up to the bands received.
 - A suggestion names an unused band of a fitting size that was in that kit that day.
-- Given each season's needs, the order is the fewest strings that cover all of them with the margin,
-  and `runs_out_on` is the first day that one of them exceeds the stock.
-- Splitting a species' birds among its sizes never gives fewer bands than birds.
+
+**Proved of the forecast:**
+
+- The days that it asks the database for include all that fall in the coming season, even a leap
+  day, and each catch moves to its own day of that season.
+- A size's share is the bands of that size that the species was given, plus ten for its usual one.
+  Its part of the birds is rounded up, so there are never fewer bands than birds.
+- From the seasons' catches, the shares and `on_hand`: the order is the fewest strings that cover
+  every size on every day of every season, with the margin. `needed` is the most that a season
+  takes, `runs_out_on` is the first day that one exceeds the stock, and `by` is `lead_days` before
+  the first that eats into the margin.
+
+In those proofs a season repeats its birds, split by the shares. That can be fewer bands of one size
+than were really fitted that year. See the first question in NOTES.md.
 
 **Checked by the database on every write:** a band has at most one counted use and one counted
 replacement. A counted use is from a kit that had the string, and a string is in one kit at a time.
 A counted recapture of our band follows its fitting. An entry is never deleted or rewritten, and
 only stops being held by a leader's decision.
 
-**Only tested:** loading those records and acting on the answers, the other conflicts, kits'
-contents, finding skips, which slips are recognized and how they're ranked, turning catches into
-each season's needs, who may call what, retries and races. One test checks NOTES.md's first four
-rules after each step of a random series of entries and decisions.
+**Only tested, against a plain version on drawn inputs:**
+
+- src/model.tests sends a random series of entries, checkouts, deliveries and resolutions, and
+  compares the server with src/plain.tests after each. That covers giving the proved functions the
+  right records and acting on their answers, that a sound entry counts, that an unusual size needs
+  the leader's waiver, which entries a resolution holds again, kits' contents and skipped numbers.
+- src/forecast_model.tests compares the whole forecast, and then receives its order and asks again.
+  That covers counting the catches, the fittings and `on_hand`, and replaying each year.
+
+**Only tested, on examples:** rings of replacements, which slips are recognized and how they're
+ranked, which entries are blamed for a skip, who may call what, retries and races.
 
 On 420,000 bands and 500,000 entries, recording an entry took 2 ms, and each report under 2 s.
