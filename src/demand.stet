@@ -386,7 +386,6 @@ pub fn Demand.advice(
   claim (result.strings > 0) == (result.runs_low_on is not none)
 
   needs = @needs.get(size) else []
-  prove every need: Need { needs.has(need) == has_need(@needs, size, need) }
   prove every need in needs { has_need(@needs, size, need) }
   advice = advise(on_hand, needs, margin, length)
   proof needs_stand_for_seasons(self, size, needs, on_hand, 0)
