@@ -87,9 +87,13 @@ fn outlooks(
     listed.on_hand == (stock.get(listed.size) else 0) and is_right(listed, needs, question, today)
   }
 
-  Set.of(stock.keys() + needs.sizes()).keys().sorted().map(size => {
-    outlook(size, stock.get(size) else 0, needs, question, today)
-  })
+  sizes = Set.of(stock.keys() + needs.sizes()).keys().sorted()
+  found = sizes.map(size => outlook(size, stock.get(size) else 0, needs, question, today))
+
+  // A size that isn't listed is one that no season takes.
+  prove every size: BandSize { sizes.has(size) or needs.is_met_by(size, 0, 0) }
+  prove every at, size in sizes { found[at].size == size }
+  found
 }
 
 spec fn is_right(found: Outlook, needs: Demand, question: Question, today: Date) -> Bool {
@@ -118,6 +122,7 @@ fn outlook(
 ) -> Outlook {
   claim result.size == size and result.on_hand == on_hand
   claim is_right(result, needs, question, today)
+  claim needs.is_met_by(size, on_hand + (result.order?.bands else 0), 0)
 
   advice = needs.advice(size, on_hand, question.margin_percent, question.string_length)
   order = order_for(advice, question, today)
