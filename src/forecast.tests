@@ -61,6 +61,16 @@ test "demand follows the sizes that a species has been given" {
   })
 }
 
+test "a size that a season's birds really took is ordered, whatever their usual one is" {
+  with_station(ann => {
+    _ = scenes.lend(scenes.add_string("1B", "401", 16), 1, "2026-09-01")
+    for n in 401..=410 { _ = fit(ann, "{n}") }
+    expect ann.get("/forecast?through=2027-10-31").json_at("sizes.2")
+      == `{"size":"1B","on_hand":6,"needed":10,"runs_out_on":"2027-09-12",`
+        + `"order":{"strings":1,"bands":100,"by":"2027-08-13","is_late":false}}`
+  })
+}
+
 test "bands that were skipped or are in dispute aren't counted on" {
   with_station(ann => {
     for band in ["101", "105", "310"] { _ = fit(ann, band) }
