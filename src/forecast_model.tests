@@ -133,6 +133,28 @@ fn History.forecast(self, question: Question) -> Forecast {
   Forecast { from: question.today, through: question.through, seasons, sizes: outlooks }
 }
 
+// ## The harm
+
+// Fits each season's counted bands again, one by one. This knows nothing of shares, so it would
+// notice a mistake in the rule that the plain forecast follows too.
+fn History.check_repeats(self, question: Question, found: Forecast) {
+  for years_ago in 1..=question.years {
+    var taken = Map<Text, Int>()
+    for (day, coming) in @season(question, years_ago).sorted() {
+      for line in @lines.filter(line => line.day == day and line.standing == "counted") {
+        if line.kind is not "fitted" | "replaced" { continue }
+        taken.increment(line.size)
+        told = found.sizes.first_where(each => each.size == line.size) else panic("it's not listed")
+        expect taken[line.size] <= told.needed
+        expect taken[line.size] <= told.on_hand + (told.order?.bands else 0)
+        if taken[line.size] > told.on_hand {
+          expect told.runs_out_on is some(out_on) and out_on <= coming
+        }
+      }
+    }
+  }
+}
+
 // ## Drawing a station
 
 fn pick<T: Copy + Owned>(edit rng: Rng, choices: [T]) -> T { choices[rng.below(choices.size)] }
@@ -170,15 +192,30 @@ fn draw_line(edit rng: Rng, question: Question, earlier: [Line]) -> Line {
     day = last.day
   }
 
-  var body = json.object().put("kind", kind).put("day", day).put("kit_id", 1).put("band", "{band}")
-  if kind != "lost" { body = body.put("species", species) }
-  if kind == "replaced" {
-    body = body.put("old_band", "F{band}").put("is_foreign", true)
+  record(edit rng, Line { kind, day, band, size, species, standing: "" })
+}
+
+// Birds of one species come through on one day, and all take the same size.
+fn draw_flock(edit rng: Rng, question: Question) -> List<Line> {
+  (species, wearable) = pick(edit rng, wearers)
+  (size, first) = pick(edit rng, strings.filter(string => wearable.has(string.0)))
+  day = years_after(pick(edit rng, question.today.through(question.through)), -rng.between(1, 2))
+  List.filled_by(rng.below(7), at => {
+    record(edit rng, Line { kind: "fitted", day, band: first + at, size, species, standing: "" })
+  })
+}
+
+// Sends the line, and sometimes strikes it. Returns it with its standing.
+fn record(edit rng: Rng, line: Line) -> Line {
+  var body = json.object().put("kind", line.kind).put("day", line.day).put("kit_id", 1)
+  body = body.put("band", "{line.band}")
+  if line.kind != "lost" { body = body.put("species", line.species) }
+  if line.kind == "replaced" {
+    body = body.put("old_band", "F{line.band}").put("is_foreign", true)
   }
 
   reply = leader().post("/entries", body.finish())
-  line = Line { kind, day, band, size, species, standing: reply.text_at("standing") }
-  if rng.chance(0.85) { return line }
+  if rng.chance(0.85) { return Line { ..line, standing: reply.text_at("standing") } }
 
   expect scenes.decide([scenes.striking(reply.int_at("id"))]).status() == 200
   Line { ..line, standing: "struck" }
@@ -202,7 +239,9 @@ fn draw_totals(edit rng: Rng, question: Question, lines: [Line]) -> List<Total> 
   totals
 }
 
-fn draw_history(edit rng: Rng, question: Question) -> History {
+// Stocks the station, and moves the clock to the day of the question.
+fn set_up(edit rng: Rng, question: Question) {
+  scenarios.move_clock(question.today.start_of_day() + pick(edit rng, [1h, 23h]) - Clock.now())
   for (species, wearable) in wearers { scenes.set_species(species, wearable.map(size => size[..])) }
   kit = scenes.add_kit("Dune")
 
@@ -212,8 +251,10 @@ fn draw_history(edit rng: Rng, question: Question) -> History {
     id = scenes.add_string(size, "{first}", 8)
     if first != in_store { expect scenes.lend(id, kit, "2020-01-01").status() == 201 }
   }
+}
 
-  var lines = List<Line>()
+fn draw_history(edit rng: Rng, question: Question) -> History {
+  var lines = draw_flock(edit rng, question)
   for _ in 0..rng.below(20) { lines.push(draw_line(edit rng, question, lines)) }
   History { totals: draw_totals(edit rng, question, lines), lines }
 }
@@ -232,14 +273,17 @@ test "a drawn station's forecast is the plain one, and its order leaves nothing 
   scenes.with_server(() => {
     var rng = random.new(seed)
     question = draw_question(edit rng)
-    scenarios.move_clock(question.today.start_of_day() + pick(edit rng, [1h, 23h]) - Clock.now())
-    expected = draw_history(edit rng, question).forecast(question)
+    set_up(edit rng, question)
+    history = draw_history(edit rng, question)
+    expected = history.forecast(question)
     if expected.seasons.is_empty() {
       expect scenes.refusal(ask(question)) == "409 no_earlier_seasons"
       return
     }
 
-    expect json.decode_strict<Forecast>(ask(question).body) == expected
+    found = json.decode_strict<Forecast>(ask(question).body)
+    history.check_repeats(question, found)
+    expect found == expected
 
     for outlook in expected.sizes {
       bands = outlook.order?.bands else 0
@@ -254,5 +298,19 @@ test "a drawn station's forecast is the plain one, and its order leaves nothing 
 
     restocked = json.decode<Forecast>(ask(question).body)
     expect restocked.sizes.all(outlook => outlook.order is none and outlook.runs_out_on is none)
+  })
+}
+
+// Large past totals would hide a shortfall of a few bands, so this has none.
+test "the forecast covers the bands that each drawn season really used" (seed: u64) {
+  set_time_limit(120s)
+  scenes.with_server(() => {
+    var rng = random.new(seed), lines = List<Line>()
+    question = Question { ..draw_question(edit rng), years: 2 }
+    set_up(edit rng, question)
+    for _ in 0..4 { lines.append(draw_flock(edit rng, question)) }
+    history = History { lines, totals: [] }
+    if history.forecast(question).seasons.is_empty() { return }
+    history.check_repeats(question, json.decode<Forecast>(ask(question).body))
   })
 }
