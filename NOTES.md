@@ -3,10 +3,6 @@
 ## Open questions
 The spec is silent on these. Each has the answer that the program gives today.
 
-- **Does a repeat of a season (rule 6) have the same birds, or the same sizes too?** The same birds,
-  split by their species' shares over all years. If the only ten sparrows so far all took their
-  second size, a repeat needs five of each size, so six of the second in stock would bring no order.
-  A year with an odd mix of legs is left to the margin.
 - **Is a second checkout of a string a "conflicting entry"?** No. It's refused at once, since the
   bander has the string in hand and can look. An entry about a band describes a bird that has
   flown, so one that conflicts is kept and held for the leader.
@@ -26,7 +22,7 @@ The spec is silent on these. Each has the answer that the program gives today.
    never erased.
 5. A string is in one kit at a time, and a band only counts as used from a kit that had it.
 6. If I order what the forecast says, I have enough bands for a repeat of any season that it
-   looked at.
+   looked at, with its birds in the sizes that they took, where their species can wear those.
 
 ## Other rules
 - The service is for one station. Any member may read everything, and record for any kit.
@@ -58,4 +54,6 @@ The spec is silent on these. Each has the answer that the program gives today.
   same day and species, the larger is used. Lost and destroyed bands are left to the margin.
 - A species' birds are split among its sizes in the proportions that it has been fitted with, and
   its usual size starts ten birds ahead.
+- An entry's bird took the size that was written, or else its band's. If that's unknown, or isn't
+  now one of the species' sizes, the bird is split like one from a past total.
 - A year with no catches on the forecast's days is left out. If all are, the forecast is refused.

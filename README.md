@@ -107,10 +107,12 @@ an `entry_id` and an `action`:
 ### The forecast
 
 It replays each of the last `years` (10) from today's date `through` the one that you give, against
-the bands `on_hand`. For each size, `needed` is the busiest season's use, and `runs_out_on` is the
-earliest day that any season would run out. An `order` is in whole strings of `string_length` (100),
-and covers `needed` plus `margin_percent` (10). Place it `by` the day shown, which is `lead_days`
-(30) before the stock stops covering that margin. If that day has passed, it `is_late`.
+the bands `on_hand`. It does so twice: with the sizes that the birds took, as far as the entries say,
+and with each species' usual mix of sizes. For each size, `needed` is the busiest replay's use, and
+`runs_out_on` is the earliest day that any would run out. An `order` is in whole strings of
+`string_length` (100), and covers `needed` plus `margin_percent` (10). Place it `by` the day shown,
+which is `lead_days` (30) before the stock stops covering that margin. If that day has passed, it
+`is_late`.
 
 ## What's proved, and what isn't
 
@@ -144,8 +146,7 @@ that return. They stop at the SQL: what a statement loads or saves is only teste
   takes, `runs_out_on` is the first day that one exceeds the stock, and `by` is `lead_days` before
   the first that eats into the margin.
 
-In those proofs a season repeats its birds, split by the shares. That can be fewer bands of one size
-than were really fitted that year. See the first question in NOTES.md.
+In those proofs a bird whose size is known takes that size, and the others are split by the shares.
 
 **Checked by the database on every write:** a band has at most one counted use and one counted
 replacement. A counted use is from a kit that had the string, and a string is in one kit at a time.
@@ -159,7 +160,8 @@ only stops being held by a leader's decision.
   right records and acting on their answers, that a sound entry counts, that an unusual size needs
   the leader's waiver, which entries a resolution holds again, kits' contents and skipped numbers.
 - src/forecast_model.tests compares the whole forecast, and then receives its order and asks again.
-  That covers counting the catches, the fittings and `on_hand`, and replaying each year.
+  That covers counting the catches, the fittings and `on_hand`, finding each bird's size, and
+  replaying each year both ways. It also checks the forecast against the bands really used.
 
 **Only tested, on examples:** rings of replacements, which slips are recognized and how they're
 ranked, which entries are blamed for a skip, who may call what, retries and races.

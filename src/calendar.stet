@@ -1,6 +1,6 @@
 // Lays an earlier year's catches over the days of the coming season.
 import time { Date }
-import ./codes { SpeciesCode }
+import ./codes { BandSize, SpeciesCode }
 import ./demand { Catch }
 
 // Both ends are included.
@@ -36,11 +36,16 @@ pub fn Days.earlier(self, years_ago: Int) -> Days {
   Days { first: plus_years(@first, -years_ago), last }
 }
 
-spec fn birds_falling_on(day: Date, species: SpeciesCode, catches: [Catch], years: Int) -> Int {
-  catches.sum(caught => if caught.species == species and falls_on(caught.day, years, day) {
-    caught.birds
-  } else {
-    0
+spec fn birds_falling_on(
+  day: Date,
+  species: SpeciesCode,
+  size: BandSize?,
+  catches: [Catch],
+  years: Int,
+) -> Int {
+  catches.sum(caught => {
+    is_alike = caught.species == species and caught.size == size
+    if is_alike and falls_on(caught.day, years, day) { caught.birds } else { 0 }
   })
 }
 
@@ -48,12 +53,15 @@ spec fn birds_falling_on(day: Date, species: SpeciesCode, catches: [Catch], year
 pub fn Days.replayed(self, catches: [Catch], years_ago: Int) -> List<Catch> {
   claim every moved in result { is_among(moved.day, self) }
 
-  // Each day of the season gets all the birds of each species that fall on it, and no more.
+  // Each day of the season gets all the birds of each species and size that fall on it, and no
+  // more.
   claim every day: Date {
     every species: SpeciesCode {
-      if is_among(day, self) {
-        birds_falling_on(day, species, result, 0)
-          == birds_falling_on(day, species, catches, years_ago)
+      every size: BandSize? {
+        if is_among(day, self) {
+          birds_falling_on(day, species, size, result, 0)
+            == birds_falling_on(day, species, size, catches, years_ago)
+        }
       }
     }
   }

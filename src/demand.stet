@@ -66,16 +66,26 @@ fn split(birds: Size, among: [Share]) -> List<Int> {
 
 // ## From a season's catches to its needs
 
-// Birds from an earlier season, on the same day of the coming one.
-pub data Catch { day: Date, species: SpeciesCode, birds: Size }
+// Birds from an earlier season, on the same day of the coming one. They all take `size`, or if
+// there's none, they're split by their species' shares.
+pub data Catch { day: Date, species: SpeciesCode, size: BandSize?, birds: Size }
 pub Catch is Row
 
 // The bands of one size that a season has taken by the end of a day.
 pub data Need { day: Date, bands: Int }
 
+// The birds that are known to take this size, up to the end of `day`.
+spec fn sized_by(day: Date, size: BandSize, catches: [Catch]) -> Int {
+  catches.sum(caught => {
+    if caught.size == some(size) and not (day < caught.day) { caught.birds } else { 0 }
+  })
+}
+
+// The birds of this species that have to be split, up to the end of `day`.
 spec fn birds_by(day: Date, species: SpeciesCode, catches: [Catch]) -> Int {
   catches.sum(caught => {
-    if caught.species == species and not (day < caught.day) { caught.birds } else { 0 }
+    is_split = caught.species == species and caught.size is none
+    if is_split and not (day < caught.day) { caught.birds } else { 0 }
   })
 }
 
@@ -85,7 +95,9 @@ spec fn bands_for(birds: Int, size: BandSize, among: [Share]) -> Int {
 
 // The bands of one size that a repeat of a season takes, from its start to the end of `day`.
 pub spec fn taken_by(day: Date, size: BandSize, catches: [Catch], shares_of: Shares) -> Int {
-  shares_of.entry_list().sum(each => bands_for(birds_by(day, each.key, catches), size, each.value))
+  sized_by(day, size, catches) + shares_of.entry_list().sum(each => {
+    bands_for(birds_by(day, each.key, catches), size, each.value)
+  })
 }
 
 // The bands of each size that a season has taken so far, and by each day on which that changed.
@@ -93,8 +105,15 @@ type Totals { latest: Map<BandSize, Int> = Map(), by_day: Map<(BandSize, Date), 
 
 spec fn Totals.so_far(self, size: BandSize) -> Int { @latest.get(size) else 0 }
 
+fn Totals.add(edit self, day: Date, size: BandSize, bands: Int) {
+  if bands == 0 { return }
+  edit total = @latest.get_or_insert(size, 0)
+  total += bands
+  @by_day[(size, day)] = total
+}
+
 // Splitting a species' running total keeps each day's rounding from adding up.
-fn Totals.add(edit self, day: Date, among: [Share], birds_before: Size, birds_after: Size) {
+fn Totals.add_split(edit self, day: Date, among: [Share], birds_before: Size, birds_after: Size) {
   claim every size: BandSize {
     @so_far(size)
       == (old self).so_far(size)
@@ -115,10 +134,7 @@ fn Totals.add(edit self, day: Date, among: [Share], birds_before: Size, birds_af
 
     invariant notes_changes(old self, self, day)
 
-    if after == before[at] { continue }
-    edit total = @latest.get_or_insert(among[at].size, 0)
-    total += after - before[at]
-    @by_day[(among[at].size, day)] = total
+    @add(day, among[at].size, after - before[at])
   }
 }
 
@@ -139,9 +155,14 @@ fn daily_totals(catches: [Catch], shares_of: Shares) -> Map<(BandSize, Date), In
     invariant is_up_to(now, totals, in_order[..at], shares_of)
 
     spec before = totals
-    edit so_far = birds.get_or_insert(caught.species, 0)
-    totals.add(caught.day, shares_of[caught.species], so_far, so_far + caught.birds)
-    so_far += caught.birds
+    if caught.size is some(size) {
+      totals.add(caught.day, size, caught.birds)
+    } else {
+      edit so_far = birds.get_or_insert(caught.species, 0)
+      totals.add_split(caught.day, shares_of[caught.species], so_far, so_far + caught.birds)
+      so_far += caught.birds
+    }
+
     proof one_more_catch(now, before, totals, in_order[..at], caught, shares_of)
     prove in_order[..at] + [caught] == in_order[..at + 1]
     spec now = caught.day

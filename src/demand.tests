@@ -22,7 +22,12 @@ test "species that share a size add up, whatever order the catches come in" {
     (2, "YEWA", 1),
     (4, "YEWA", 3),
     (4, "YEWA", 1),
-  ].map(((day, code, birds)) => Catch { day: september(day), species: species(code), birds })
+  ].map(((day, code, birds)) => Catch {
+    day: september(day),
+    species: species(code),
+    size: none,
+    birds,
+  })
 
   var needs = Map<BandSize, List<Need>>()
   add_season(edit needs, catches, shares_of)

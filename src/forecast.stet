@@ -53,7 +53,10 @@ fn show(_: Member, edit tx: Tx, question: Question) -> Forecast {
     birds = catches.sum(caught => caught.birds)
     if birds == 0 { continue }
     seasons.push(Season { year: today.year - years_ago, birds })
+
+    // The birds may take the sizes that they did that year, or their species' usual mix.
     needs.add(catches)
+    needs.add(catches.map(caught => Catch { ..caught, size: none }))
   }
 
   // An empty forecast would read as "nothing to order".
@@ -146,23 +149,43 @@ fn order_for(advice: Advice, question: Question, today: Date) -> Order? {
   Order { strings: advice.strings, bands, by, is_late: by < today }
 }
 
-// Returns the birds that were given a band in that year's season, moved to the coming one. A day
-// that's in both the entries and the past totals counts once, by the larger.
+// Returns the birds that were given a band in that year's season, moved to the coming one. A past
+// total only adds the birds that it has beyond the entries for its day and species.
 fn load_catches(edit tx: Tx, coming: Days, years_ago: Int) -> List<Catch> {
-  Days { first, last } = coming.earlier(years_ago)
-  totals = tx.all<Catch>("""
-    select day, species, max(birds) as birds from (
-      select day, species, birds from {access.past_catches()}
-      where day between {first} and {last}
-      union all
-      select day, species, count(*) as birds from {access.entries()}
-      where day between {first} and {last}
-        and kind in ('fitted', 'replaced') and standing <> 'struck' and species is not null
-      group by day, species
-    ) totals group by day, species
-    """)
+  days = coming.earlier(years_ago)
+  var catches = load_entered(edit tx, days), entered = Map<(Date, SpeciesCode), Int>()
+  for caught in catches {
+    entered.get_or_insert((caught.day, caught.species), 0) += caught.birds
+  }
 
-  coming.replayed(totals, years_ago)
+  totals = tx.all<Catch>("""
+    select day, species, null as size, birds from {access.past_catches()}
+    where day between {days.first} and {days.last}
+    """)
+  for total in totals {
+    birds = total.birds - (entered.get((total.day, total.species)) else 0)
+    if birds > 0 { catches.push(Catch { ..total, birds }) }
+  }
+
+  coming.replayed(catches, years_ago)
+}
+
+// An entry's bird has the size that was written, or else its band's, if its species can wear that.
+fn load_entered(edit tx: Tx, days: Days) -> List<Catch> {
+  tx.all<Catch>("""
+    select day, species, case when size = any(sizes) then size end as size, count(*) as birds
+    from (
+      select entry.day, species.code as species, species.sizes,
+        coalesce(entry.size, band_string.size) as size
+      from {access.entries()}
+        join {access.species()} on species.code = entry.species
+        left join {access.bands()} on band.number = entry.used
+        left join {access.strings()} on band_string.id = band.string_id
+      where entry.day between {days.first} and {days.last}
+        and entry.kind in ('fitted', 'replaced') and entry.standing <> 'struck'
+    ) bird
+    group by 1, 2, 3
+    """)
 }
 
 data Wearer is Row { code: SpeciesCode, sizes: List<BandSize> }

@@ -71,6 +71,16 @@ test "a size that a season's birds really took is ordered, whatever their usual 
   })
 }
 
+test "a size that the species no longer wears isn't ordered for it" {
+  with_station(ann => {
+    for n in 101..=150 { _ = fit(ann, "{n}") }
+    scenes.set_species("SOSP", ["1C"])
+    found = ann.get("/forecast?through=2027-10-31")
+    expect found.json_at("sizes.1") == `{"size":"1","on_hand":50,"needed":0}`
+    expect found.text_at("sizes.2.size") == "1C" and found.int_at("sizes.2.needed") == 50
+  })
+}
+
 test "bands that were skipped or are in dispute aren't counted on" {
   with_station(ann => {
     for band in ["101", "105", "310"] { _ = fit(ann, band) }

@@ -22,7 +22,16 @@ const wearers: List<(Text, List<Text>)> = [
 // Each has eight bands, from that number.
 const strings: List<(Text, Int)> = [("0", 101), ("1", 201), ("1", 301), ("1B", 401), ("3", 501)]
 
-data Line { kind: Text, day: Date, band: Int, size: Text, species: Text, standing: Text }
+data Line {
+  kind: Text,
+  day: Date,
+  band: Int,
+  size: Text,  // of the string that the number is on, or is just past
+  species: Text,
+  written_size: Text? = none,
+  standing: Text = "",
+}
+
 data Total is Json { day: Date, species: Text, birds: Int }
 data History { lines: List<Line>, totals: List<Total> }
 data Question { today: Date, through: Date, years: Int, margin: Int, lead_days: Int, length: Int }
@@ -41,16 +50,18 @@ fn years_after(day: Date, years: Int) -> Date {
 
 // ## The plain forecast
 
-fn History.birds_on(self, day: Date, species: Str) -> Int {
-  entered = @lines.count(line => {
+fn History.entered_on(self, day: Date, species: Str) -> List<Line> {
+  @lines.filter(line => {
     line.day == day
       and line.species == species
       and line.standing != "struck"
       and line.kind is "fitted" | "replaced"
   })
+}
 
+fn History.birds_on(self, day: Date, species: Str) -> Int {
   max(
-    entered,
+    @entered_on(day, species).size,
     @totals.first_where(total => total.day == day and total.species == species)?.birds else 0,
   )
 }
@@ -73,12 +84,27 @@ fn History.weight(self, species: Str, size: Str, wearable: [Text]) -> Int {
   if size == wearable[0] { fitted + 10 } else { fitted }
 }
 
+fn Line.known_size(self) -> Text? {
+  @written_size
+    else strings.first_where(((_, first)) => first <= @band < first + 8).map(string => string.0)
+}
+
+// Returns the more of what the season takes with its own sizes, and with all of its birds split.
 fn History.bands_by(self, last: Date, size: Text, season: [(Date, Date)]) -> Int {
+  days = season.filter(((_, coming)) => coming <= last).map(((day, _)) => day)
+  max(@bands_on(days, size, keeps_sizes: true), @bands_on(days, size, keeps_sizes: false))
+}
+
+fn History.bands_on(self, days: [Date], size: Text, keeps_sizes: Bool) -> Int {
   wearers.sum(((species, wearable)) => {
     if not wearable.has(size) { return 0 }
-    birds = season.sum(((day, coming)) => if coming <= last { @birds_on(day, species) } else { 0 })
+    kept = days
+      .flat_map(day => @entered_on(day, species))
+      .filter_map(line => line.known_size())
+      .filter(known => keeps_sizes and wearable.has(known))
+    birds = days.sum(day => @birds_on(day, species)) - kept.size
     whole = wearable.sum(each => @weight(species, each, wearable))
-    (birds * @weight(species, size, wearable)).ceil_div(whole)
+    kept.count(known => known == size) + (birds * @weight(species, size, wearable)).ceil_div(whole)
   })
 }
 
@@ -192,7 +218,8 @@ fn draw_line(edit rng: Rng, question: Question, earlier: [Line]) -> Line {
     day = last.day
   }
 
-  record(edit rng, Line { kind, day, band, size, species, standing: "" })
+  written_size = if kind != "recaptured" and rng.chance(0.2) { pick(edit rng, sizes) } else { none }
+  record(edit rng, Line { kind, day, band, size, species, written_size })
 }
 
 // Birds of one species come through on one day, and all take the same size.
@@ -201,14 +228,14 @@ fn draw_flock(edit rng: Rng, question: Question) -> List<Line> {
   (size, first) = pick(edit rng, strings.filter(string => wearable.has(string.0)))
   day = years_after(pick(edit rng, question.today.through(question.through)), -rng.between(1, 2))
   List.filled_by(rng.below(7), at => {
-    record(edit rng, Line { kind: "fitted", day, band: first + at, size, species, standing: "" })
+    record(edit rng, Line { kind: "fitted", day, band: first + at, size, species })
   })
 }
 
 // Sends the line, and sometimes strikes it. Returns it with its standing.
 fn record(edit rng: Rng, line: Line) -> Line {
   var body = json.object().put("kind", line.kind).put("day", line.day).put("kit_id", 1)
-  body = body.put("band", "{line.band}")
+  body = body.put("band", "{line.band}").put("size", line.written_size)
   if line.kind != "lost" { body = body.put("species", line.species) }
   if line.kind == "replaced" {
     body = body.put("old_band", "F{line.band}").put("is_foreign", true)

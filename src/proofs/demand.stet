@@ -77,19 +77,22 @@ proof fn level_after(now: Date, day: Date, size: BandSize, done: [Catch], shares
   }
 }
 
-// A catch only changes its own species' bands, from its own day on.
-proof fn taken_with(caught: Catch, day: Date, size: BandSize, done: [Catch], shares_of: Shares) {
-  require shares_of.has(caught.species)
+// The bands of one size that a catch takes, if its species has had `birds` split already.
+spec fn added_by(caught: Catch, birds: Int, size: BandSize, shares_of: Shares) -> Int {
+  if caught.size is some(known) {
+    return if known == size { caught.birds } else { 0 }
+  }
 
-  spec among = shares_of[caught.species]
+  among = shares_of.get(caught.species) else return 0
+  bands_for(birds + caught.birds, size, among) - bands_for(birds, size, among)
+}
+
+// A catch only adds its own bands, from its own day on.
+proof fn taken_with(caught: Catch, day: Date, size: BandSize, done: [Catch], shares_of: Shares) {
   spec birds = birds_by(day, caught.species, done)
   claim taken_by(day, size, done + [caught], shares_of)
     == taken_by(day, size, done, shares_of)
-      + if day < caught.day {
-        0
-      } else {
-        bands_for(birds + caught.birds, size, among) - bands_for(birds, size, among)
-      }
+      + if day < caught.day { 0 } else { added_by(caught, birds, size, shares_of) }
 }
 
 proof fn one_more_catch(
@@ -101,14 +104,10 @@ proof fn one_more_catch(
   shares_of: Shares,
 ) {
   require is_up_to(now, before, done, shares_of), not (caught.day < now)
-  require shares_of.has(caught.species), notes_changes(before, after, caught.day)
+  require notes_changes(before, after, caught.day)
   require every size: BandSize {
     birds = birds_by(now, caught.species, done)
-    among = shares_of[caught.species]
-    after.so_far(size)
-      == before.so_far(size)
-        + bands_for(birds + caught.birds, size, among)
-        - bands_for(birds, size, among)
+    after.so_far(size) == before.so_far(size) + added_by(caught, birds, size, shares_of)
   }
 
   claim is_up_to(caught.day, after, done + [caught], shares_of)
