@@ -2,7 +2,8 @@
 // client keeps retrying without an idempotency key.
 import keys
 import server/scenarios
-import ./samples { report }
+import ./ledger { Report }
+import ./samples { replacement, report }
 import ./scenes { decide, enter, fit, leader, with_station }
 
 with scenarios
@@ -40,5 +41,38 @@ test "a fitting can be corrected after thousands of recaptures" {
     _ = enter(ann, report(:recaptured, "101", 13))
     repeat(2, 6000)
     expect decide([`{"entry_id":1,"action":"correct","changes":{"size":"1"}}`]).status() == 200
+  })
+}
+
+test "every route copes with thousands of any kind of entry about one band" {
+  set_time_limit(120s)
+  with_station(ann => {
+    for band in ["101", "103"] { _ = fit(ann, band) }
+    _ = enter(ann, report(:recaptured, "101", 11))
+    line = each(
+      report(:fitted, "101", 13),
+      report(:fitted, "702", 13),
+      Report { ..report(:lost, "101", 13), species: none },
+      report(:recaptured, "101", 13),
+      report(:recaptured, "102", 13),
+      Report { ..report(:recaptured, "702", 13), is_foreign: true },
+      replacement("101", "103", 13),
+    )
+
+    repeat(enter(ann, line).int_at("id"), 6000)
+    expect enter(ann, line).status() == 201
+
+    // A page has a size of its own, whatever has piled up.
+    for path in ["/conflicts", "/skips", "/entries?band={line.band}"] {
+      page = ann.get(path)
+      expect page.status() == 200 and page.body.size < 1_000_000
+    }
+
+    for path in ["/bands/101", "/stock", "/kits/1/contents", "/forecast?through=2027-10-31"] {
+      expect ann.get(path).status() == 200
+    }
+
+    corrected = decide([`{"entry_id":1,"action":"correct","changes":{"size":"1"}}`])
+    expect decide([scenes.striking(corrected.int_at("entries.1.id"))]).status() == 200
   })
 }
