@@ -47,6 +47,8 @@ The spec is silent on these. Each has the answer that the program gives today.
 - Changing a species' sizes doesn't reopen entries that already count.
 - A number is skipped if a later one on its string has a counted use, and no counted or held entry
   uses it. It stops being listed once one does, with no decision from the leader.
+- If many entries repeat a number, only the counted one and the earliest held ones, 20 in all, are
+  blamed for a skip. Each held one still has its own suggestions as a conflict.
 - Suggestions take a day's entries to be in the order that they were recorded. They never name a
   band that a held entry says was used. They have the size that was written, if one was.
 - The forecast doesn't count on skipped bands, or on those that a held entry says were used.

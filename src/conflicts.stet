@@ -2,6 +2,7 @@
 import json { Json }
 import server/db { Page, Tx }
 import server/http
+import server/row
 import server/verbs { Verbs }
 import ./access { Member }
 import ./evidence
@@ -15,10 +16,13 @@ pub fn add_routes(edit router: http.Router<Text>) {
   router.with(http.Options { cpu: 5s }, group => group.query("GET /conflicts", list))
 }
 
+const max_related = 100
+
 data Conflict is Json {
   entry: EntryView,
   problems_now: List<Problem>,  // If there are none left, the leader can accept the entry.
-  related: List<EntryView>,     // the other entries that name its bands
+  related: List<EntryView>,     // the other entries that name its bands, up to `max_related`
+  related_count: Int,           // how many there are in all
   suggestions: List<Suggestion>,
 }
 
@@ -30,15 +34,23 @@ fn list(_: Member, edit tx: Tx, paging: ShortPaging) -> Page<Conflict> {
 fn investigate(edit tx: Tx, held: EntryView) -> Conflict {
   report = held.report.value
   numbers = report.numbers()
+  others = access.entries().where(
+    "(used = any({numbers}) or worn = any({numbers})) and standing <> 'struck' and id <> {held.id}"
+  )
+
+  // If there are too many, this keeps those that it can conflict with: the counted entries that
+  // used a band, and then the latest counted recaptures.
+  related = tx.all<EntryView>("""
+    select * from (
+      select * from {others} order by standing = 'held', used is null, day desc, line
+      limit {max_related}
+    ) kept order by day, line
+    """)
   Conflict {
     entry: held,
     problems_now: records.problems_of(edit tx, report),
-    related: tx.all<EntryView>("""
-      select * from {access.entries()}
-      where (used = any({numbers}) or worn = any({numbers}))
-        and standing <> 'struck' and id <> {held.id}
-      order by day, line
-      """),
+    related,
+    related_count: row.required(tx.one<Int>("select count(*) from {others}")),
     suggestions: suggest(edit tx, held),
   }
 }

@@ -11,7 +11,8 @@ pub fn load_suspects(edit tx: Tx, entries: [Entry]) -> List<Suspect> {
   var suspects = List<Suspect>()
   for entry in entries {
     wearable = records.wearable_sizes(edit tx, entry.report)
-    suspects.push(Suspect { entry, band: bands[entry.report.band].without(entry), wearable })
+    band = bands[entry.report.band].outline().without(entry)
+    suspects.push(Suspect { entry, band, wearable })
   }
 
   suspects

@@ -314,16 +314,51 @@ pub fn unfounded(band: Band) -> List<(Entry, List<Problem>)> {
     }
   }
 
+  outline = band.outline()
   band.entries.filter_map(entry => {
     if entry.standing is not :counted or entry.report.worn() != band.number { return none }
-    problems = problems_wearing(band.without(entry), entry.report)
+    problems = problems_beside(band, outline, entry)
     if problems.is_empty() { none } else { (entry, problems) }
   })
+}
+
+// Judges one of a band's sightings by its other entries. Recaptures of our own band can't clash
+// with each other, and there may be thousands, so those only look at the outline.
+fn problems_beside(band: Band, outline: Band, entry: Entry) -> List<Problem> {
+  proved require is_outline_of(outline, band)
+  spec others = Band { ..band, entries: band.entries.filter(other => other.id != entry.id) }
+  claim result.is_empty() == could_be_worn(others, entry.report)
+
+  if entry.report.kind is :recaptured and band.receipt is not none {
+    return problems_wearing(outline.without(entry), entry.report)
+  }
+
+  problems_wearing(band.without(entry), entry.report)
 }
 
 // Returns the counted entry that put this band on a bird.
 pub fn Band.fitting(self) -> Entry? {
   @entries.first_where(entry => entry.standing is :counted and fits(entry.report, self))
+}
+
+spec fn is_outline_of(outline: Band, band: Band) -> Bool {
+  outline.number == band.number and outline.receipt == band.receipt and every entry: Entry {
+    is_decisive = uses(entry.report, band) or entry.report.old_band == some(band.number)
+    outline.entries.has(entry)
+      == (band.entries.has(entry) and entry.standing is :counted and is_decisive)
+  }
+}
+
+// Keeps just the counted entries that used this band or took it off, so there are two at most.
+pub fn Band.outline(self) -> Band {
+  claim is_outline_of(result, self)
+
+  entries = @entries.filter(entry => {
+    entry.standing is :counted
+      and (entry.report.used() == @number or entry.report.old_band == @number)
+  })
+
+  Band { number: @number, receipt: @receipt, entries }
 }
 
 pub fn Band.without(self, entry: Entry) -> Band {

@@ -35,6 +35,23 @@ test "a page of conflicts doesn't repeat all of a number's entries beside each o
   })
 }
 
+test "a conflict with too many related entries keeps those that it clashes with" {
+  with_station(ann => {
+    _ = fit(ann, "101", 12)
+    repeat(enter(ann, report(:recaptured, "101", 13)).int_at("id"), 150)
+    latest = enter(ann, report(:recaptured, "101", 15)).int_at("id")
+    _ = enter(ann, replacement("101", "102", 14))
+    repeat(fit(ann, "101", 16).int_at("id"), 150)
+
+    found = ann.get("/conflicts?limit=1")
+    expect found.json_at("items.0.problems_now") == `["seen_later"]`
+    expect found.int_at("items.0.related.size") == 100
+      and found.int_at("items.0.related_count") == 304
+    expect found.int_at("items.0.related.0.id") == 1
+      and found.int_at("items.0.related.99.id") == latest
+  })
+}
+
 test "a fitting can be corrected after thousands of recaptures" {
   with_station(ann => {
     _ = fit(ann, "101", 12)

@@ -64,16 +64,23 @@ fn list(_: Member, edit tx: Tx, paging: ShortPaging) -> Page<Skip> {
   Page { items, next: page.next }
 }
 
+// Of the entries that have one number, only this many are blamed for a skip, beginning with the one
+// that counts. The rest are held, so they get suggestions as conflicts.
+const max_repeats = 20
+
 // Only a run's ends are tried, since a band from its middle would leave a gap on both sides.
 fn suggest(edit tx: Tx, run: Run) -> List<Suggestion> {
   ends = records.load_bands(edit tx, [run.first, run.last]).values()
   miscopies = ends.flat_map(band => slips.near(band.number))
   suspects = evidence.load_suspects(edit tx, tx.all<Entry>("""
-    select * from {access.entries()}
-    where used = any({miscopies}) and standing <> 'struck' and exists (
-      select 1 from {access.checkouts()}
-      where checkout.string_id = {run.string_id} and checkout.kit_id = entry.kit_id
-        and entry.day between checkout.out_on and coalesce(checkout.back_on, entry.day))
+    select * from (
+      select entry.*, row_number() over (partition by used order by standing = 'held', id) as repeats
+      from {access.entries()}
+      where used = any({miscopies}) and standing <> 'struck' and exists (
+        select 1 from {access.checkouts()}
+        where checkout.string_id = {run.string_id} and checkout.kit_id = entry.kit_id
+          and entry.day between checkout.out_on and coalesce(checkout.back_on, entry.day))
+    ) nearby where repeats <= {max_repeats}
     """))
 
   takings = evidence.load_takings(edit tx, ends + suspects.map(suspect => suspect.band))

@@ -6,7 +6,7 @@ import ./codes { BandNumber, BandSize }
 import ./ledger { Band, Entry, Report, uses, was_in_kit }
 import ./slips { Slip }
 
-// An entry that uses a band, with the band that it names and the sizes that its species can wear.
+// An entry that uses a band, with that band's outline and the sizes that its species can wear.
 pub data Suspect { entry: Entry, band: Band, wearable: List<BandSize>? }
 
 // An entry's claim to have taken a band off a string. Lists of these are in order of day and line.
