@@ -19,6 +19,13 @@ test "only a leader hands out tokens, and a new token ends the last one" {
   })
 }
 
+test "the admin's token is a setting, so it can't be replaced by a request" {
+  with_server(() => {
+    reply = leader().post("/accounts/1/token", "")
+    expect reply.status() == 409 and reply.text_at("code") == "token_is_a_setting"
+  })
+}
+
 // Sends each route a request that works, for the tests below to copy and vary.
 fn set_up_station(name: Str) -> Customer {
   bander = add_bander(name)
