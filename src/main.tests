@@ -1,7 +1,7 @@
 // Tests of the server as a whole.
 import server/access_test { Customer }
 import server/request_search
-import server/scenarios { anonymous }
+import server/scenarios { TestClient, anonymous }
 import ./ledger { Report }
 import ./samples
 import ./scenes { add_bander, leader, with_server }
@@ -23,6 +23,28 @@ test "the admin's token is a setting, so it can't be replaced by a request" {
   with_server(() => {
     reply = leader().post("/accounts/1/token", "")
     expect reply.status() == 409 and reply.text_at("code") == "token_is_a_setting"
+  })
+}
+
+type AccountId = Int where 1 <= it <= 3
+
+test "only each account's latest token works, whichever are replaced" (ids: [AccountId; 5]) {
+  with_server(() => {
+    second = leader().post("/accounts", `{"name":"Bo","role":"leader"}`).int_at("id")
+    bo = scenes.with_token("bo", leader().post("/accounts/{second}/token", "").text_at("token"))
+    var issued: List<(Int, TestClient)> = [(1, leader()), (2, bo), (3, add_bander("ann"))]
+    for id in ids {
+      latest_leader = issued.last_where(each => each.0 == 2) else panic("Bo has a token")
+      reply = latest_leader.1.post("/accounts/{id}/token", "")
+      if reply.status() == 201 {
+        issued.push((id, scenes.with_token("new", reply.text_at("token"))))
+      }
+
+      for at, (owner, client) in issued {
+        is_latest = not issued[at + 1..].any(later => later.0 == owner)
+        expect client.get("/kits").status() == if is_latest { 200 } else { 401 }
+      }
+    }
   })
 }
 
