@@ -20,7 +20,7 @@ pub Role is Json
 pub Role is Row
 
 // The first migration adds this account, which is a leader.
-const admin_id: Str = "1"
+pub const admin_id = 1
 
 data TokenOwner is Row { id: Int, role: Role }
 
@@ -31,11 +31,14 @@ pub fn sign_in(request: http.SignInRequest, admin_token: keys.Key) -> auth.SignI
   }
 
   if proof is not none {
-    return auth.by_proof_lookup(proof, _ => :found(copy admin_id, Int(Role.leader)))
+    return auth.by_proof_lookup(proof, _ => :found("{admin_id}", Int(Role.leader)))
   }
 
   auth.by_hash(request.bearer(), hash => {
     owner = Accounts.whole().find_by_token<TokenOwner>("token_hash", hash) else return :unknown
+
+    // An earlier build could store one for the admin, and nothing would end it.
+    if owner.id == admin_id { return :unknown }
     :found("{owner.id}", Int(owner.role))
   })
 }

@@ -26,6 +26,17 @@ test "the admin's token is a setting, so it can't be replaced by a request" {
   })
 }
 
+test "a token that's stored for the admin doesn't sign in" {
+  with_server(() => {
+    ann = add_bander("ann")
+    expect not scenes.refuses("""
+      with gone as (delete from account where id = 2 returning token_hash)
+      update account set token_hash = (select token_hash from gone) where id = 1
+      """)
+    expect ann.get("/kits").status() == 401
+  })
+}
+
 type AccountId = Int where 1 <= it <= 3
 
 test "only each account's latest token works, whichever are replaced" (ids: [AccountId; 5]) {
