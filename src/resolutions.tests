@@ -1,6 +1,7 @@
 import keys
 import tasks
 import server/scenarios
+import ./ledger { Report }
 import ./samples { replacement, report }
 import ./scenes {
   accepting, correcting, decide, enter, fit, refusal, refuses, standings, striking, with_station,
@@ -48,6 +49,18 @@ test "a decision has to suit its entry" {
     lost = `{"entry_id":1,"action":"correct","changes":{"kind":"lost","species":null}}`
     expect decide([lost]).text_at("entries.1.kind") == "lost"
     expect refusal(decide([accepting(1)])) == "409 already_struck"
+  })
+}
+
+fn clearing(id: Int, field: Str) -> Text {
+  `{"entry_id":` + "{id}" + `,"action":"correct","changes":{"` + field + `":null}}`
+}
+
+test "a correction that clears is_foreign is judged as one of our birds" {
+  with_station(ann => {
+    _ = enter(ann, Report { ..report(:recaptured, "999", 12), is_foreign: true })
+    reply = decide([clearing(1, "is_foreign")])
+    expect reply.status() == 409 and reply.text_at("code") == "worn_not_received"
   })
 }
 
