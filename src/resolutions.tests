@@ -1,3 +1,4 @@
+import json
 import keys
 import tasks
 import server/scenarios
@@ -61,6 +62,22 @@ test "a correction that clears is_foreign is judged as one of our birds" {
     _ = enter(ann, Report { ..report(:recaptured, "999", 12), is_foreign: true })
     reply = decide([clearing(1, "is_foreign")])
     expect reply.status() == 409 and reply.text_at("code") == "worn_not_received"
+  })
+}
+
+test "a null in a correction clears its field, or is refused if the entry needs that" {
+  with_station(ann => {
+    _ = fit(ann, "101", 12)
+    written = Report { ..replacement("101", "102", 13), size: samples.size("1"), is_foreign: true }
+    _ = enter(ann, written)
+    field = each(json.parse(json.encode(written)).root().entries().map(entry => copy entry.name))
+
+    reply = decide([clearing(2, field)])
+    match field {
+      "size" => expect reply.status() == 200 and not reply.json_at("entries.1").contains("size")
+      "is_foreign" => expect reply.json_at("entries.1.is_foreign") == "false"
+      else => expect reply.status() == 400 and standings() == "counted counted"
+    }
   })
 }
 
