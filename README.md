@@ -105,7 +105,8 @@ an `entry_id` and an `action`:
 
 - `accept` counts a held entry whose problems are gone. `allow_unusual_size` waives that problem.
 - `strike` stops an entry counting. It stays on record, as `struck`.
-- `correct` strikes it, and adds a copy with the fields in `changes`. A null clears a field.
+- `correct` strikes it, and adds a copy with the fields in `changes`. A null clears a field, and
+  is refused for one that every entry needs.
 
 ### The forecast
 

@@ -14,7 +14,7 @@ import ./records { EntryView }
 
 pub fn add_routes(edit router: http.Router<Text>) { router.change("POST /resolutions", resolve) }
 
-// A field that's left out stays as it was written, and a null clears it.
+// A field that's left out stays as it was written, and a null clears it if an entry can do without.
 data Changes {
   kind: Kind? = none,
   day: Date? = none,
@@ -23,8 +23,10 @@ data Changes {
   old_band: BandNumber?? = none,
   species: SpeciesCode?? = none,
   size: BandSize?? = none,
-  is_foreign: Bool? = none,
+  is_foreign: Bool?? = none,
 }
+
+Changes is Json { null_is_none = false }
 
 fn Changes.applied_to(self, report: Report) -> Report {
   Report {
@@ -35,7 +37,7 @@ fn Changes.applied_to(self, report: Report) -> Report {
     old_band: @old_band else report.old_band,
     species: @species else report.species,
     size: @size else report.size,
-    is_foreign: @is_foreign else report.is_foreign,
+    is_foreign: @is_foreign.map(given => given else false) else report.is_foreign,
   }
 }
 
