@@ -54,6 +54,13 @@ test "there are no suggestions for a band that a bird was already wearing" {
   })
 }
 
+test "a replacement's new band is never taken for the one that came off" {
+  with_station(ann => {
+    _ = enter(ann, replacement("123", "723", 12))
+    expect suggested(ann.get("/conflicts")) == []
+  })
+}
+
 test "a conflict outlasts a restart and a late checkout, until the leader resolves it" {
   with_station(ann => {
     string = scenes.add_string("1", "401", 10)
