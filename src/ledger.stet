@@ -34,7 +34,7 @@ pub fn Report.used(self) -> BandNumber? {
   }
 }
 
-spec fn wears(report: Report, number: BandNumber) -> Bool {
+pub spec fn wears(report: Report, number: BandNumber) -> Bool {
   (report.kind is :recaptured and report.band == number)
     or (report.kind is :replaced and report.old_band == some(number))
 }

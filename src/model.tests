@@ -341,6 +341,7 @@ fn could_have_meant(station: Station, line: Line, band: Text) -> Bool {
   size = (station.string_of(band) else return false).size
   station.was_in_kit(band, line.kit_id, line.day)
     and not station.is_spoken_for(band)
+    and line.worn() != band
     and if line.size is none { station.can_wear(line.species, size) } else { line.size == size }
 }
 

@@ -3,7 +3,7 @@ import json { Json }
 import sql { Row }
 import time { Date }
 import ./codes { BandNumber, BandSize }
-import ./ledger { Band, Entry, Report, uses, was_in_kit }
+import ./ledger { Band, Entry, Report, uses, was_in_kit, wears }
 import ./slips { Slip }
 
 // An entry that uses a band, with that band's outline and the sizes that its species can wear.
@@ -37,6 +37,7 @@ spec fn is_right_size(band: Band, suspect: Suspect) -> Bool {
 
 spec fn is_plausible(band: Band, suspect: Suspect) -> Bool {
   is_unused(band)
+    and not wears(suspect.entry.report, band.number)
     and was_in_kit(band, suspect.entry.report.kit_id, suspect.entry.report.day)
     and is_right_size(band, suspect)
 }
