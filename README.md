@@ -137,7 +137,8 @@ that return. They stop at the SQL: what a statement loads or saves is only teste
 - A recapture takes no band from stock.
 - A band's facts fit exactly one of the six statuses. That's the one that it's given and counted
   under, and the counts add up to the bands received.
-- A suggestion names an unused band of a fitting size that was in that kit that day.
+- A suggestion names an unused band of a fitting size that was in that kit that day, and never the
+  one that the entry took off its bird.
 
 **Proved of the forecast:**
 

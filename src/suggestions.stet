@@ -57,7 +57,8 @@ fn Suspect.could_have_used(self, band: Band) -> Bool {
     @wearable.map(sizes => sizes.has(receipt.size)) else true
   }
 
-  not is_taken and fits and receipt.is_in_kit(report.kit_id, report.day)
+  came_off = report.worn() == band.number
+  not is_taken and not came_off and fits and receipt.is_in_kit(report.kit_id, report.day)
 }
 
 // Bands are taken in order. So this counts how many of the two entries around this one, among those
