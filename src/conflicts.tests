@@ -76,6 +76,15 @@ test "a conflict outlasts a restart and a late checkout, until the leader resolv
   })
 }
 
+test "entries that came in before their checkout still show which band was next" {
+  with_station(ann => {
+    string = scenes.add_string("1", "401", 10)
+    for band in ["401", "402", "703", "404"] { _ = fit(ann, band) }
+    _ = scenes.lend(string, 1, "2026-09-01")
+    expect suggested(ann.get("/conflicts"), 2) == ["3:403", "3:103"]
+  })
+}
+
 test "every conflict is on some page" {
   with_station(ann => {
     for band in ["997", "998", "999"] { _ = fit(ann, band) }
