@@ -333,7 +333,7 @@ fn check_story(station: Station) {
   }
 }
 
-data Hint is Json { entry_id: Int, band: Text }
+data Hint is Json { entry_id: Int, band: Text, neighbors: Int }
 data Conflict is Json { entry: Line, problems_now: List<Text>, suggestions: List<Hint> }
 data Skip is Json { run: Flat<Run>, suggestions: List<Hint> }
 
@@ -346,11 +346,13 @@ fn could_have_meant(station: Station, line: Line, band: Text) -> Bool {
 }
 
 fn check_hints(station: Station, hints: [Hint]) {
+  expect hints.map(hint => -hint.neighbors).is_sorted()
   for hint in hints {
     expect station.lines.any(line => {
       line.id == hint.entry_id
         and line.standing != "struck"
         and could_have_meant(station, line, hint.band)
+        and hint.neighbors == station.neighbors(line, hint.band)
     })
   }
 }
@@ -372,7 +374,7 @@ fn check_conflicts(client: TestClient, station: Station) {
     for band in written {
       is_near = [0, 1, 2].count(at => band[at] != held.band[at]) == 1
       if is_near and could_have_meant(station, held, band) {
-        expect found.suggestions.has(Hint { entry_id: held.id, band })
+        expect found.suggestions.any(hint => hint.entry_id == held.id and hint.band == band)
       }
     }
   }

@@ -13,6 +13,7 @@ pub data Line {
   species: Text? = none,
   size: Text? = none,
   is_foreign: Bool = false,
+  corrects: Int? = none,
 }
 
 pub data BandString { id: Int, size: Text, first: Text, count: Int, received_on: Text }
@@ -153,6 +154,29 @@ pub fn Station.skips(self) -> List<Run> {
   }))
 }
 
+// ## Suggestions
+
+// A day's entries are in the order that they were recorded, and a correction keeps its entry's place.
+fn Station.moment(self, line: Line) -> (Text, Int) {
+  var first = line
+  while @lines.first_where(other => other.id == first.corrects) is some(earlier) { first = earlier }
+  (line.day, first.id)
+}
+
+// Returns how many of the entries around this one, on that band's string, took the bands beside it.
+pub fn Station.neighbors(self, line: Line, band: Text) -> Int {
+  bands = (@string_of(band) else return 0).bands()
+  takings = @lines
+    .filter(other => other.standing != "struck" and bands.any(each => other.uses(each)))
+    .filter(other => @was_in_kit(other.band, other.kit_id, other.day))
+    .sorted_by(other => @moment(other))
+  before = takings.last_where(other => @moment(other) < @moment(line))
+  after = takings.first_where(other => @moment(other) > @moment(line))
+
+  at = bands.find(band) else panic("it's on its own string")
+  [before?.band == bands.get(at - 1), after is some(next) and next.band == bands.get(at + 1)].count(fits => fits)
+}
+
 // ## Checkouts
 
 // A change that the server should refuse, with this status.
@@ -224,7 +248,7 @@ pub fn Station.resolved(take self, decisions: [Decision]) -> Station {
     line = match decision.verdict {
       :strike => continue
       :accept => decision.line
-      :correct(new) => Line { ..new, id: -decision.line.id, standing: "counted" }
+      :correct(new) => Line { ..new, id: -decision.line.id, standing: "counted", corrects: decision.line.id }
     }
 
     if not @problems(line)
