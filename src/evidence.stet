@@ -25,9 +25,10 @@ pub fn load_takings(edit tx: Tx, bands: [Band]) -> List<Taking> {
   tx.all<Taking>("""
     select entry.day, entry.line, band.string_id, band.position
     from {access.bands()} join {access.entries()} on entry.used = band.number
-    where band.string_id = any({string_ids})
-      and (entry.standing = 'counted'
-        or (entry.standing = 'held' and 'not_in_kit' <> all(entry.problems)))
+    where band.string_id = any({string_ids}) and entry.standing <> 'struck' and exists (
+      select 1 from {access.checkouts()}
+      where checkout.string_id = band.string_id and checkout.kit_id = entry.kit_id
+        and entry.day between checkout.out_on and coalesce(checkout.back_on, entry.day))
     order by entry.day, entry.line
     """)
 }
