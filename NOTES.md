@@ -3,6 +3,18 @@
 ## Open questions
 The spec is silent on these. Each has the answer that the program gives today.
 
+- **Does a lost or destroyed band show that the ones before it were skipped?** Yes. If the last band
+  of a full string is found bent and destroyed, the other 99 are listed as skipped. The forecast
+  stops counting on them, and so orders too much, though the kit's contents still have them. The
+  alternative is that only a band that's put on a bird moves a string along.
+- **Should the forecast order a size that isn't one of the species' own?** No. A bird whose unusual
+  size was waived, or whose size has since been dropped, is taken to need one of the listed sizes.
+  To have that size ordered, add it to the species.
+- **Does a held recapture show that its band has left the kit?** No, since its number may be the
+  miscopied one. The band is marked as disputed, but is still `on_hand` and may be suggested.
+- **Are leaders trusted with each other's accounts?** Yes. A leader can issue a token for any account
+  but the admin's, and so act under that name. No route lists accounts or closes one, so to lock
+  someone out, replace their token and throw the new one away.
 - **Is a second checkout of a string a "conflicting entry"?** No. It's refused at once, since the
   bander has the string in hand and can look. An entry about a band describes a bird that has
   flown, so one that conflicts is kept and held for the leader.

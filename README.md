@@ -134,7 +134,8 @@ that return. They stop at the SQL: what a statement loads or saves is only teste
   a bird, gets no others. Two sightings that clash do so whichever is recorded first.
 - The routes judge an entry in the transaction that saves it. They only accept or correct one if
   that finds no problem but `unusual_size`.
-- A recapture takes no band from stock.
+- A recapture is never judged as using a band. The counts of stock come from SQL, so it's only tested
+  that a recapture leaves those alone.
 - A band's facts fit exactly one of the six statuses. That's the one that it's given and counted
   under, and the counts add up to the bands received.
 - A suggestion names an unused band of a fitting size that was in that kit that day, and never the
@@ -163,12 +164,14 @@ only stops being held by a leader's decision.
 - src/model.tests sends a random series of entries, checkouts, deliveries and resolutions, and
   compares the server with src/plain.tests after each. That covers giving the proved functions the
   right records and acting on their answers, that a sound entry counts, that an unusual size needs
-  the leader's waiver, which entries a resolution holds again, kits' contents and skipped numbers.
+  the leader's waiver, which entries a resolution holds again, kits' contents, skipped numbers and
+  each suggestion's `neighbors`.
 - src/forecast_model.tests compares the whole forecast, and then receives its order and asks again.
   That covers counting the catches, the fittings and `on_hand`, finding each bird's size, and
   replaying each year both ways. It also checks the forecast against the bands really used.
 
 **Only tested, on examples:** rings of replacements, which slips are recognized and how they're
-ranked, which entries are blamed for a skip, who may call what, retries and races.
+ranked, which entries are blamed for a skip, who may call what, tokens, retries, races, and that the
+routes cope with 6,000 entries about one band.
 
 On 420,000 bands and 500,000 entries, recording an entry took 2 ms, and each report under 2 s.
