@@ -156,7 +156,8 @@ pub fn Station.skips(self) -> List<Run> {
 
 // ## Suggestions
 
-// A day's entries are in the order that they were recorded, and a correction keeps its entry's place.
+// A day's entries are in the order that they were recorded, and a correction keeps its entry's
+// place.
 fn Station.moment(self, line: Line) -> (Text, Int) {
   var first = line
   while @lines.first_where(other => other.id == first.corrects) is some(earlier) { first = earlier }
@@ -174,7 +175,9 @@ pub fn Station.neighbors(self, line: Line, band: Text) -> Int {
   after = takings.first_where(other => @moment(other) > @moment(line))
 
   at = bands.find(band) else panic("it's on its own string")
-  [before?.band == bands.get(at - 1), after is some(next) and next.band == bands.get(at + 1)].count(fits => fits)
+  follows = before?.band == bands.get(at - 1)
+  precedes = after is some(next) and next.band == bands.get(at + 1)
+  [follows, precedes].count(is_next => is_next)
 }
 
 // ## Checkouts
@@ -248,7 +251,12 @@ pub fn Station.resolved(take self, decisions: [Decision]) -> Station {
     line = match decision.verdict {
       :strike => continue
       :accept => decision.line
-      :correct(new) => Line { ..new, id: -decision.line.id, standing: "counted", corrects: decision.line.id }
+      :correct(new) => Line {
+        ..new,
+        id: -decision.line.id,
+        standing: "counted",
+        corrects: decision.line.id,
+      }
     }
 
     if not @problems(line)
