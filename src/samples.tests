@@ -17,6 +17,11 @@ pub fn replacement(old_band: Str, band: Str, day: Int) -> Report {
   Report { ..report(:replaced, band, day), old_band: number(old_band) }
 }
 
+// Returns a report of a band that was lost or destroyed, which has no bird.
+pub fn spoiled(kind: Kind, band: Str, day: Int = 12) -> Report {
+  Report { ..report(kind, band, day), species: none }
+}
+
 pub fn entry(take written: Report, standing: Standing = :counted, id: Int = 1) -> Entry {
   Entry { id, line: id, standing, report: written }
 }

@@ -75,6 +75,18 @@ pub fn with_station(scene: fn(TestClient)) {
   })
 }
 
+// Starts a station whose only string, 101 to 200 in size 1, has been in kit 1 since 2026-09-01. Last
+// spring it caught 50 SOSP, which wear that size.
+pub fn with_one_string(scene: fn(TestClient)) {
+  with_server(() => {
+    set_species("SOSP", ["1"])
+    string = deliver("1", "101", 100, "2026-08-01").int_at("id")
+    expect lend(string, add_kit("Dune"), "2026-09-01").status() == 201
+    expect set_catches(2026, [("2026-04-20", "SOSP", 50)]).status() == 204
+    scene(add_bander("ann"))
+  })
+}
+
 pub fn enter(bander: TestClient, report: Report) -> Reply {
   bander.post("/entries", json.encode(report))
 }

@@ -1,11 +1,23 @@
 import keys
-import server/scenarios
+import server/scenarios { TestClient }
 import ./ledger { Report }
-import ./samples { report }
-import ./scenes { correcting, decide, enter, fit, suggested, with_station }
+import ./samples { replacement, report, spoiled }
+import ./scenes { correcting, decide, enter, fit, suggested, with_one_string, with_station }
 
 with scenarios
 with Keys, keys.KeyChecks = scenes.station_keys()
+
+// Returns each run of skipped numbers, as in "103-105".
+fn skipped(client: TestClient) -> List<Text> {
+  page = client.get("/skips")
+  List.filled_by(page.int_at("items.size"), i => {
+    "{page.text_at("items.{i}.first")}-{page.text_at("items.{i}.last")}"
+  })
+}
+
+fn on_hand(client: TestClient) -> Int {
+  client.get("/forecast?through=2027-05-31").int_at("sizes.0.on_hand")
+}
 
 test "a skipped number points to the entry that's out of order" {
   with_station(ann => {
@@ -47,5 +59,49 @@ test "a correction keeps its entry's place in the day's order" {
     for band in ["101", "702", "108", "104"] { _ = fit(ann, band) }
     _ = decide([correcting(2, "102")])
     expect ann.get("/skips").int_at("items.0.suggestions.0.neighbors") == 2
+  })
+}
+
+test "destroying a string's last band skips none of the others, and orders nothing" {
+  with_one_string(ann => {
+    _ = enter(ann, spoiled(:destroyed, "200"))
+    expect skipped(ann) == []
+    expect ann.get("/forecast?through=2027-05-31").json_at("sizes")
+      == `[{"size":"1","on_hand":99,"needed":50}]`
+  })
+}
+
+test "a replacement moves a string along, and spoiled bands on either side aren't on hand" {
+  with_one_string(ann => {
+    _ = fit(ann, "101")
+    _ = enter(ann, spoiled(:lost, "103"))
+    _ = enter(ann, spoiled(:destroyed, "200"))
+    _ = enter(ann, replacement("101", "105", 12))
+    expect skipped(ann) == ["102-102", "104-104"] and on_hand(ann) == 94
+    expect ann.get("/kits/1/contents").int_at("sizes.0.count") == 96
+  })
+}
+
+test "a miscopied loss is blamed for a skip" {
+  with_one_string(ann => {
+    for band in ["101", "102"] { _ = fit(ann, band) }
+    _ = enter(ann, spoiled(:lost, "108"))
+    for band in ["104", "105"] { _ = fit(ann, band) }
+    expect skipped(ann) == ["103-103"] and on_hand(ann) == 94
+    expect ann.get("/skips").json_at("items.0.suggestions")
+      == `[{"entry_id":3,"written":"108","band":"103","slip":"look_alike","neighbors":2}]`
+  })
+}
+
+test "a fitting that's corrected to a loss no longer skips the bands before it" {
+  with_one_string(ann => {
+    for band in ["101", "102", "150"] { _ = fit(ann, band) }
+    expect skipped(ann) == ["103-149"] and on_hand(ann) == 50
+
+    _ = decide([`{"entry_id":3,"action":"correct","changes":{"kind":"lost","species":null}}`])
+    expect skipped(ann) == [] and on_hand(ann) == 97
+
+    _ = decide([scenes.striking(4)])
+    expect skipped(ann) == [] and on_hand(ann) == 98
   })
 }
