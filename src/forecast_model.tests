@@ -110,10 +110,11 @@ fn History.bands_on(self, days: [Date], size: Text, keeps_sizes: Bool) -> Int {
 
 fn History.on_hand(self, size: Str) -> Int {
   uses = @lines.filter(line => line.kind != "recaptured" and line.standing != "struck")
+  on_birds = uses.filter(use => use.standing == "counted" and use.kind is "fitted" | "replaced")
   var count = 0
   for (_, first) in strings.filter(string => string.0 == size) {
     for band in first..first + 8 {
-      is_skipped = uses.any(use => use.standing == "counted" and band < use.band < first + 8)
+      is_skipped = on_birds.any(use => band < use.band < first + 8)
       if not is_skipped and not uses.any(use => use.band == band) { count += 1 }
     }
   }
@@ -209,7 +210,8 @@ fn draw_day(edit rng: Rng, question: Question) -> Date {
 }
 
 fn draw_line(edit rng: Rng, question: Question, earlier: [Line]) -> Line {
-  kind = pick(edit rng, ["fitted", "fitted", "fitted", "replaced", "recaptured", "lost"])
+  spoiled = pick(edit rng, ["lost", "destroyed"])
+  kind = pick(edit rng, ["fitted", "fitted", "fitted", "replaced", "recaptured", spoiled])
   (size, first) = pick(edit rng, strings)
   band = first + pick(edit rng, [0, 1, 2, 3, 4, 7, 8])
   var species = pick(edit rng, wearers).0, day = draw_day(edit rng, question)
@@ -236,7 +238,7 @@ fn draw_flock(edit rng: Rng, question: Question) -> List<Line> {
 fn record(edit rng: Rng, line: Line) -> Line {
   var body = json.object().put("kind", line.kind).put("day", line.day).put("kit_id", 1)
   body = body.put("band", "{line.band}").put("size", line.written_size)
-  if line.kind != "lost" { body = body.put("species", line.species) }
+  if line.kind is not "lost" | "destroyed" { body = body.put("species", line.species) }
   if line.kind == "replaced" {
     body = body.put("old_band", "F{line.band}").put("is_foreign", true)
   }

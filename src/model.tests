@@ -4,7 +4,7 @@ import format { Flat }
 import json { Json }
 import keys
 import random { Rng }
-import server/scenarios { TestClient }
+import server/scenarios { Reply, TestClient }
 import ./plain { BandString, Decision, Line, Refused, Run, Species, Station, Stay, Verdict }
 import ./scenes { leader }
 
@@ -39,6 +39,7 @@ const written: List<Text> = [
 fn set_up() {
   scenes.set_species("SOSP", ["1"])
   scenes.set_species("YEWA", ["0", "1"])
+  _ = scenes.set_catches(2026, [("2026-04-20", "SOSP", 1)])  // so that there's always a forecast
   for name in ["Dune", "Marsh"] { _ = scenes.add_kit(name) }
   for (size, first, count, kit) in [("1", "101", 6, 1), ("0", "201", 3, 1), ("1", "107", 2, 2)] {
     _ = scenes.lend(scenes.add_string(size, first, count), kit, "2026-09-10")
@@ -115,9 +116,11 @@ fn record(edit rng: Rng, edit station: Station, bander: TestClient) {
   standing: Text = if problems.is_empty() { "counted" } else { "held" }
 
   before = bander.get("/stock").body
+  before_loss = if line.kind is "lost" | "destroyed" { read_supply(bander) } else { none }
   reply = bander.post("/entries", `{` + members(line).join(",") + `}`)
   expect reply.status() == 201 and scenes.outcome(reply) == ([standing] + problems).join(" ")
   if line.kind == "recaptured" { expect bander.get("/stock").body == before }
+  if before_loss is some(supply) { check_loss(supply, read_supply(bander)) }
   station.lines.push(Line { ..line, id: reply.int_at("id"), standing })
 }
 
@@ -389,6 +392,39 @@ fn check_skips(client: TestClient, station: Station) {
   }
 }
 
+// `unused` is the bands whose status is in_store or in_kit.
+data Supply { skipped: List<Run>, on_hand: Int, unused: Int }
+
+fn sum_of_sizes(reply: Reply, field: Str) -> Int {
+  List.filled_by(reply.int_at("sizes.size"), at => reply.int_at("sizes.{at}.{field}")).sum()
+}
+
+fn read_supply(client: TestClient) -> Supply {
+  stock = client.get("/stock")
+  Supply {
+    skipped: items<Run>(client, "/skips"),
+    on_hand: sum_of_sizes(client.get("/forecast?through=2027-05-31&years=1"), "on_hand"),
+    unused: sum_of_sizes(stock, "in_store") + sum_of_sizes(stock, "in_kit"),
+  }
+}
+
+// Losing or destroying one band costs the station no other. This doesn't ask the plain station, so
+// it would notice a mistake in the rule for skips.
+fn check_loss(before: Supply, after: Supply) {
+  expect before.on_hand - 1 <= after.on_hand <= before.on_hand
+  for run in after.skipped {
+    expect before.skipped.any(earlier => earlier.has(run.first) and earlier.has(run.last))
+  }
+}
+
+fn check_on_hand(client: TestClient, station: Station) {
+  supply = read_supply(client)
+  expect supply.on_hand == station.on_hand()
+
+  // Whatever the rule, the forecast can't count on a band that's gone, or that may be.
+  expect supply.on_hand <= supply.unused - supply.skipped.sum(run => run.count)
+}
+
 data Left is Json { size: Text, count: Int, runs: List<Run> }
 
 fn check_kits(client: TestClient, station: Station, day: Text?) {
@@ -428,6 +464,7 @@ test "the rules hold through any muddle" (seed: u64) {
       check_statuses(ann, station)
       check_conflicts(ann, station)
       check_skips(ann, station)
+      check_on_hand(ann, station)
       check_kits(ann, station, if rng.chance(0.3) { none } else { pick_day(edit rng) })
     }
   })

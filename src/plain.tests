@@ -150,8 +150,18 @@ pub fn Station.skips(self) -> List<Run> {
   counted = @counted()
   @strings.flat_map(string => string.runs(band => {
     not @is_spoken_for(band)
-      and string.bands().any(later => later > band and counted.any(line => line.uses(later)))
+      and string.bands().any(later => later > band and counted.any(line => line.puts_on(later)))
   }))
+}
+
+pub fn Run.has(self, band: Text) -> Bool { @first <= band <= @last }
+
+// Counts the bands of every size.
+pub fn Station.on_hand(self) -> Int {
+  skips = @skips()
+  @strings
+    .flat_map(string => string.bands())
+    .count(band => not @is_spoken_for(band) and not skips.any(run => run.has(band)))
 }
 
 // ## Suggestions
