@@ -3,10 +3,6 @@
 ## Open questions
 The spec is silent on these. Each has the answer that the program gives today.
 
-- **Does a lost or destroyed band show that the ones before it were skipped?** Yes. If the last band
-  of a full string is found bent and destroyed, the other 99 are listed as skipped. The forecast
-  stops counting on them, and so orders too much, though the kit's contents still have them. The
-  alternative is that only a band that's put on a bird moves a string along.
 - **Should the forecast order a size that isn't one of the species' own?** No. A bird whose unusual
   size was waived, or whose size has since been dropped, is taken to need one of the listed sizes.
   To have that size ordered, add it to the species.
@@ -35,6 +31,9 @@ The spec is silent on these. Each has the answer that the program gives today.
 5. A string is in one kit at a time, and a band only counts as used from a kit that had it.
 6. If I order what the forecast says, I have enough bands for a repeat of any season that it
    looked at, with its birds in the sizes that they took, where their species can wear those.
+7. Recording the loss or destruction of one band never makes another number skipped, and lowers
+   `on_hand` by one at most.
+8. A band that's lost or destroyed is never counted on for the coming season.
 
 ## Other rules
 - The service is for one station. Any member may read everything, and record for any kit.
@@ -57,13 +56,15 @@ The spec is silent on these. Each has the answer that the program gives today.
   last, so it may hold an entry that the same resolution accepted.
 - `is_foreign` makes no difference if the number is one of ours.
 - Changing a species' sizes doesn't reopen entries that already count.
-- A number is skipped if a later one on its string has a counted use, and no counted or held entry
-  uses it. It stops being listed once one does, with no decision from the leader.
+- A number is skipped if a later one on its string was put on a bird by a counted fitting or
+  replacement, and no counted or held entry uses it. It stops being listed once one does, with no
+  decision from the leader.
+- A lost or destroyed entry may be miscopied, so it can be blamed for a skip like any other.
 - If many entries repeat a number, only the counted one and the earliest held ones, 20 in all, are
   blamed for a skip. Each held one still has its own suggestions as a conflict.
 - Suggestions take a day's entries to be in the order that they were recorded. They never name a
   band that a held entry says was used. They have the size that was written, if one was.
-- The forecast doesn't count on skipped bands, or on those that a held entry says were used.
+- `on_hand` is the bands that aren't skipped, and that no counted or held entry uses.
 - A season's catch is its fittings and replacements, counted or held. Where a past total has the
   same day and species, the larger is used. Lost and destroyed bands are left to the margin.
 - A species' birds are split among its sizes in the proportions that it has been fitted with, and

@@ -164,8 +164,9 @@ only stops being held by a leader's decision.
 - src/model.tests sends a random series of entries, checkouts, deliveries and resolutions, and
   compares the server with src/plain.tests after each. That covers giving the proved functions the
   right records and acting on their answers, that a sound entry counts, that an unusual size needs
-  the leader's waiver, which entries a resolution holds again, kits' contents, skipped numbers and
-  each suggestion's `neighbors`.
+  the leader's waiver, which entries a resolution holds again, kits' contents, skipped numbers,
+  `on_hand` and each suggestion's `neighbors`. It also checks that a lost or destroyed band is never
+  on hand, and that recording one skips no number and lowers `on_hand` by one at most.
 - src/forecast_model.tests compares the whole forecast, and then receives its order and asks again.
   That covers counting the catches, the fittings and `on_hand`, finding each bird's size, and
   replaying each year both ways. It also checks the forecast against the bands really used.

@@ -222,7 +222,8 @@ fn load_on_hand(edit tx: Tx) -> Map<BandSize, Size> {
       join {access.strings()} on band_string.id = band.string_id
       left join {skips.progress()} progress on progress.string_id = band.string_id
     where band.position > coalesce(progress.furthest, -1) and not exists (
-      select 1 from {access.entries()} where entry.used = band.number and entry.standing = 'held')
+      select 1 from {access.entries()}
+      where entry.used = band.number and entry.standing <> 'struck')
     group by band_string.size
     """)
   Map.of(counts, each => (each.size, each.count))

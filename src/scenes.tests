@@ -75,8 +75,8 @@ pub fn with_station(scene: fn(TestClient)) {
   })
 }
 
-// Starts a station whose only string, 101 to 200 in size 1, has been in kit 1 since 2026-09-01. Last
-// spring it caught 50 SOSP, which wear that size.
+// Starts a station whose only string, 101 to 200 in size 1, has been in kit 1 since 2026-09-01.
+// Last spring it caught 50 SOSP, which wear that size.
 pub fn with_one_string(scene: fn(TestClient)) {
   with_server(() => {
     set_species("SOSP", ["1"])

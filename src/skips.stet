@@ -20,16 +20,19 @@ pub fn add_routes(edit router: http.Router<Text>) {
 
 pub data Progress is Row { string_id: Int, furthest: Int }
 
-// Returns the position of the furthest band that's been used, for each string that's been started.
+// Returns the position of the furthest band that's been put on a bird, for each string that has
+// one. A band can be lost or destroyed anywhere on its string, so those say nothing about the
+// others.
 pub fn progress() -> sql.Rows<Progress> {
   """
     select band.string_id, max(band.position) as furthest
     from {access.bands()} join {access.entries()} on entry.used = band.number
-    where entry.standing = 'counted' group by band.string_id
+    where entry.standing = 'counted' and entry.kind in ('fitted', 'replaced')
+    group by band.string_id
     """
 }
 
-// Neighboring bands that no entry accounts for, though a later one on their string has been used.
+// Neighboring bands that no entry accounts for, though a later one on their string went on a bird.
 data Run is Json, Row {
   string_id: Int,
   size: BandSize,
