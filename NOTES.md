@@ -1,26 +1,10 @@
 # Notes
 
 ## Open questions
-The spec is silent on these. Each has the answer that the program gives today.
-
-- **Should the forecast order a size that isn't one of the species' own?** No. A bird whose unusual
-  size was waived, or whose size has since been dropped, is taken to need one of the listed sizes.
-  To have that size ordered, add it to the species.
-- **Does a held recapture show that its band has left the kit?** No, since its number may be the
-  miscopied one. The band is marked as disputed, but is still `on_hand` and may be suggested.
-- **Are leaders trusted with each other's accounts?** Yes. A leader can issue a token for any account
-  but the admin's, and so act under that name. No route lists accounts or closes one, so to lock
-  someone out, replace their token and throw the new one away.
-- **Is a second checkout of a string a "conflicting entry"?** No. It's refused at once, since the
-  bander has the string in hand and can look. An entry about a band describes a bird that has
-  flown, so one that conflicts is kept and held for the leader.
-- **What's a band's status while two entries claim it?** The entry that was recorded first counts
-  until the leader decides, and the band is marked as disputed.
-- **Should a recapture's number get suggestions?** It gets none, since a suggestion has to name an
-  unused band, and a recaptured bird wears a used one.
-- **How cautious should an order be?** It covers the busiest earlier season for that size, plus a
-  margin. It doesn't count on a bird taking another of its species' sizes, since that depends on
-  its leg.
+- **Should a lost or destroyed band count in a suggestion's `neighbors`?** It does, as before it
+  stopped moving a string along. That helps if the next band is the one that's spoiled, but one from
+  elsewhere on the string can hide a suggestion. After fitting 101, 102 and 108, the skip suggests
+  that 108 meant 103, but not if 200 was destroyed just before 108.
 
 ## Rules that must always hold
 1. Every band that we received has exactly one status, and none is used twice.
@@ -34,14 +18,21 @@ The spec is silent on these. Each has the answer that the program gives today.
 7. Recording the loss or destruction of one band never makes another number skipped, and lowers
    `on_hand` by one at most.
 8. A band that's lost or destroyed is never counted on for the coming season.
+9. A skip leaves out no suggestion that the rules give it.
 
 ## Other rules
-- The service is for one station. Any member may read everything, and record for any kit.
+- The service is for one station. Any member may record for any kit, and read everything but the
+  list of accounts, which is for leaders.
+- Leaders are trusted with each other's accounts. One can issue a token for any account but the
+  admin's, and so act under that name. To lock an account, replace its token and throw the new one
+  away. It stays in the list.
 - Case doesn't matter in a number, a size or a species' code. Nor do hyphens and spaces in a number,
   but leading zeros do.
 - A day that hasn't begun anywhere on Earth is refused. The forecast's "today" is in UTC.
 - A kit has a string on the day it goes out and the day it comes back, so on the day of a handover
   both kits may use it. Its contents for that day are as at the end of it.
+- A second checkout of a string is refused at once and not held, since the bander has the string in
+  hand and can look.
 - A checkout can't be ended, amended or canceled so as to leave out a counted use. The leader settles
   that entry first.
 - A band that's lost or destroyed in the store has to be checked out to a kit to be recorded.
@@ -49,6 +40,10 @@ The spec is silent on these. Each has the answer that the program gives today.
 - An entry with an unknown kit or species, or the wrong fields for its kind, is refused and not held.
 - A held entry changes no status and no kit's contents. It stays held even if its problem goes away,
   as by a late checkout.
+- If two entries claim a band, the one that was recorded first counts until the leader decides, and
+  the band is marked as disputed.
+- A band that only a held recapture names is marked as disputed, but is still `on_hand` and may be
+  suggested, since the recapture's number may be the miscopied one.
 - A resolution's strikes happen first, and then its entries are judged in the order given. So list a
   fitting before its recaptures. A struck entry can't be brought back.
 - If a fitting is struck or changed, the recaptures and replacements that no longer agree with it
@@ -64,7 +59,12 @@ The spec is silent on these. Each has the answer that the program gives today.
   blamed for a skip. Each held one still has its own suggestions as a conflict.
 - Suggestions take a day's entries to be in the order that they were recorded. They never name a
   band that a held entry says was used. They have the size that was written, if one was.
+- A recapture's number gets no suggestions, since a recaptured bird wears a used band.
 - `on_hand` is the bands that aren't skipped, and that no counted or held entry uses.
+- An order covers the busiest earlier season for that size, plus the margin. It doesn't count on a
+  bird taking another of its species' sizes, since that depends on its leg.
+- A size that isn't one of a species' own isn't ordered for it, even if it was waived for a bird or
+  has since been dropped. To have it ordered, add it to the species.
 - A season's catch is its fittings and replacements, counted or held. Where a past total has the
   same day and species, the larger is used. Lost and destroyed bands are left to the margin.
 - A species' birds are split among its sizes in the proportions that it has been fitted with, and
