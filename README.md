@@ -49,6 +49,7 @@ an `Idempotency-Key` header, or a retry of an entry will look like a repeated nu
 | Route | | What it takes or gives |
 |-|-|-|
 | `POST /accounts` | L | `name`, and a `role` of `bander` or `leader` |
+| `GET /accounts` | L | Each one's `id`, `name` and `role`, in order of `id`. An entry's `recorded_by` is such an `id` |
 | `POST /accounts/:id/token` | L | A new token, which ends the last one. Account 1 only has `ADMIN_TOKEN` |
 | `PUT /species/:code` | L | `name`, and `sizes` with the usual one first |
 | `POST /kits` | L | `name` |

@@ -1,17 +1,18 @@
-// A leader adds accounts, and hands out their tokens.
+// A leader adds and lists accounts, and hands out their tokens.
 import error
 import json { Json }
 import sql { Row }
 import server/auth
-import server/db { Tx }
+import server/db { Page, Tx }
 import server/http { Created }
 import server/row
 import server/verbs { Verbs }
 import ./access { Leader, Role }
-import ./inputs { Name }
+import ./inputs { Name, Paging }
 
 pub fn add_routes(edit router: http.Router<Text>) {
   router.change("POST /accounts", add_account)
+  router.read("GET /accounts", list)
 
   // A token is never stored, so a retry can't be sent the same one. It gets a new one.
   router.change("POST /accounts/:id/token", replace_token, key: :ignored)
@@ -25,6 +26,12 @@ fn add_account(leader: Leader, edit tx: Tx, new: NewAccount) -> Created<Added> {
     insert into {access.accounts_for(leader)} (name, role) values ({new.name}, {new.role})
     returning *
     """)))
+}
+
+data Account is Json, Row { id: Int, name: Text, role: Role }
+
+fn list(leader: Leader, paging: Paging) -> Page<Account> {
+  db.page<Account>(access.accounts_for(leader), "id", paging.page())
 }
 
 // The account's last token stops working. `must_change` fails with 404 if no row matches.

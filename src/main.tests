@@ -19,6 +19,31 @@ test "only a leader hands out tokens, and a new token ends the last one" {
   })
 }
 
+test "a leader lists the accounts by id, with just their names and roles" {
+  with_server(() => {
+    _ = add_bander("North net")
+    admin = `{"id":1,"name":"admin","role":"leader"}`
+    north = `{"id":2,"name":"North net","role":"bander"}`
+    expect leader().get("/accounts").json_at("items") == "[{admin},{north}]"
+
+    first = leader().get("/accounts?limit=1")
+    expect first.json_at("items") == "[{admin}]"
+    expect leader().get("/accounts?after={first.text_at("next")}").json_at("items") == "[{north}]"
+  })
+}
+
+test "any leader may list the accounts, and nobody else" {
+  with_server(() => {
+    _ = leader().post("/accounts", `{"name":"Bo","role":"leader"}`)
+    expect add_bander("ann").get("/accounts").status() == 403
+    expect anonymous().get("/accounts").status() == 401
+
+    bo = scenes.with_token("bo", leader().post("/accounts/2/token", "").text_at("token"))
+    listed = bo.get("/accounts")
+    expect [0, 1, 2].map(at => listed.text_at("items.{at}.name")) == ["admin", "Bo", "ann"]
+  })
+}
+
 test "the admin's token is a setting, so it can't be replaced by a request" {
   with_server(() => {
     reply = leader().post("/accounts/1/token", "")
@@ -87,6 +112,7 @@ fn set_up_station(name: Str) -> Customer {
     people: [leader(), bander],
     refused: [
       (bander, "POST PUT PATCH DELETE /* except /entries /checkouts /checkouts/:id/return"),
+      (bander, "GET /accounts"),
     ],
   }
 }
