@@ -99,6 +99,9 @@ A suggestion says that entry `entry_id` may have meant `band`. Its `slip` is `lo
 `swapped`, `one_behind`, `dropped_digit`, `extra_digit` or `wrong_digit`. Its `neighbors`, from 0 to
 2, says how well that band fits between the entries before and after. The likeliest come first.
 
+These pairs of digits look alike, whichever of the two was written: 0/6, 0/8, 0/9, 1/7, 2/7, 3/5,
+3/8, 4/9, 5/6, 6/8, 6/9 and 8/9.
+
 ### Resolutions
 
 A resolution has a `note` and up to 100 `decisions`, and all of them are made or none is. Each has
@@ -171,8 +174,9 @@ only stops being held by a leader's decision.
 - src/forecast_model.tests compares the whole forecast, and then receives its order and asks again.
   That covers counting the catches, the fittings and `on_hand`, finding each bird's size, and
   replaying each year both ways. It also checks the forecast against the bands really used.
+- src/slips.tests compares which slip is recognized, with every digit written for every other.
 
-**Only tested, on examples:** rings of replacements, which slips are recognized and how they're
+**Only tested, on examples:** rings of replacements, how slips are
 ranked, which entries are blamed for a skip, who may call what, tokens, retries, races, and that the
 routes cope with 6,000 entries about one band.
 

@@ -164,6 +164,40 @@ pub fn Station.on_hand(self) -> Int {
     .count(band => not @is_spoken_for(band) and not skips.any(run => run.has(band)))
 }
 
+// ## Slips
+
+// What each digit from 0 to 9 may be read as.
+const misreadings: List<Text> = ["689", "7", "7", "58", "9", "36", "0589", "12", "0369", "0468"]
+
+// The likeliest come first.
+pub type Slip = look_alike | swapped | one_behind | dropped_digit | extra_digit | wrong_digit
+
+// Returns what this slip can make of a number that's all digits.
+pub fn Slip.miscopies(self, band: Str) -> List<Text> {
+  var made = List<Text>()
+  for at in 0..band.size {
+    (before, here, after) = (band[..at], band[at..at + 1], band[at + 1..])
+    made += match self {
+      :look_alike => misreadings[value(here)].char_list().map(digit => "{before}{digit}{after}")
+      :swapped if not after.is_empty() => ["{before}{after[..1]}{here}{after[1..]}"]
+      :one_behind if value(band) > 0 => [(value(band) - 1).zero_pad(band.size)]
+      :swapped | :one_behind => []
+      :dropped_digit => ["{before}{after}"]
+      :extra_digit => List.filled_by(10, digit => "{before}{digit}{here}{after}")
+        + List.filled_by(10, digit => "{before}{here}{digit}{after}")
+      :wrong_digit => List.filled_by(10, digit => "{before}{digit}{after}")
+    }
+  }
+
+  made.filter(written => written != band)
+}
+
+fn value(digits: Str) -> Int { digits.to_int() else panic("a bad number") }
+
+pub fn likeliest_slip(written: Text, band: Str) -> Slip? {
+  Slip.all.first_where(slip => slip.miscopies(band).has(written))
+}
+
 // ## Suggestions
 
 // A day's entries are in the order that they were recorded, and a correction keeps its entry's

@@ -105,3 +105,11 @@ test "a fitting that's corrected to a loss no longer skips the bands before it" 
     expect skipped(ann) == [] and on_hand(ann) == 98
   })
 }
+
+test "a 9 that was written for a 4 is a look-alike" {
+  with_one_string(ann => {
+    for band in ["101", "102", "103", "109", "105"] { _ = fit(ann, band) }
+    expect ann.get("/skips").json_at("items.0.suggestions.0")
+      == `{"entry_id":4,"written":"109","band":"104","slip":"look_alike","neighbors":2}`
+  })
+}

@@ -1,3 +1,4 @@
+import ./plain
 import ./samples { number }
 
 fn slip(written: Str, actual: Str) -> Slip? { between(number(written), number(actual)) }
@@ -17,6 +18,25 @@ test slip {
   "A103", "B103"    => none
   "A103", "103"     => none
 }
+
+// This has each digit written for each other, in the first place and in the last.
+test "any two short numbers have the plain version's slip, or none" {
+  short = List.filled_by(10, n => "{n}") + List.filled_by(100, n => n.zero_pad(2))
+  for written in short {
+    for actual in short {
+      expect slip(written, actual)?.name == plain.likeliest_slip(written, actual)?.name
+    }
+  }
+}
+
+test "each slip is recognized at any place in a long number" (n: u32) {
+  actual = n.zero_pad(9)
+  for written in plain.Slip.all.flat_map(kind => kind.miscopies(actual)) {
+    expect slip(written, actual)?.name == plain.likeliest_slip(written, actual)?.name
+  }
+}
+
+expect Slip.all.map(kind => kind.name) == plain.Slip.all.map(kind => kind.name)
 
 test "the numbers near one include all that are a slip away, in either direction" {
   var all = List<BandNumber>()
