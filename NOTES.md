@@ -55,8 +55,12 @@
   replacement, and no counted or held entry uses it. It stops being listed once one does, with no
   decision from the leader.
 - A lost or destroyed entry may be miscopied, so it can be blamed for a skip like any other.
-- If many entries repeat a number, only the counted one and the earliest held ones, 20 in all, are
-  blamed for a skip. Each held one still has its own suggestions as a conflict.
+- A skip's suggestions are for both ends of its run, and stay after its string is returned. An entry
+  is blamed if it's held and the band that it uses has a problem, or else if the skipped band has
+  more `neighbors` than the one that was written.
+- If many entries from kits that had the string repeat a number, only the counted one and the
+  earliest held ones, 20 in all, are blamed for a skip. Each held one still has its own suggestions
+  as a conflict.
 - Suggestions take a day's entries to be in the order that they were recorded. They never name a
   band that a held entry says was used. They have the size that was written, if one was.
 - A recapture's number gets no suggestions, since a recaptured bird wears a used band.

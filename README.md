@@ -169,15 +169,16 @@ only stops being held by a leader's decision.
   compares the server with src/plain.tests after each. That covers giving the proved functions the
   right records and acting on their answers, that a sound entry counts, that an unusual size needs
   the leader's waiver, which entries a resolution holds again, kits' contents, skipped numbers,
-  `on_hand` and each suggestion's `neighbors`. It also checks that a lost or destroyed band is never
-  on hand, and that recording one skips no number and lowers `on_hand` by one at most.
+  `on_hand`, and each skip's and conflict's whole list of suggestions, in order. It also checks that
+  a lost or destroyed band is never on hand, and that recording one skips no number and lowers
+  `on_hand` by one at most.
 - src/forecast_model.tests compares the whole forecast, and then receives its order and asks again.
   That covers counting the catches, the fittings and `on_hand`, finding each bird's size, and
   replaying each year both ways. It also checks the forecast against the bands really used.
 - src/slips.tests compares which slip is recognized, with every digit written for every other.
 
-**Only tested, on examples:** rings of replacements, how slips are
-ranked, which entries are blamed for a skip, who may call what, tokens, retries, races, and that the
+**Only tested, on examples:** rings of replacements, the limit on how many repeats of a number are
+blamed for a skip, who may call what, the list of accounts, tokens, retries, races, and that the
 routes cope with 6,000 entries about one band.
 
 On 420,000 bands and 500,000 entries, recording an entry took 2 ms, and each report under 2 s.

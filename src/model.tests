@@ -5,7 +5,7 @@ import json { Json }
 import keys
 import random { Rng }
 import server/scenarios { Reply, TestClient }
-import ./plain { BandString, Decision, Line, Refused, Run, Species, Station, Stay, Verdict }
+import ./plain { BandString, Decision, Hint, Line, Refused, Run, Species, Station, Stay, Verdict }
 import ./scenes { leader }
 
 with scenarios
@@ -336,29 +336,8 @@ fn check_story(station: Station) {
   }
 }
 
-data Hint is Json { entry_id: Int, band: Text, neighbors: Int }
 data Conflict is Json { entry: Line, problems_now: List<Text>, suggestions: List<Hint> }
 data Skip is Json { run: Flat<Run>, suggestions: List<Hint> }
-
-fn could_have_meant(station: Station, line: Line, band: Text) -> Bool {
-  size = (station.string_of(band) else return false).size
-  station.was_in_kit(band, line.kit_id, line.day)
-    and not station.is_spoken_for(band)
-    and line.worn() != band
-    and if line.size is none { station.can_wear(line.species, size) } else { line.size == size }
-}
-
-fn check_hints(station: Station, hints: [Hint]) {
-  expect hints.map(hint => -hint.neighbors).is_sorted()
-  for hint in hints {
-    expect station.lines.any(line => {
-      line.id == hint.entry_id
-        and line.standing != "struck"
-        and could_have_meant(station, line, hint.band)
-        and hint.neighbors == station.neighbors(line, hint.band)
-    })
-  }
-}
 
 fn check_conflicts(client: TestClient, station: Station) {
   conflicts = items<Conflict>(client, "/conflicts")
@@ -367,19 +346,7 @@ fn check_conflicts(client: TestClient, station: Station) {
   for found in conflicts {
     held = found.entry
     expect found.problems_now == station.problems(held)
-    check_hints(station, found.suggestions)
-
-    // If the number can't be right, no band that fits and is one digit from it is left out.
-    if not found.problems_now.any(problem => problem is "not_received" | "already_used") {
-      continue
-    }
-
-    for band in written {
-      is_near = [0, 1, 2].count(at => band[at] != held.band[at]) == 1
-      if is_near and could_have_meant(station, held, band) {
-        expect found.suggestions.any(hint => hint.entry_id == held.id and hint.band == band)
-      }
-    }
+    expect found.suggestions == station.conflict_hints(held)
   }
 }
 
@@ -387,8 +354,7 @@ fn check_skips(client: TestClient, station: Station) {
   skips = items<Skip>(client, "/skips")
   expect skips.map(skip => skip.run.value) == station.skips()
   for skip in skips {
-    check_hints(station, skip.suggestions)
-    expect skip.suggestions.all(hint => skip.run.value.first <= hint.band <= skip.run.value.last)
+    expect skip.suggestions == station.skip_hints(skip.run.value)
   }
 }
 

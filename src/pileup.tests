@@ -27,6 +27,21 @@ test "a skip is listed beside a number that was written a thousand times" {
   })
 }
 
+test "a skip blames a number's counted entry and its earliest held ones, 20 in all" {
+  with_station(ann => {
+    _ = fit(ann, "101")
+
+    // Entries 2 to 26 are from a kit that didn't have the string, so they take none of the places.
+    repeat(enter(ann, Report { ..report(:fitted, "103", 13), kit_id: 2 }).int_at("id"), 24)
+
+    // Entries 27 to 51 are held for their old band, and so the one that counts has a later id.
+    repeat(enter(ann, replacement("999", "103", 13)).int_at("id"), 24)
+    _ = fit(ann, "103")
+    expect scenes.suggested(ann.get("/skips"))
+      == ["52:102"] + List.filled_by(19, at => "{27 + at}:102")
+  })
+}
+
 test "a page of conflicts doesn't repeat all of a number's entries beside each one" {
   with_station(ann => {
     for band in ["101", "101"] { _ = fit(ann, band) }

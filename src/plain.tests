@@ -171,6 +171,7 @@ const misreadings: List<Text> = ["689", "7", "7", "58", "9", "36", "0589", "12",
 
 // The likeliest come first.
 pub type Slip = look_alike | swapped | one_behind | dropped_digit | extra_digit | wrong_digit
+pub Slip is Json
 
 // Returns what this slip can make of a number that's all digits.
 pub fn Slip.miscopies(self, band: Str) -> List<Text> {
@@ -222,6 +223,52 @@ pub fn Station.neighbors(self, line: Line, band: Text) -> Int {
   follows = before?.band == bands.get(at - 1)
   precedes = after is some(next) and next.band == bands.get(at + 1)
   [follows, precedes].count(is_next => is_next)
+}
+
+pub data Hint { entry_id: Int, written: Text, band: Text, slip: Slip, neighbors: Int }
+pub Hint is Json
+
+fn Station.could_have_meant(self, line: Line, band: Text) -> Bool {
+  size = (@string_of(band) else return false).size
+  @was_in_kit(band, line.kit_id, line.day)
+    and not @is_spoken_for(band)
+    and line.worn() != band
+    and if line.size is none { @can_wear(line.species, size) } else { line.size == size }
+}
+
+fn Station.hints(self, line: Line, bands: [Text]) -> List<Hint> {
+  bands.filter(band => @could_have_meant(line, band)).filter_map(band => {
+    slip = try likeliest_slip(line.band, band)
+    Hint { entry_id: line.id, written: line.band, band, slip, neighbors: @neighbors(line, band) }
+  })
+}
+
+fn best_first(hints: [Hint]) -> List<Hint> {
+  hints.sorted_by(hint => (-hint.neighbors, Int(hint.slip), hint.entry_id, value(hint.band)))
+}
+
+fn Station.is_held_for_its_band(self, line: Line) -> Bool {
+  line.standing == "held" and not @problems_using(line).is_empty()
+}
+
+pub fn Station.conflict_hints(self, held: Line) -> List<Hint> {
+  if not @is_held_for_its_band(held) { return [] }
+  bands = @strings.flat_map(string => string.bands())
+  blamed = [held] + @counted().filter(line => line.uses(held.band))
+  best_first(blamed.flat_map(line => @hints(line, bands)))
+}
+
+// This leaves out the limit of 20 entries with one number, which is tested in pileup.tests.
+pub fn Station.skip_hints(self, run: Run) -> List<Hint> {
+  ends: List<Text> = if run.count == 1 { [run.first] } else { [run.first, run.last] }
+  var found = List<Hint>()
+  for line in @lines.filter(line => line.standing != "struck" and line.kind != "recaptured") {
+    found += @hints(line, ends).filter(hint => {
+      @is_held_for_its_band(line) or hint.neighbors > @neighbors(line, line.band)
+    })
+  }
+
+  best_first(found)
 }
 
 // ## Checkouts

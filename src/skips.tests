@@ -113,3 +113,21 @@ test "a 9 that was written for a 4 is a look-alike" {
       == `{"entry_id":4,"written":"109","band":"104","slip":"look_alike","neighbors":2}`
   })
 }
+
+test "the last number of a skipped run is tried too" {
+  with_one_string(ann => {
+    for band in ["101", "102", "705", "106"] { _ = fit(ann, band) }
+    expect skipped(ann) == ["103-105"]
+    expect ann.get("/skips").json_at("items.0.suggestions.0")
+      == `{"entry_id":3,"written":"705","band":"105","slip":"look_alike","neighbors":1}`
+  })
+}
+
+test "a skip keeps its suggestions after its string goes back to the store" {
+  with_one_string(ann => {
+    for band in ["101", "102", "108", "104", "105"] { _ = fit(ann, band) }
+    expect scenes.give_back(1, each("2026-09-12", "2026-09-20")).status() == 200
+    expect ann.get("/skips").json_at("items.0.suggestions")
+      == `[{"entry_id":3,"written":"108","band":"103","slip":"look_alike","neighbors":2}]`
+  })
+}
