@@ -171,7 +171,8 @@ only stops being held by a leader's decision.
   the leader's waiver, which entries a resolution holds again, kits' contents, skipped numbers,
   `on_hand`, and each skip's and conflict's whole list of suggestions, in order. It also checks that
   a lost or destroyed band is never on hand, and that recording one skips no number and lowers
-  `on_hand` by one at most.
+  `on_hand` by one at most. A second test there compares the suggestions for sheets that have every
+  kind of slip, on strings that change kits or go back to the store.
 - src/forecast_model.tests compares the whole forecast, and then receives its order and asks again.
   That covers counting the catches, the fittings and `on_hand`, finding each bird's size, and
   replaying each year both ways. It also checks the forecast against the bands really used.

@@ -110,6 +110,10 @@ fn members(line: Line) -> List<Text> {
   ]
 }
 
+fn send(bander: TestClient, line: Line) -> Reply {
+  bander.post("/entries", `{` + members(line).join(",") + `}`)
+}
+
 fn record(edit rng: Rng, edit station: Station, bander: TestClient) {
   line = draw_line(edit rng, station)
   problems = station.problems(line)
@@ -117,7 +121,7 @@ fn record(edit rng: Rng, edit station: Station, bander: TestClient) {
 
   before = bander.get("/stock").body
   before_loss = if line.kind is "lost" | "destroyed" { read_supply(bander) } else { none }
-  reply = bander.post("/entries", `{` + members(line).join(",") + `}`)
+  reply = send(bander, line)
   expect reply.status() == 201 and scenes.outcome(reply) == ([standing] + problems).join(" ")
   if line.kind == "recaptured" { expect bander.get("/stock").body == before }
   if before_loss is some(supply) { check_loss(supply, read_supply(bander)) }
@@ -433,5 +437,57 @@ test "the rules hold through any muddle" (seed: u64) {
       check_on_hand(ann, station)
       check_kits(ann, station, if rng.chance(0.3) { none } else { pick_day(edit rng) })
     }
+  })
+}
+
+// ## Sheets
+// The muddle's strings are too short for most slips, so this fills in longer ones as a bander
+// would.
+
+// The string's numbers may cross a hundred. Kit 1 has it from the 10th, and may hand it to kit 2 on
+// the 12th. It may be back in the store by the end.
+fn lend_long_string(edit rng: Rng, hundred: Int) {
+  id = scenes.add_string("1", "{hundred - rng.below(20)}", 12)
+  var checkout = scenes.lend(id, 1, "2026-09-10").int_at("id")
+  if rng.chance(0.5) {
+    expect scenes.give_back(checkout, "2026-09-12").status() == 200
+    checkout = scenes.lend(id, 2, "2026-09-12").int_at("id")
+  }
+
+  if rng.chance(0.5) {
+    expect scenes.give_back(checkout, "2026-09-13").status() == 200
+  }
+}
+
+// Takes the bands in order, three a day, but passes over some and miscopies others.
+fn fill_in_sheet(edit rng: Rng, station: Station, string: BandString) {
+  for at, band in string.bands() {
+    if rng.chance(0.2) { continue }
+    day = "2026-09-1{at / 3}"
+    slip = plain.Slip.all[rng.below(plain.Slip.all.size)]
+    line = Line {
+      ..any_line(edit rng, if rng.chance(0.7) { "fitted" } else { pick_kind(edit rng) }),
+      day,
+      kit_id: if station.was_in_kit(band, 1, day) { 1 } else { 2 },
+      band: if rng.chance(0.3) { rng.choice(slip.miscopies(band)) else band } else { band },
+    }
+
+    expect send(leader(), line).status() == 201
+  }
+}
+
+test "a miscopied sheet gets just the suggestions that the rules give it" (seed: u64) {
+  set_time_limit(120s)
+  scenes.with_server(() => {
+    var rng = random.new(seed)
+    for species in ["SOSP", "YEWA"] { scenes.set_species(species, ["1"]) }
+    for name in ["Dune", "Marsh"] { _ = scenes.add_kit(name) }
+    for hundred in [300, 800] { lend_long_string(edit rng, hundred) }
+    stocked = read_station(leader())
+    for string in stocked.strings { fill_in_sheet(edit rng, stocked, string) }
+
+    station = read_station(leader())
+    check_skips(leader(), station)
+    check_conflicts(leader(), station)
   })
 }
