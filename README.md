@@ -144,6 +144,10 @@ that return. They stop at the SQL: what a statement loads or saves is only teste
   under, and the counts add up to the bands received.
 - A suggestion names an unused band of a fitting size that was in that kit that day, and never the
   one that the entry took off its bird.
+- Of the bands that are tried for an entry, each such band is suggested if it's one slip from what
+  was written. For a skip, that's if it has more `neighbors` than the written one, or the entry is
+  held and found to name the wrong band. Finding that, choosing the entries and bands to try,
+  recognizing a slip and counting `neighbors` are only tested.
 
 **Proved of the forecast:**
 

@@ -90,7 +90,9 @@ pub fn Suspect.suggest(self, candidates: [Band], takings: [Taking]) -> List<Sugg
   // No such band is left out, if it's one slip from what was written.
   claim every band in candidates {
     if is_plausible(band, self) and slips.between(@entry.report.band, band.number) is not none {
-      any suggestion in result { suggestion.band == band.number }
+      any suggestion in result {
+        suggestion.band == band.number and suggestion.neighbors == @neighbors(band, takings)
+      }
     }
   }
 
@@ -112,6 +114,15 @@ pub fn Suspect.suggest_for_gap(self, skipped: [Band], takings: [Taking]) -> List
   claim every suggestion in result {
     suggestion.entry_id == @entry.id
       and any band in skipped { band.number == suggestion.band and is_plausible(band, self) }
+  }
+
+  // No band that the entry can be blamed for is left out.
+  claim every band in skipped {
+    is_near = slips.between(@entry.report.band, band.number) is not none
+    fits_better = @neighbors(band, takings) > @neighbors(@band, takings)
+    if is_plausible(band, self) and is_near and (fits_better or @names_wrong_band()) {
+      any suggestion in result { suggestion.band == band.number }
+    }
   }
 
   least = if @names_wrong_band() { 0 } else { @neighbors(@band, takings) + 1 }
