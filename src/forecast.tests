@@ -81,6 +81,15 @@ test "a size that the species no longer wears isn't ordered for it" {
   })
 }
 
+test "a size that was waived for one bird isn't ordered for its species" {
+  with_station(ann => {
+    _ = fit(ann, "201")
+    expect scenes.decide([scenes.accepting(1, allow_unusual_size: true)]).status() == 200
+    expect ann.get("/forecast?through=2027-10-31").json_at("sizes")
+      == `[{"size":"0","on_hand":49,"needed":0},{"size":"1","on_hand":100,"needed":1}]`
+  })
+}
+
 test "bands that were skipped or are in dispute aren't counted on" {
   with_station(ann => {
     for band in ["101", "105", "310"] { _ = fit(ann, band) }

@@ -131,3 +131,27 @@ test "a skip keeps its suggestions after its string goes back to the store" {
       == `[{"entry_id":3,"written":"108","band":"103","slip":"look_alike","neighbors":2}]`
   })
 }
+
+test "a band that only a held recapture names is on hand, and may be suggested once it's skipped" {
+  with_one_string(ann => {
+    _ = enter(ann, report(:recaptured, "103", 12))
+    expect on_hand(ann) == 100
+    for band in ["101", "102", "703", "104"] { _ = fit(ann, band) }
+
+    // 104 is blamed too, since it's the next of this string's numbers to be written after 102.
+    expect suggested(ann.get("/skips")) == ["4:103", "5:103"]
+  })
+}
+
+// NOTES.md has this as an open question.
+test "a spoiled band has its place in the order that suggestions go by" {
+  with_one_string(ann => {
+    for band in ["101", "102"] { _ = fit(ann, band) }
+    _ = enter(ann, spoiled(:destroyed, "200"))
+    _ = fit(ann, "108")
+    expect skipped(ann) == ["103-107"] and suggested(ann.get("/skips")) == []
+
+    _ = decide([scenes.striking(3)])
+    expect suggested(ann.get("/skips")) == ["4:103"]
+  })
+}
