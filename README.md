@@ -186,4 +186,4 @@ only stops being held by a leader's decision.
 blamed for a skip, who may call what, the list of accounts, tokens, retries, races, and that the
 routes cope with 6,000 entries about one band.
 
-On 420,000 bands and 500,000 entries, recording an entry took 2 ms, and each report under 2 s.
+On 420,000 bands and 500,000 entries, recording an entry took 2 ms, and the slowest report about 2 s.

@@ -48,7 +48,7 @@ pub fn account_id(caller_id: Str) -> Int {
 }
 
 // ## Tables
-// The service is for one station, whose members may read all of its records.
+// The service is for one station, whose members may read all of its records but the accounts.
 
 pub type Accounts {}
 
