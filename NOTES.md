@@ -1,10 +1,11 @@
 # Notes
 
 ## Open questions
-- **Should a lost or destroyed band count in a suggestion's `neighbors`?** It does, as before it
-  stopped moving a string along. That helps if the next band is the one that's spoiled, but one from
-  elsewhere on the string can hide a suggestion. After fitting 101, 102 and 108, the skip suggests
-  that 108 meant 103, but not if 200 was destroyed just before 108.
+- **Is a contradicted entry still "the counted one" when its number is repeated?** It's treated as
+  held for suggestions, and one held entry isn't blamed in another's conflict. But it's the likeliest
+  to be wrong, so it's still blamed there, and is still the first of the 20 that a skip may blame.
+- **Should a stocktake be refused if its day is before a string's `received_on`?** It isn't, since the
+  ticket only asks that the bands were received. They show as `stray`.
 
 ## Rules that must always hold
 1. Every band that we received has exactly one status, and none is used twice.
@@ -19,6 +20,12 @@
    `on_hand` by one at most.
 8. A band that's lost or destroyed is never counted on for the coming season.
 9. A skip leaves out no suggestion that the rules give it.
+10. A kit's contents for the day, less what's `missing`, plus what's `still_there` or `stray`, are
+    exactly what the stocktake found. No band is listed twice.
+11. No suggestion says that a band was used on or before a day when it was found.
+12. Recording a stocktake before or after the day's entries gives the same answers.
+13. A stocktake changes no standing, status, stock or kit's contents, and a struck one has no effect
+    at all.
 
 ## Other rules
 - The service is for one station. Any member may record for any kit, and read everything but the
@@ -51,20 +58,34 @@
   last, so it may hold an entry that the same resolution accepted.
 - `is_foreign` makes no difference if the number is one of ours.
 - Changing a species' sizes doesn't reopen entries that already count.
-- A number is skipped if a later one on its string was put on a bird by a counted fitting or
-  replacement, and no counted or held entry uses it. It stops being listed once one does, with no
-  decision from the leader.
+- A band was *found* on a day if that day's stocktake of any kit has it, and isn't struck.
+- A stocktake has to have `runs`, so that a kit isn't written off by leaving them out. An empty kit
+  has `[]`. They're listed in the order that they were given.
+- A kit has one stocktake a day, apart from struck ones. A strike's `note` is like a resolution's.
+- A string with a found band can't be removed. If only struck stocktakes have it, it can, and they
+  still list their runs.
+- A counted entry is *contradicted* if the band that it uses was found on its day or later. That band
+  is disputed, but the entry isn't a conflict, and can't be accepted, since it already counts. The
+  leader corrects or strikes it, or else strikes the stocktake.
+- A lost or destroyed band that's found isn't `on_hand` until the leader settles its entry.
+- A counted fitting or replacement moves its string along, unless it's contradicted. A number is
+  *passed over* on the earliest day of the entries that move its string beyond it.
+- A number is skipped if it was passed over, wasn't found on that day or later, and no counted or held
+  entry uses it. It stops being listed once that changes, with no decision from the leader.
 - A lost or destroyed entry may be miscopied, so it can be blamed for a skip like any other.
 - A skip's suggestions are for both ends of its run, and stay after its string is returned. An entry
-  is blamed if it's held and the band that it uses has a problem, or else if the skipped band has
-  more `neighbors` than the one that was written.
+  is blamed if it's contradicted, or held with a problem in the band that it uses, or else if the
+  skipped band has more `neighbors` than the one that was written.
+- `neighbors` ignores a lost or destroyed entry, unless it came earlier and has the band just before
+  the one being scored, or came later and has the band just after.
 - If many entries from kits that had the string repeat a number, only the counted one and the
   earliest held ones, 20 in all, are blamed for a skip. Each held one still has its own suggestions
   as a conflict.
 - Suggestions take a day's entries to be in the order that they were recorded. They never name a
   band that a held entry says was used. They have the size that was written, if one was.
 - A recapture's number gets no suggestions, since a recaptured bird wears a used band.
-- `on_hand` is the bands that aren't skipped, and that no counted or held entry uses.
+- `on_hand` is the bands that aren't skipped, and that no counted or held entry uses. It leaves out
+  one that's `missing` in any stocktake, unless it was found on that day or later.
 - An order covers the busiest earlier season for that size, plus the margin. It doesn't count on a
   bird taking another of its species' sizes, since that depends on its leg.
 - A size that isn't one of a species' own isn't ordered for it, even if it was waived for a bird or
