@@ -23,7 +23,8 @@ pub fn load_suspects(edit tx: Tx, entries: [Entry]) -> List<Suspect> {
 pub fn load_takings(edit tx: Tx, bands: [Band]) -> List<Taking> {
   string_ids = Set.of(bands.filter_map(band => band.receipt?.string_id)).keys()
   tx.all<Taking>("""
-    select entry.day, entry.line, band.string_id, band.position
+    select entry.day, entry.line, band.string_id, band.position,
+      entry.kind in ('lost', 'destroyed') as is_spoiled
     from {access.bands()} join {access.entries()} on entry.used = band.number
     where band.string_id = any({string_ids}) and entry.standing <> 'struck' and exists (
       select 1 from {access.checkouts()}

@@ -212,14 +212,19 @@ fn Station.moment(self, line: Line) -> (Text, Int) {
 // Returns how many of the entries around this one, on that band's string, took the bands beside it.
 pub fn Station.neighbors(self, line: Line, band: Text) -> Int {
   bands = (@string_of(band) else return 0).bands()
+  at = bands.find(band) else panic("it's on its own string")
   takings = @lines
     .filter(other => other.standing != "struck" and bands.any(each => other.uses(each)))
     .filter(other => @was_in_kit(other.band, other.kit_id, other.day))
+    .filter(other => {
+      other.kind is not "lost" | "destroyed"
+        or (@moment(other) < @moment(line) and other.band == bands.get(at - 1))
+        or (@moment(other) > @moment(line) and other.band == bands.get(at + 1))
+    })
     .sorted_by(other => @moment(other))
   before = takings.last_where(other => @moment(other) < @moment(line))
   after = takings.first_where(other => @moment(other) > @moment(line))
 
-  at = bands.find(band) else panic("it's on its own string")
   follows = before?.band == bands.get(at - 1)
   precedes = after is some(next) and next.band == bands.get(at + 1)
   [follows, precedes].count(is_next => is_next)

@@ -143,15 +143,37 @@ test "a band that only a held recapture names is on hand, and may be suggested o
   })
 }
 
-// NOTES.md has this as an open question.
-test "a spoiled band has its place in the order that suggestions go by" {
+test "a band that's spoiled elsewhere on the string hides no suggestion" {
   with_one_string(ann => {
     for band in ["101", "102"] { _ = fit(ann, band) }
     _ = enter(ann, spoiled(:destroyed, "200"))
     _ = fit(ann, "108")
-    expect skipped(ann) == ["103-107"] and suggested(ann.get("/skips")) == []
+    expect skipped(ann) == ["103-107"]
+    expect ann.get("/skips").json_at("items.0.suggestions")
+      == `[{"entry_id":4,"written":"108","band":"103","slip":"look_alike","neighbors":1}]`
 
     _ = decide([scenes.striking(3)])
     expect suggested(ann.get("/skips")) == ["4:103"]
+  })
+}
+
+test "an earlier loss of the band just before is a neighbor" {
+  with_one_string(ann => {
+    _ = fit(ann, "101")
+    _ = enter(ann, spoiled(:lost, "102"))
+    _ = fit(ann, "108")
+    expect skipped(ann) == ["103-107"]
+    expect ann.get("/skips").json_at("items.0.suggestions")
+      == `[{"entry_id":3,"written":"108","band":"103","slip":"look_alike","neighbors":1}]`
+  })
+}
+
+test "a later loss is a neighbor if it has the band just after, and is otherwise ignored" {
+  with_one_string(ann => {
+    _ = fit(ann, "703")
+    for band in ["102", "150", "104"] { _ = enter(ann, spoiled(:lost, band)) }
+    _ = fit(ann, "105")
+    expect ann.get("/conflicts").json_at("items.0.suggestions")
+      == `[{"entry_id":1,"written":"703","band":"103","slip":"look_alike","neighbors":1}]`
   })
 }

@@ -10,8 +10,14 @@ import ./slips { Slip }
 pub data Suspect { entry: Entry, band: Band, wearable: List<BandSize>? }
 
 // An entry's claim to have taken a band off a string. Lists of these are in order of day and line.
-pub data Taking { day: Date, line: Int, string_id: Int, position: Int }
+pub data Taking { day: Date, line: Int, string_id: Int, position: Int, is_spoiled: Bool }
 pub Taking is Row
+
+// A band can be lost or destroyed anywhere on its string. So that only says something about the
+// order if it's at the position where the order would have it.
+fn Taking.shows_order(self, string_id: Int, expected: Int) -> Bool {
+  @string_id == string_id and (not @is_spoiled or @position == expected)
+}
 
 pub data Suggestion {
   entry_id: Int,
@@ -67,11 +73,11 @@ fn Suspect.neighbors(self, band: Band, takings: [Taking]) -> Int {
   receipt = band.receipt else return 0
   moment = (@entry.report.day, @entry.line)
   before = takings.last_where(other => {
-    other.string_id == receipt.string_id and (other.day, other.line) < moment
+    other.shows_order(receipt.string_id, receipt.position - 1) and (other.day, other.line) < moment
   })
 
   after = takings.first_where(other => {
-    other.string_id == receipt.string_id and (other.day, other.line) > moment
+    other.shows_order(receipt.string_id, receipt.position + 1) and (other.day, other.line) > moment
   })
 
   follows = (before?.position else -1) + 1 == receipt.position

@@ -37,7 +37,8 @@ test "a suggestion has the size that was written, or else one that the species w
 
 test "the band that fits between its neighbors comes first, and then a look-alike" {
   takings = [(1, "103"), (2, "108"), (3, "105")].map(((line, text)) => {
-    Taking { day: september(12), line, string_id: 1, position: (text.to_int() else 0) - 101 }
+    position = (text.to_int() else 0) - 101
+    Taking { day: september(12), line, string_id: 1, position, is_spoiled: false }
   })
 
   candidates = ["102", "104", "106", "109"].map(text => band(text))
