@@ -130,6 +130,27 @@ Decisions is tables.Shared { name = "decision" }
 pub fn decisions() -> sql.Rows<Decisions> { Decisions.rows().read_only() }
 pub fn decisions_for(_: Leader) -> sql.Writable<Decisions, sql.Everyone> { Decisions.rows() }
 
+pub type Stocktakes {}
+Stocktakes is tables.Shared { name = "stocktake" }
+
+pub Stocktakes is row_ids.Table {
+  Key = Int
+  fn column() -> row_ids.Column { Stocktakes.whole().ids_in("id") }
+}
+
+pub fn stocktakes() -> sql.Rows<Stocktakes> { Stocktakes.rows().read_only() }
+pub fn stocktakes_for(_: Member) -> sql.Writable<Stocktakes, sql.Everyone> { Stocktakes.rows() }
+
+pub fn stocktakes_to_strike(_: Leader) -> sql.Writable<Stocktakes, sql.Everyone> {
+  Stocktakes.rows()
+}
+
+pub type FoundRuns {}
+FoundRuns is tables.Shared { name = "found_run" }
+
+pub fn found_runs() -> sql.Rows<FoundRuns> { FoundRuns.rows().read_only() }
+pub fn found_runs_for(_: Member) -> sql.Writable<FoundRuns, sql.Everyone> { FoundRuns.rows() }
+
 pub type PastCatches {}
 PastCatches is tables.Shared { name = "past_catch" }
 

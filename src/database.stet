@@ -184,5 +184,29 @@ pub Migrations is db.Schema {
           primary key (day, species))
         """,
     ),
+    // A run's `string_id` is no foreign key, since a struck stocktake's runs outlast their string.
+    db.step(
+      "create_stocktake",
+      """
+        create table stocktake (
+          id bigserial primary key,
+          kit_id bigint not null references kit,
+          day date not null,
+          recorded_by bigint not null references account,
+          is_struck boolean not null default false,
+          note text check ((note is not null) = is_struck));
+        create unique index taken_once on stocktake (kit_id, day) where not is_struck;
+        create index stocktake_by_day on stocktake (day);
+        create table found_run (
+          stocktake_id bigint not null references stocktake,
+          line bigint not null,
+          first text not null,
+          last text not null,
+          string_id bigint not null,
+          first_position bigint not null,
+          last_position bigint not null check (last_position >= first_position),
+          primary key (stocktake_id, line))
+        """,
+    ),
   ]
 }

@@ -10,6 +10,7 @@ pub type Paging = owned.Wanted<100>
 pub type ShortPaging = owned.Wanted<20>  // for a list whose items each take several queries
 
 pub type Name = Text where 1 <= it.char_count() <= 100
+pub type Note = Text where 1 <= it.char_count() <= 1000
 
 pub fn invalid(field: Str, reason: Literal) -> error.Error {
   error.with_field(error.bad_request("{reason}"), field)

@@ -22,6 +22,7 @@ import ./resolutions
 import ./skips
 import ./species
 import ./stock
+import ./stocktakes
 import ./strings
 
 // Whichever route saves a bander's entry, it has just been judged in the same transaction.
@@ -46,6 +47,7 @@ fn add_routes(edit router: http.Router<Text>) {
   resolutions.add_routes(edit router)
   conflicts.add_routes(edit router)
   skips.add_routes(edit router)
+  stocktakes.add_routes(edit router)
   past_catches.add_routes(edit router)
   forecast.add_routes(edit router)
   router.health("/healthz", () => true)

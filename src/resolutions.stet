@@ -8,7 +8,7 @@ import server/http
 import server/verbs { Verbs }
 import ./access { Leader }
 import ./codes { BandNumber, BandSize, SpeciesCode }
-import ./inputs
+import ./inputs { Note }
 import ./ledger { Action, Entry, Kind, Problem, Report }
 import ./records { EntryView }
 
@@ -49,7 +49,6 @@ data Decision {
 }
 
 type Decisions = List<Decision> where 1 <= it.size <= 100
-type Note = Text where 1 <= it.char_count() <= 1000
 
 data Resolution is Json { note: Note, decisions: Decisions }
 

@@ -76,12 +76,13 @@ pub fn with_station(scene: fn(TestClient)) {
 }
 
 // Starts a station whose only string, 101 to 200 in size 1, has been in kit 1 since 2026-09-01.
-// Last spring it caught 50 SOSP, which wear that size.
+// Kit 2 is empty. Last spring it caught 50 SOSP, which wear that size.
 pub fn with_one_string(scene: fn(TestClient)) {
   with_server(() => {
     set_species("SOSP", ["1"])
     string = deliver("1", "101", 100, "2026-08-01").int_at("id")
     expect lend(string, add_kit("Dune"), "2026-09-01").status() == 201
+    _ = add_kit("Marsh")
     expect set_catches(2026, [("2026-04-20", "SOSP", 50)]).status() == 204
     scene(add_bander("ann"))
   })
@@ -93,6 +94,19 @@ pub fn enter(bander: TestClient, report: Report) -> Reply {
 
 pub fn fit(bander: TestClient, band: Str, day: Int = 12) -> Reply {
   enter(bander, samples.report(:fitted, band, day))
+}
+
+// Records a stocktake. Each run is its first and last bands.
+pub fn find(bander: TestClient, runs: [(Str, Str)], day: Int = 12, kit_id: Int = 1) -> Reply {
+  written = runs.map(((first, last)) => Ends { first, last })
+  body = json.object().put("kit_id", kit_id).put("day", samples.september(day))
+  bander.post("/stocktakes", body.put("runs", written).finish())
+}
+
+data Ends is json.Json { first: Text, last: Text }
+
+pub fn strike_stocktake(id: Int) -> Reply {
+  leader().post("/stocktakes/{id}/strike", `{"note":"Miscounted."}`)
 }
 
 // Returns a new entry's standing and its problems, as in "held already_used".
