@@ -151,6 +151,13 @@ FoundRuns is tables.Shared { name = "found_run" }
 pub fn found_runs() -> sql.Rows<FoundRuns> { FoundRuns.rows().read_only() }
 pub fn found_runs_for(_: Member) -> sql.Writable<FoundRuns, sql.Everyone> { FoundRuns.rows() }
 
+pub type LastFound {}
+LastFound is tables.Shared { name = "last_found" }
+
+pub fn last_found() -> sql.Rows<LastFound> { LastFound.rows().read_only() }
+pub fn last_found_for(_: Member) -> sql.Writable<LastFound, sql.Everyone> { LastFound.rows() }
+pub fn last_found_to_redo(_: Leader) -> sql.Writable<LastFound, sql.Everyone> { LastFound.rows() }
+
 pub type PastCatches {}
 PastCatches is tables.Shared { name = "past_catch" }
 

@@ -208,5 +208,17 @@ pub Migrations is db.Schema {
           primary key (stocktake_id, line))
         """,
     ),
+    db.step(
+      "create_last_found",
+      """
+        create table last_found (
+          string_id bigint not null references band_string,
+          first_position bigint not null,
+          last_position bigint not null,
+          day date not null,
+          primary key (string_id, first_position));
+        create index found_run_by_string on found_run (string_id)
+        """,
+    ),
   ]
 }

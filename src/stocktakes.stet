@@ -11,6 +11,7 @@ import server/verbs { Verbs }
 import ./access { Leader, Member, Stocktakes }
 import ./codes { BandNumber }
 import ./inputs { Note, Paging }
+import ./last_found
 
 pub fn add_routes(edit router: http.Router<Text>) {
   router.change("POST /stocktakes", record)
@@ -66,6 +67,7 @@ fn record(member: Member, edit tx: Tx, new: NewStocktake) -> Created<StocktakeVi
   })
 
   _ = tx.insert_all(access.found_runs_for(member), rows)
+  last_found.add(edit tx, member, stocktake.id.value)
   Created(StocktakeView { stocktake: Flat(stocktake), runs: runs.map(placed => placed.run) })
 }
 
@@ -134,5 +136,6 @@ fn strike(leader: Leader, edit tx: Tx, id: Int, given: Strike) -> StocktakeView 
 
   struck = Stocktake { ..stocktake, is_struck: true, note: given.note }
   tx.save(stocktakes, stocktake, struck)
+  last_found.remove(edit tx, leader, id)
   with_runs(edit tx, [struck])[0]
 }

@@ -111,3 +111,33 @@ test "when three banders record one kit's stocktake at once, one is saved" {
     expect statuses.sorted() == [201, 409, 409] and listed().size == 1
   })
 }
+
+test "a string can't be removed until every stocktake that found it is struck" {
+  with_one_string(ann => {
+    _ = scenes.add_string("1", "201", 100)
+    _ = find(ann, [("101", "200"), ("201", "300")])
+    _ = find(ann, [("250", "250")], 11, kit_id: 2)
+    for id in [1, 2] {
+      expect refusal(leader().delete("/strings/2")) == "409 was_found"
+      _ = strike_stocktake(id)
+    }
+
+    expect leader().delete("/strings/2").status() == 204
+    expect ann.get("/stocktakes").json_at("items.0.runs.1") == `{"first":"201","last":"300"}`
+  })
+}
+
+test "if a string is found and removed at once, one of the two is refused" {
+  with_one_string(ann => {
+    _ = scenes.add_string("1", "201", 100)
+    statuses = simulate(only: [], () => tasks.map_index(2, at => {
+      if at == 0 {
+        find(ann, [("201", "300")]).status()
+      } else {
+        leader().delete("/strings/2").status()
+      }
+    }))
+
+    expect statuses == [201, 409] or statuses == [400, 204]
+  })
+}

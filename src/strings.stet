@@ -74,5 +74,9 @@ fn remove(leader: Leader, edit tx: Tx, id: Int) {
     fail error.conflict("Cancel that string's checkouts first.", code: "checked_out")
   }
 
+  if tx.one<Int>("select 1 from {access.last_found()} where string_id = {id} limit 1") is not none {
+    fail error.conflict("A stocktake found some of that string's bands.", code: "was_found")
+  }
+
   tx.must_change("delete from {access.strings_for(leader)} where id = {id}")
 }
