@@ -2,7 +2,9 @@ import keys
 import server/scenarios { kill, start }
 import ./ledger { Report }
 import ./samples { replacement, report }
-import ./scenes { accepting, correcting, decide, enter, fit, suggested, with_station }
+import ./scenes {
+  accepting, correcting, decide, enter, find, fit, suggested, with_one_string, with_station,
+}
 
 with scenarios
 with Keys, keys.KeyChecks = scenes.station_keys()
@@ -90,5 +92,41 @@ test "every conflict is on some page" {
     for band in ["997", "998", "999"] { _ = fit(ann, band) }
     next = ann.get("/conflicts?limit=2").text_at("next")
     expect ann.get("/conflicts?after={next}").int_at("items.0.entry.id") == 3
+  })
+}
+
+test "a stocktake narrows a repeated number's suggestions to the band that's gone" {
+  with_one_string(ann => {
+    for band in ["101", "102", "102"] { _ = fit(ann, band) }
+    expect suggested(ann.get("/conflicts")).size == 34
+
+    _ = find(ann, [("104", "200")])
+    expect ann.get("/conflicts").json_at("items.0.suggestions")
+      == `[{"entry_id":3,"written":"102","band":"103","slip":"one_behind","neighbors":1},`
+        + `{"entry_id":2,"written":"102","band":"103","slip":"one_behind","neighbors":0}]`
+  })
+}
+
+test "a band is ruled out if it's found in any kit on the entry's day or later, and not before" {
+  with_one_string(ann => {
+    _ = fit(ann, "703", 12)
+    _ = find(ann, [("101", "200")], 11)
+    expect suggested(ann.get("/conflicts")) == ["1:103"]
+
+    _ = find(ann, [("103", "103")], each(12, 13), kit_id: 2)
+    expect suggested(ann.get("/conflicts")) == []
+
+    _ = scenes.strike_stocktake(2)
+    expect suggested(ann.get("/conflicts")) == ["1:103"]
+  })
+}
+
+// NOTES.md has this as an open question.
+test "a contradicted entry is blamed when its number really comes up" {
+  with_one_string(ann => {
+    for band in ["101", "103"] { _ = fit(ann, band) }
+    _ = find(ann, [("103", "200")])
+    expect scenes.outcome(fit(ann, "103", 13)) == "held already_used"
+    expect suggested(ann.get("/conflicts"))[0] == "2:102"
   })
 }

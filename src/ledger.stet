@@ -77,7 +77,13 @@ pub Entry is Row
 pub data Loan { kit_id: Int, out_on: Date, back_on: Date? }
 pub Loan is Row
 
-pub data Receipt { string_id: Int, position: Int, size: BandSize, loans: List<Loan> }
+pub data Receipt {
+  string_id: Int,
+  position: Int,
+  size: BandSize,
+  loans: List<Loan>,
+  last_found_on: Date?,  // by a stocktake of any kit
+}
 
 // All that's known about a number: where it came from if it's ours, and the entries that name it.
 pub data Band { number: BandNumber, receipt: Receipt?, entries: List<Entry> }
@@ -96,6 +102,31 @@ pub spec fn uses(report: Report, band: Band) -> Bool {
 
 pub fn Receipt.is_in_kit(self, kit_id: Int, day: Date) -> Bool {
   @loans.any(loan => loan.kit_id == kit_id and loan.out_on <= day <= (loan.back_on else day))
+}
+
+// A stocktake had the band in a kit at the end of that day, or of a later one.
+pub spec fn was_still_there(band: Band, day: Date) -> Bool {
+  band.receipt is some(receipt) and receipt.last_found_on is some(found_on) and not (found_on < day)
+}
+
+pub fn Band.is_found_since(self, day: Date) -> Bool {
+  @receipt?.last_found_on is some(found_on) and found_on >= day
+}
+
+// Returns whether the entry counts, though a stocktake shows that it didn't use this band.
+pub fn Band.contradicts(self, entry: Entry) -> Bool {
+  claim result
+    == (entry.standing is :counted
+      and uses(entry.report, self)
+      and was_still_there(self, entry.report.day))
+
+  entry.standing is :counted
+    and entry.report.used() == @number
+    and @is_found_since(entry.report.day)
+}
+
+pub fn Band.is_disputed(self) -> Bool {
+  @entries.any(entry => entry.standing is :held or @contradicts(entry))
 }
 
 // Returns whether any counted entry that names this band passes the test.

@@ -2,6 +2,7 @@
 import format { Flat }
 import json { Json }
 import sql { Row }
+import time { Date }
 import server/db { Tx }
 import server/row
 import server/row_ids { Id }
@@ -23,14 +24,24 @@ pub data EntryView {
 
 pub EntryView is Json, Row
 
-data BandRow is Row { number: BandNumber, string_id: Int, position: Int, size: BandSize }
+data BandRow is Row {
+  number: BandNumber,
+  string_id: Int,
+  position: Int,
+  size: BandSize,
+  last_found_on: Date?,
+}
+
 data LoanRow is Row { string_id: Int, loan: Loan }
 
 // Returns a Band for each number, whether or not it was received. Struck entries are left out.
 pub fn load_bands(edit tx: Tx, numbers: [BandNumber]) -> Map<BandNumber, Band> {
   var bands = Map.of(numbers, number => (number, Band { number, receipt: none, entries: [] }))
   received = tx.all<BandRow>("""
-    select band.number, band.string_id, band.position, band_string.size
+    select band.number, band.string_id, band.position, band_string.size,
+      (select day from {access.last_found()}
+        where last_found.string_id = band.string_id
+          and band.position between first_position and last_position) as last_found_on
     from {access.bands()} join {access.strings()} on band_string.id = band.string_id
     where band.number = any({numbers})
     """)
@@ -43,6 +54,7 @@ pub fn load_bands(edit tx: Tx, numbers: [BandNumber]) -> Map<BandNumber, Band> {
       position: band.position,
       size: band.size,
       loans: loans.filter(each => each.string_id == band.string_id).map(each => each.loan),
+      last_found_on: band.last_found_on,
     }
   }
 

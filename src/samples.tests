@@ -31,6 +31,6 @@ pub fn entry(take written: Report, standing: Standing = :counted, id: Int = 1) -
 pub fn band(text: Str, entries: [Entry] = []) -> Band {
   loan = Loan { kit_id: 1, out_on: september(10), back_on: september(20) }
   position = (text.to_int() else panic("a bad number")) - 101
-  receipt = Receipt { string_id: 1, position, size: size("1"), loans: [loan] }
+  receipt = Receipt { string_id: 1, position, size: size("1"), loans: [loan], last_found_on: none }
   Band { number: number(text), receipt, entries }
 }

@@ -42,7 +42,7 @@ data BandView is Json {
   size: BandSize,
   status: Status,
   kit_id: Int?,       // only while it's in a kit
-  is_disputed: Bool,  // whether a held entry names it
+  is_disputed: Bool,  // whether a held entry names it, or a contradicted one uses it
   entries: List<EntryView>,
 }
 
@@ -58,7 +58,7 @@ fn show_band(_: Member, edit tx: Tx, number: BandNumber) -> BandView {
     size: state.size,
     status: current,
     kit_id: if current is :in_kit { state.kit_id } else { none },
-    is_disputed: entries.any(entry => entry.standing is :held),
+    is_disputed: records.load_bands(edit tx, [number])[number].is_disputed(),
     entries,
   }
 }

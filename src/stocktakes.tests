@@ -141,3 +141,19 @@ test "if a string is found and removed at once, one of the two is refused" {
     expect statuses == [201, 409] or statuses == [400, 204]
   })
 }
+
+test "a used band is disputed if it's found on that day or later, and keeps its status" {
+  with_one_string(ann => {
+    _ = scenes.fit(ann, "101", 12)
+    _ = find(ann, [("101", "200")], 11)
+    expect ann.get("/bands/101").json_at("is_disputed") == "false"
+
+    _ = find(ann, [("101", "101")], each(12, 13), kit_id: 2)
+    band = ann.get("/bands/101")
+    expect band.json_at("is_disputed") == "true" and band.text_at("status") == "fitted"
+    expect refusal(scenes.decide([scenes.accepting(1)])) == "409 already_counted"
+
+    _ = scenes.decide([scenes.striking(1)])
+    expect ann.get("/bands/101").json_at("is_disputed") == "false"
+  })
+}

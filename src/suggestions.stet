@@ -3,7 +3,7 @@ import json { Json }
 import sql { Row }
 import time { Date }
 import ./codes { BandNumber, BandSize }
-import ./ledger { Band, Entry, Report, uses, was_in_kit, wears }
+import ./ledger { Band, Entry, Report, uses, was_in_kit, was_still_there, wears }
 import ./slips { Slip }
 
 // An entry that uses a band, with that band's outline and the sizes that its species can wear.
@@ -45,6 +45,7 @@ spec fn is_plausible(band: Band, suspect: Suspect) -> Bool {
   is_unused(band)
     and not wears(suspect.entry.report, band.number)
     and was_in_kit(band, suspect.entry.report.kit_id, suspect.entry.report.day)
+    and not was_still_there(band, suspect.entry.report.day)
     and is_right_size(band, suspect)
 }
 
@@ -53,6 +54,8 @@ fn Suspect.could_have_used(self, band: Band) -> Bool {
 
   report = @entry.report
   receipt = band.receipt else return false
+  if band.is_found_since(report.day) { return false }
+
   is_taken = band.entries.any(other => {
     other.standing is not :struck and other.report.used() == band.number
   })
@@ -87,7 +90,8 @@ fn Suspect.neighbors(self, band: Band, takings: [Taking]) -> Int {
 
 // Returns the corrections that would give the entry one of the candidates.
 pub fn Suspect.suggest(self, candidates: [Band], takings: [Taking]) -> List<Suggestion> {
-  // Each names an unused band of a fitting size, which was in that kit that day.
+  // Each names an unused band of a fitting size, which was in that kit that day, and wasn't found
+  // that evening or later.
   claim every suggestion in result {
     suggestion.entry_id == @entry.id
       and any band in candidates { band.number == suggestion.band and is_plausible(band, self) }
@@ -135,8 +139,9 @@ pub fn Suspect.suggest_for_gap(self, skipped: [Band], takings: [Taking]) -> List
   @suggest(skipped, takings).filter(suggestion => suggestion.neighbors >= least)
 }
 
-// Returns whether the entry is held, and the band that it names can't be the one that was used.
+// Returns whether the band that the entry names can't be the one that was used.
 pub fn Suspect.names_wrong_band(self) -> Bool {
+  if @band.contradicts(@entry) { return true }
   @entry.standing is :held and not ledger.problems_using(@band, @entry.report, @wearable).is_empty()
 }
 
