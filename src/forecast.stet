@@ -213,17 +213,32 @@ fn load_shares(edit tx: Tx) -> Shares {
 
 data OnHand is Row { size: BandSize, count: Size }
 
+data Checked is Row { string_id: Int, day: Date? }
+
+// Returns the last day that each string should have been found, since its kit had a stocktake.
+fn last_checked() -> sql.Rows<Checked> {
+  """
+    select checkout.string_id, max((
+      select max(stocktake.day) from {access.stocktakes()}
+      where stocktake.kit_id = checkout.kit_id and not stocktake.is_struck
+        and stocktake.day >= checkout.out_on
+        and stocktake.day < coalesce(checkout.back_on, 'infinity'))) as day
+    from {access.checkouts()}
+    group by checkout.string_id
+    """
+}
+
 // Counts the unused bands in the store and the kits. One that was skipped, or that a held entry
-// says was used, may well be gone, so it's left out.
+// says was used, may well be gone, so it's left out. So is one that went missing and hasn't been
+// found since, and its string's last check is enough to tell that.
 fn load_on_hand(edit tx: Tx) -> Map<BandSize, Size> {
+  unused = skips.unused(edit tx)
   counts = tx.all<OnHand>("""
     select band_string.size, count(*) as count
-    from {access.bands()}
-      join {access.strings()} on band_string.id = band.string_id
-      left join {skips.progress()} progress on progress.string_id = band.string_id
-    where band.position > coalesce(progress.furthest, -1) and not exists (
-      select 1 from {access.entries()}
-      where entry.used = band.number and entry.standing <> 'struck')
+    from {unused} unused
+      join {access.strings()} on band_string.id = unused.string_id
+      left join {last_checked()} checked on checked.string_id = unused.string_id
+    where not unused.is_skipped and (checked.day is null or unused.last_found_on >= checked.day)
     group by band_string.size
     """)
   Map.of(counts, each => (each.size, each.count))

@@ -2,9 +2,21 @@
 // the rules ask about a found band, so the reports don't have to read years of runs. It depends on
 // no entry or checkout, so only recording or striking a stocktake changes it.
 import sql { Row }
+import time { Date }
 import server/db { Tx }
 import ./access { Leader, LastFound, Member }
 import ./findings { Finding }
+
+pub data FoundBand is Row { string_id: Int, position: Int, day: Date }
+
+// Returns a row for each of those strings' bands that was found. A report on many bands joins these
+// by key, which is much quicker than searching a string's ranges for each of its bands.
+pub fn by_band(string_ids: [Int]) -> sql.Rows<FoundBand> {
+  """
+    select string_id, generate_series(first_position, last_position) as position, day
+    from {access.last_found()} where string_id = any({string_ids})
+    """
+}
 
 data OnString is Row { string_id: Int, finding: Finding }
 

@@ -149,6 +149,18 @@ pub fn suggested(list: Reply, item: Int = 0) -> List<Text> {
   })
 }
 
+// Returns each run of skipped numbers, as in "103-105".
+pub fn skipped(client: TestClient) -> List<Text> {
+  page = client.get("/skips")
+  List.filled_by(page.int_at("items.size"), i => {
+    "{page.text_at("items.{i}.first")}-{page.text_at("items.{i}.last")}"
+  })
+}
+
+pub fn on_hand(client: TestClient) -> Int {
+  client.get("/forecast?through=2027-05-31").int_at("sizes.0.on_hand")
+}
+
 // Each total is a day, a species and a number of birds.
 pub fn set_catches(year: Int, totals: [(Str, Str, Int)]) -> Reply {
   catches = totals.map(((day, species, birds)) => {

@@ -2,6 +2,7 @@
 import format { Flat }
 import json { Json }
 import sql { Row }
+import time { Date }
 import server/db { Page, Tx }
 import server/http
 import server/verbs { Verbs }
@@ -9,6 +10,7 @@ import ./access { Member }
 import ./codes { BandNumber, BandSize }
 import ./evidence
 import ./inputs { ShortPaging }
+import ./last_found
 import ./ledger { Entry }
 import ./records
 import ./slips
@@ -18,17 +20,44 @@ pub fn add_routes(edit router: http.Router<Text>) {
   router.with(http.Options { cpu: 5s }, group => group.query("GET /skips", list))
 }
 
-pub data Progress is Row { string_id: Int, furthest: Int }
+pub data Unused is Row {
+  string_id: Int,
+  position: Int,
+  number: BandNumber,
+  last_found_on: Date?,
+  is_skipped: Bool,
+}
 
-// Returns the position of the furthest band that's been put on a bird, for each string that has
-// one. A band can be lost or destroyed anywhere on its string, so those say nothing about the
-// others.
-pub fn progress() -> sql.Rows<Progress> {
+// Returns the bands that no counted or held entry uses. One is skipped if it wasn't found on or
+// after the first day that a later band on its string went on a bird. A band can be lost or
+// destroyed anywhere on its string, so those say nothing about the others, and nor does a
+// contradicted entry.
+pub fn unused(edit tx: Tx) -> sql.Rows<Unused> {
+  // After some years most strings are used up, and it's much quicker to leave those out first.
+  string_ids = tx.all<Int>("""
+    select distinct string_id from {access.bands()}
+    where not exists (
+      select 1 from {access.entries()}
+      where entry.used = band.number and entry.standing <> 'struck')
+    """)
+
   """
-    select band.string_id, max(band.position) as furthest
-    from {access.bands()} join {access.entries()} on entry.used = band.number
-    where entry.standing = 'counted' and entry.kind in ('fitted', 'replaced')
-    group by band.string_id
+    select string_id, position, number, last_found_on,
+      coalesce(last_found_on < passed_on, passed_on is not null) as is_skipped
+    from (
+      select band.string_id, band.position, band.number, found.day as last_found_on,
+        entry.id is null as is_unused,
+        min(entry.day) filter (
+          where entry.standing = 'counted' and entry.kind in ('fitted', 'replaced')
+            and (found.day is null or found.day < entry.day)
+        ) over (partition by band.string_id order by band.position desc) as passed_on
+      from {access.bands()}
+        left join {access.entries()} on entry.used = band.number and entry.standing <> 'struck'
+        left join {last_found.by_band(string_ids)} found
+          on found.string_id = band.string_id and found.position = band.position
+      where band.string_id = any({string_ids})
+    ) known
+    where is_unused
     """
 }
 
@@ -42,18 +71,14 @@ data Run is Json, Row {
 }
 
 // Along a run, position and rank go up together, so their difference tells runs apart.
-fn runs() -> sql.Rows<Run> {
+fn runs(bands: sql.Rows<Unused>) -> sql.Rows<Run> {
   """
     select string_id, size, min(number) as first, max(number) as last, count(*) as count
     from (
-      select band.string_id, band_string.size, band.position, band.number,
-        band.position - rank() over (partition by band.string_id order by band.position) as run
-      from {access.bands()}
-        join {access.strings()} on band_string.id = band.string_id
-        join {progress()} progress on progress.string_id = band.string_id
-      where band.position < progress.furthest and not exists (
-        select 1 from {access.entries()}
-        where entry.used = band.number and entry.standing <> 'struck')
+      select unused.string_id, band_string.size, unused.number,
+        unused.position - rank() over (partition by unused.string_id order by unused.position) as run
+      from {bands} unused join {access.strings()} on band_string.id = unused.string_id
+      where unused.is_skipped
     ) skipped
     group by string_id, size, run
     """
@@ -62,7 +87,8 @@ fn runs() -> sql.Rows<Run> {
 data Skip is Json { run: Flat<Run>, suggestions: List<Suggestion> }
 
 fn list(_: Member, edit tx: Tx, paging: ShortPaging) -> Page<Skip> {
-  page = tx.page<Run>(runs(), "string_id, first", paging.page())
+  skipped = runs(unused(edit tx))
+  page = tx.page<Run>(skipped, "string_id, first", paging.page())
   items = page.items.map(run => Skip { run: Flat(run), suggestions: suggest(edit tx, run) })
   Page { items, next: page.next }
 }

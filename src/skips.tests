@@ -1,23 +1,13 @@
 import keys
-import server/scenarios { TestClient }
+import server/scenarios
 import ./ledger { Report }
 import ./samples { replacement, report, spoiled }
-import ./scenes { correcting, decide, enter, fit, suggested, with_one_string, with_station }
+import ./scenes {
+  correcting, decide, enter, find, fit, on_hand, skipped, suggested, with_one_string, with_station,
+}
 
 with scenarios
 with Keys, keys.KeyChecks = scenes.station_keys()
-
-// Returns each run of skipped numbers, as in "103-105".
-fn skipped(client: TestClient) -> List<Text> {
-  page = client.get("/skips")
-  List.filled_by(page.int_at("items.size"), i => {
-    "{page.text_at("items.{i}.first")}-{page.text_at("items.{i}.last")}"
-  })
-}
-
-fn on_hand(client: TestClient) -> Int {
-  client.get("/forecast?through=2027-05-31").int_at("sizes.0.on_hand")
-}
 
 test "a skipped number points to the entry that's out of order" {
   with_station(ann => {
@@ -175,5 +165,43 @@ test "a later loss is a neighbor if it has the band just after, and is otherwise
     _ = fit(ann, "105")
     expect ann.get("/conflicts").json_at("items.0.suggestions")
       == `[{"entry_id":1,"written":"703","band":"103","slip":"look_alike","neighbors":1}]`
+  })
+}
+
+test "a number that's found once it was passed over isn't skipped, however far its string goes on" {
+  with_one_string(ann => {
+    for band in ["101", "102", "104"] { _ = fit(ann, band) }
+    expect skipped(ann) == ["103-103"] and on_hand(ann) == 96
+
+    _ = find(ann, [("103", "103"), ("105", "200")])
+    expect skipped(ann) == [] and on_hand(ann) == 97
+
+    for band in ["105", "107"] { _ = fit(ann, band, 13) }
+    expect skipped(ann) == ["106-106"] and on_hand(ann) == 94
+  })
+}
+
+test "a number is passed over on the earliest day, whichever entry is nearest or came first" {
+  with_one_string(ann => {
+    _ = fit(ann, "102", 14)
+    _ = find(ann, [("101", "101")], 13, kit_id: 2)
+    expect skipped(ann) == ["101-101"]
+
+    _ = fit(ann, "103", 13)
+    expect skipped(ann) == []
+
+    // That entry is now contradicted, so it passes nothing over.
+    _ = find(ann, [("103", "103")], 14, kit_id: 2)
+    expect skipped(ann) == ["101-101"]
+  })
+}
+
+test "a contradicted entry is blamed for a skip, even if that doesn't mend the order" {
+  with_one_string(ann => {
+    for band in ["101", "102", "104", "105", "106", "107", "108"] { _ = fit(ann, band) }
+    expect suggested(ann.get("/skips")) == []
+
+    _ = find(ann, [("108", "200")])
+    expect suggested(ann.get("/skips")) == ["7:103"]
   })
 }

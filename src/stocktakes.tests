@@ -1,7 +1,8 @@
 import keys
 import tasks
 import server/scenarios
-import ./scenes { find, leader, refusal, strike_stocktake, with_one_string }
+import ./samples
+import ./scenes { find, leader, on_hand, refusal, strike_stocktake, with_one_string }
 
 with scenarios
 with Keys, keys.KeyChecks = scenes.station_keys()
@@ -155,5 +156,60 @@ test "a used band is disputed if it's found on that day or later, and keeps its 
 
     _ = scenes.decide([scenes.striking(1)])
     expect ann.get("/bands/101").json_at("is_disputed") == "false"
+  })
+}
+
+test "a missing band isn't on hand until it's found on that day or later" {
+  with_one_string(ann => {
+    _ = find(ann, [("111", "200")], 13)
+    _ = find(ann, [("101", "200")], 12)
+    expect on_hand(ann) == 90
+
+    _ = scenes.give_back(1, "2026-09-14")
+    expect on_hand(ann) == 90
+
+    _ = find(ann, [("101", "104")], each(13, 14), kit_id: 2)
+    expect on_hand(ann) == 94
+
+    _ = strike_stocktake(3)
+    expect on_hand(ann) == 90
+
+    _ = strike_stocktake(1)
+    expect on_hand(ann) == 100
+  })
+}
+
+test "a string is looked for on the day that it goes out, and not on the day that it comes back" {
+  with_one_string(ann => {
+    _ = scenes.give_back(1, "2026-09-12")
+    _ = find(ann, [], 12)
+    expect on_hand(ann) == 100
+
+    _ = find(ann, [], 1)
+    expect on_hand(ann) == 0
+  })
+}
+
+test "a lost band that turns up isn't on hand until its entry is struck" {
+  with_one_string(ann => {
+    _ = scenes.enter(ann, samples.spoiled(:lost, "150"))
+    _ = find(ann, [("101", "200")], 13)
+    expect on_hand(ann) == 99
+
+    _ = scenes.decide([scenes.striking(1)])
+    expect on_hand(ann) == 100
+  })
+}
+
+test "stocktakes and a strike that touch one string at once all take effect" {
+  with_one_string(ann => {
+    _ = find(ann, [("101", "200")], 14)
+    statuses = simulate(only: [], () => tasks.map_index(3, at => match at {
+      0 => strike_stocktake(1).status()
+      1 => find(ann, [("101", "130")], 12).status()
+      else => find(ann, [("121", "150")], 13, kit_id: 2).status()
+    }))
+
+    expect statuses == [200, 201, 201] and on_hand(ann) == 50
   })
 }
