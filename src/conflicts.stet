@@ -5,6 +5,7 @@ import server/http
 import server/row
 import server/verbs { Verbs }
 import ./access { Member }
+import ./codes { BandNumber }
 import ./evidence
 import ./inputs { ShortPaging }
 import ./ledger { Entry, Problem }
@@ -51,16 +52,20 @@ fn investigate(edit tx: Tx, held: EntryView) -> Conflict {
     problems_now: records.problems_of(edit tx, report),
     related,
     related_count: row.required(tx.one<Int>("select count(*) from {others}")),
-    suggestions: suggest(edit tx, held),
+    suggestions: if report.used() is some(written) {
+      suggest(edit tx, held.id.value, written)
+    } else {
+      []
+    },
   }
 }
 
-// When a number is repeated, the entry that came first is as likely to be the wrong one.
-fn suggest(edit tx: Tx, held: EntryView) -> List<Suggestion> {
-  written = held.report.value.used() else return []
+// Returns the suggestions for a held or contradicted entry, which uses the band `written`. When a
+// number is repeated, the entry that came first is as likely to be the wrong one.
+pub fn suggest(edit tx: Tx, entry_id: Int, written: BandNumber) -> List<Suggestion> {
   suspects = evidence.load_suspects(edit tx, tx.all<Entry>("""
     select * from {access.entries()}
-    where used = {written} and (id = {held.id} or standing = 'counted')
+    where used = {written} and (id = {entry_id} or standing = 'counted')
     """))
   if not suspects.any(suspect => suspect.names_wrong_band()) { return [] }
 

@@ -32,6 +32,23 @@ fn add_kit(leader: Leader, edit tx: Tx, new: NewKit) -> Created<Kit> {
 
 fn list(_: Member, paging: Paging) -> Page<Kit> { db.page<Kit>(access.kits(), "id", paging.page()) }
 
+pub data KitBand is Row { size: BandSize, string_id: Int, position: Int, number: BandNumber }
+
+// Returns the bands that the books have in the kit at the end of that day.
+pub fn contents(kit_id: Int, day: Date) -> sql.Rows<KitBand> {
+  """
+    select band_string.size, band.string_id, band.position, band.number
+    from {access.checkouts()}
+      join {access.strings()} on band_string.id = checkout.string_id
+      join {access.bands()} on band.string_id = checkout.string_id
+    where checkout.kit_id = {kit_id} and checkout.out_on <= {day}
+      and (checkout.back_on is null or checkout.back_on > {day})
+      and not exists (
+        select 1 from {access.entries()}
+        where entry.used = band.number and entry.standing = 'counted' and entry.day <= {day})
+    """
+}
+
 // Unused bands that are next to each other on a string.
 data Run is Json, Row { string_id: Int, first: BandNumber, last: BandNumber, count: Int }
 data SizedRun is Row { size: BandSize, run: Run }
@@ -48,16 +65,8 @@ fn show_contents(_: Member, edit tx: Tx, id: Int, as_of: AsOf) -> Contents {
   runs = tx.all<SizedRun>("""
     select size, string_id, min(number) as first, max(number) as last, count(*) as count
     from (
-      select band_string.size, band.string_id, band.number,
-        band.position - rank() over (partition by band.string_id order by band.position) as run
-      from {access.checkouts()}
-        join {access.strings()} on band_string.id = checkout.string_id
-        join {access.bands()} on band.string_id = checkout.string_id
-      where checkout.kit_id = {id} and checkout.out_on <= {as_of.day}
-        and (checkout.back_on is null or checkout.back_on > {as_of.day})
-        and not exists (
-          select 1 from {access.entries()}
-          where entry.used = band.number and entry.standing = 'counted' and entry.day <= {as_of.day})
+      select *, position - rank() over (partition by string_id order by position) as run
+      from {contents(id, as_of.day)} contents
     ) unused
     group by size, string_id, run order by size, string_id, run
     """)

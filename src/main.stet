@@ -13,6 +13,7 @@ import ./accounts
 import ./checkouts
 import ./conflicts
 import ./database
+import ./differences
 import ./entries
 import ./forecast
 import ./kits
@@ -48,6 +49,7 @@ fn add_routes(edit router: http.Router<Text>) {
   conflicts.add_routes(edit router)
   skips.add_routes(edit router)
   stocktakes.add_routes(edit router)
+  differences.add_routes(edit router)
   past_catches.add_routes(edit router)
   forecast.add_routes(edit router)
   router.health("/healthz", () => true)

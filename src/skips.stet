@@ -62,7 +62,7 @@ pub fn unused(edit tx: Tx) -> sql.Rows<Unused> {
 }
 
 // Neighboring bands that no entry accounts for, though a later one on their string went on a bird.
-data Run is Json, Row {
+pub data Run is Json, Row {
   string_id: Int,
   size: BandSize,
   first: BandNumber,
@@ -98,7 +98,7 @@ fn list(_: Member, edit tx: Tx, paging: ShortPaging) -> Page<Skip> {
 const max_repeats = 20
 
 // Only a run's ends are tried, since a band from its middle would leave a gap on both sides.
-fn suggest(edit tx: Tx, run: Run) -> List<Suggestion> {
+pub fn suggest(edit tx: Tx, run: Run) -> List<Suggestion> {
   ends = records.load_bands(edit tx, [run.first, run.last]).values()
   miscopies = ends.flat_map(band => slips.near(band.number))
   suspects = evidence.load_suspects(edit tx, tx.all<Entry>("""
