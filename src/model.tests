@@ -1,11 +1,15 @@
-// Sends the server a random muddle of entries, handovers and decisions about a few bands. After
-// each, it checks NOTES.md's rules, and compares the server with the station in plain.tests.
+// Sends the server a random muddle of entries, handovers, stocktakes and decisions about a few
+// bands. After each, it checks NOTES.md's rules, and compares the server with the station in
+// plain.tests.
 import format { Flat }
 import json { Json }
 import keys
 import random { Rng }
 import server/scenarios { Reply, TestClient }
-import ./plain { BandString, Decision, Hint, Line, Refused, Run, Species, Station, Stay, Verdict }
+import ./plain {
+  BandString, Decision, Difference, Ends, Hint, Line, Refused, Run, Species, Station, Stay,
+  Stocktake, Verdict,
+}
 import ./scenes { leader }
 
 with scenarios
@@ -26,6 +30,7 @@ fn read_station(client: TestClient) -> Station {
     strings: items<BandString>(client, "/strings"),
     stays: items<Stay>(client, "/checkouts"),
     lines: items<Line>(client, "/entries"),
+    stocktakes: items<Stocktake>(client, "/stocktakes"),
   }
 }
 
@@ -197,9 +202,10 @@ fn is_refused(change: fn() -> Station fails Refused) -> Bool {
 // Receives a string late, after its number may have been written down, or removes it again.
 fn restock(edit rng: Rng, edit station: Station) {
   if station.string_of("701")?.id is some(id) {
-    is_out = station.stays.any(stay => stay.string_id == id)
-    expect leader().delete("/strings/{id}").status() == if is_out { 409 } else { 204 }
-    if not is_out { station.strings.retain(string => string.id != id) }
+    is_kept = station.stays.any(stay => stay.string_id == id)
+      or station.stocktakes.any(taken => not taken.is_struck and taken.has("701"))
+    expect leader().delete("/strings/{id}").status() == if is_kept { 409 } else { 204 }
+    if not is_kept { station.strings.retain(string => string.id != id) }
     return
   }
 
@@ -281,6 +287,51 @@ fn settle(edit rng: Rng, edit station: Station) {
   station = after
 }
 
+// Mostly finds what the books say. Some neighboring bands are in separate runs, in any order.
+fn draw_runs(edit rng: Rng, station: Station, kit_id: Int, day: Text) -> List<Ends> {
+  var runs = List<Ends>()
+  for string in station.strings {
+    left = station.left_in(kit_id, string.size, day)
+    var is_open = false
+    for band in string.bands() {
+      is_found = left.any(run => run.has(band)) != rng.chance(0.25)
+      if is_found and is_open and rng.chance(0.8) {
+        runs[runs.size - 1].last = band
+      } else if is_found {
+        runs.push(Ends { first: band, last: band })
+      }
+
+      is_open = is_found
+    }
+  }
+
+  rng.shuffle(edit runs)
+  runs
+}
+
+fn take_stock(edit rng: Rng, edit station: Station, bander: TestClient) {
+  (kit_id, day) = (rng.between(1, 2), rng.between(10, 13))
+  date: Text = "2026-09-{day}"
+  runs = draw_runs(edit rng, station, kit_id, date)
+  reply = scenes.find(bander, runs.map(run => (run.first[..], run.last[..])), day, kit_id)
+  is_second = station.stocktakes.any(taken => {
+    not taken.is_struck and taken.kit_id == kit_id and taken.day == date
+  })
+
+  expect reply.status() == if is_second { 409 } else { 201 }
+  if not is_second {
+    station.stocktakes.push(Stocktake { id: reply.int_at("id"), kit_id, day: date, runs })
+  }
+}
+
+fn strike_stocktake(edit rng: Rng, edit station: Station) {
+  if station.stocktakes.is_empty() { return }
+  at = rng.below(station.stocktakes.size)
+  edit taken = station.stocktakes[at]
+  expect scenes.strike_stocktake(taken.id).status() == if taken.is_struck { 409 } else { 200 }
+  taken.is_struck = true
+}
+
 // ## Checks
 
 data BandView is Json { size: Text, status: Text, kit_id: Int?, is_disputed: Bool }
@@ -295,7 +346,8 @@ fn check_statuses(client: TestClient, station: Station) {
         status,
         kit_id: if status == "in_kit" { station.kit_with(band) } else { none },
         is_disputed: station.lines.any(line => {
-          line.standing == "held" and (line.band == band or line.old_band == band)
+          (line.standing == "held" and (line.band == band or line.old_band == band))
+            or (line.band == band and station.is_contradicted(line))
         }),
       }
 
@@ -343,6 +395,17 @@ fn check_story(station: Station) {
 data Conflict is Json { entry: Line, problems_now: List<Text>, suggestions: List<Hint> }
 data Skip is Json { run: Flat<Run>, suggestions: List<Hint> }
 
+// No suggestion has a band used on or before a day when it was found. This doesn't ask the plain
+// station's rules.
+fn check_not_found_later(hints: [Hint], station: Station) {
+  for hint in hints {
+    line = station.lines.first_where(each => each.id == hint.entry_id) else panic("no such entry")
+    expect station.stocktakes.all(
+      taken => taken.is_struck or not taken.has(hint.band) or taken.day < line.day
+    )
+  }
+}
+
 fn check_conflicts(client: TestClient, station: Station) {
   conflicts = items<Conflict>(client, "/conflicts")
   expect conflicts.map(found => found.entry)
@@ -351,6 +414,7 @@ fn check_conflicts(client: TestClient, station: Station) {
     held = found.entry
     expect found.problems_now == station.problems(held)
     expect found.suggestions == station.conflict_hints(held)
+    check_not_found_later(found.suggestions, station)
   }
 }
 
@@ -359,6 +423,7 @@ fn check_skips(client: TestClient, station: Station) {
   expect skips.map(skip => skip.run.value) == station.skips()
   for skip in skips {
     expect skip.suggestions == station.skip_hints(skip.run.value)
+    check_not_found_later(skip.suggestions, station)
   }
 }
 
@@ -413,18 +478,37 @@ fn check_kits(client: TestClient, station: Station, day: Text?) {
   }
 }
 
+fn check_differences(client: TestClient, station: Station, taken: Stocktake) {
+  differences = items<Difference>(client, "/stocktakes/{taken.id}/differences")
+  expect differences == station.differences(taken)
+  check_not_found_later(differences.flat_map(each => each.suggestions), station)
+  if taken.is_struck { return }
+
+  // Whatever the rules, the server's own contents and differences have to add up to what was found.
+  reply = client.get("/kits/{taken.kit_id}/contents?day={taken.day}")
+  contents = json.decode<List<Left>>(reply.json_at("sizes")).flat_map(left => left.runs)
+  for band in station.strings.flat_map(string => string.bands()) {
+    listed = differences.filter(each => each.run.value.has(band))
+    change = listed.sum(each => if each.kind == "missing" { -1 } else { 1 })
+    expect listed.size <= 1
+    expect contents.count(run => run.has(band)) + change == if taken.has(band) { 1 } else { 0 }
+  }
+}
+
 test "the rules hold through any muddle" (seed: u64) {
   set_time_limit(120s)
   scenes.with_server(() => {
     set_up()
     ann = scenes.add_bander("ann")
     var rng = random.new(seed), station = read_station(ann)
-    for _ in 0..30 {
-      match rng.below(30) {
+    for _ in 0..36 {
+      match rng.below(36) {
         0 => restock(edit rng, edit station)
         1 => change_sizes(edit rng, edit station)
         2..=6 => hand_over(edit rng, edit station, ann)
         7..=13 => settle(edit rng, edit station)
+        14..=18 => take_stock(edit rng, edit station, ann)
+        19 => strike_stocktake(edit rng, edit station)
         else => record(edit rng, edit station, ann)
       }
 
@@ -436,6 +520,7 @@ test "the rules hold through any muddle" (seed: u64) {
       check_skips(ann, station)
       check_on_hand(ann, station)
       check_kits(ann, station, if rng.chance(0.3) { none } else { pick_day(edit rng) })
+      if rng.choice(station.stocktakes) is some(taken) { check_differences(ann, station, taken) }
     }
   })
 }
@@ -486,8 +571,14 @@ test "a miscopied sheet gets just the suggestions that the rules give it" (seed:
     stocked = read_station(leader())
     for string in stocked.strings { fill_in_sheet(edit rng, stocked, string) }
 
-    station = read_station(leader())
+    var station = read_station(leader())
     check_skips(leader(), station)
     check_conflicts(leader(), station)
+
+    for _ in 0..3 { take_stock(edit rng, edit station, leader()) }
+    strike_stocktake(edit rng, edit station)
+    check_skips(leader(), station)
+    check_conflicts(leader(), station)
+    for taken in station.stocktakes { check_differences(leader(), station, taken) }
   })
 }

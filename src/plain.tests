@@ -1,5 +1,6 @@
 // A station as plain lists, with README.md's and NOTES.md's rules written the slow way. It shares
 // no code with the server.
+import format { Flat }
 import json { Json }
 
 pub data Line {
@@ -19,16 +20,20 @@ pub data Line {
 pub data BandString { id: Int, size: Text, first: Text, count: Int, received_on: Text }
 pub data Stay { id: Int, string_id: Int, kit_id: Int, out_on: Text, back_on: Text? }
 pub data Species { code: Text, sizes: List<Text> }
+pub data Ends { first: Text, last: Text }
+pub data Stocktake { id: Int, kit_id: Int, day: Text, runs: List<Ends>, is_struck: Bool = false }
 pub Line is Json
 pub BandString is Json
 pub Stay is Json
 pub Species is Json
+pub Stocktake is Json
 
 pub data Station {
   species: List<Species>,
   strings: List<BandString>,
   stays: List<Stay>,
   lines: List<Line>,
+  stocktakes: List<Stocktake>,
 }
 
 // ## Bands
@@ -147,10 +152,12 @@ pub fn Station.left_in(self, kit_id: Int, size: Str, day: Text) -> List<Run> {
 }
 
 pub fn Station.skips(self) -> List<Run> {
-  counted = @counted()
+  movers = @counted().filter(line => not @is_contradicted(line))
   @strings.flat_map(string => string.runs(band => {
-    not @is_spoken_for(band)
-      and string.bands().any(later => later > band and counted.any(line => line.puts_on(later)))
+    beyond = string.bands().filter(later => later > band)
+    days = movers.filter(line => beyond.any(later => line.puts_on(later))).map(line => line.day)
+    passed_on = days.sorted().first() else return false
+    not @is_spoken_for(band) and not @was_found_since(band, passed_on)
   }))
 }
 
@@ -161,7 +168,90 @@ pub fn Station.on_hand(self) -> Int {
   skips = @skips()
   @strings
     .flat_map(string => string.bands())
-    .count(band => not @is_spoken_for(band) and not skips.any(run => run.has(band)))
+    .filter(band => not @is_spoken_for(band) and not skips.any(run => run.has(band)))
+    .count(
+      band => @stocktakes.all(
+        taken => not @is_missing(band, taken) or @was_found_since(band, taken.day)
+      )
+    )
+}
+
+// ## Stocktakes
+
+pub fn Stocktake.has(self, band: Text) -> Bool {
+  @runs.any(run => band.size == run.first.size and run.first <= band <= run.last)
+}
+
+fn Station.was_found_since(self, band: Text, day: Text) -> Bool {
+  @stocktakes.any(taken => not taken.is_struck and taken.day >= day and taken.has(band))
+}
+
+fn Station.is_expected(self, band: Text, taken: Stocktake) -> Bool {
+  size = (@string_of(band) else return false).size
+  @left_in(taken.kit_id, size, taken.day).any(run => run.has(band))
+}
+
+fn Station.is_missing(self, band: Text, taken: Stocktake) -> Bool {
+  not taken.is_struck and not taken.has(band) and @is_expected(band, taken)
+}
+
+fn Line.is_still_there(self, taken: Stocktake) -> Bool {
+  not taken.is_struck
+    and taken.has(@band)
+    and @standing == "counted"
+    and @uses(@band)
+    and @day <= taken.day
+}
+
+pub fn Station.is_contradicted(self, line: Line) -> Bool {
+  @stocktakes.any(taken => line.is_still_there(taken))
+}
+
+pub data Difference {
+  kind: Text,
+  size: Text,
+  run: Flat<Run>,
+  entry_id: Int? = none,
+  suggestions: List<Hint>,
+}
+
+pub Difference is Json
+
+pub fn Station.differences(self, taken: Stocktake) -> List<Difference> {
+  if taken.is_struck { return [] }
+  lines = @lines.filter(line => line.is_still_there(taken))
+  var found = List<Difference>()
+  for string in @strings {
+    size = string.size
+    for run in string.runs(band => @is_missing(band, taken)) {
+      found.push(Difference {
+        kind: "missing",
+        size,
+        run: Flat(run),
+        suggestions: @skip_hints(run),
+      })
+    }
+
+    for line in lines.filter(line => string.bands().has(line.band)) {
+      run = Run { string_id: string.id, first: line.band, last: line.band, count: 1 }
+      suggestions = best_first(@hints(line, @strings.flat_map(each => each.bands())))
+      found.push(Difference {
+        kind: "still_there",
+        size,
+        run: Flat(run),
+        entry_id: line.id,
+        suggestions,
+      })
+    }
+
+    strays = string.runs(band => {
+      taken.has(band) and not lines.any(line => line.band == band) and not @is_expected(band, taken)
+    })
+
+    found += strays.map(run => Difference { kind: "stray", size, run: Flat(run), suggestions: [] })
+  }
+
+  found.sorted_by(each => (each.run.value.string_id, value(each.run.value.first)))
 }
 
 // ## Slips
@@ -237,6 +327,7 @@ fn Station.could_have_meant(self, line: Line, band: Text) -> Bool {
   size = (@string_of(band) else return false).size
   @was_in_kit(band, line.kit_id, line.day)
     and not @is_spoken_for(band)
+    and not @was_found_since(band, line.day)
     and line.worn() != band
     and if line.size is none { @can_wear(line.species, size) } else { line.size == size }
 }
@@ -269,7 +360,9 @@ pub fn Station.skip_hints(self, run: Run) -> List<Hint> {
   var found = List<Hint>()
   for line in @lines.filter(line => line.standing != "struck" and line.kind != "recaptured") {
     found += @hints(line, ends).filter(hint => {
-      @is_held_for_its_band(line) or hint.neighbors > @neighbors(line, line.band)
+      @is_held_for_its_band(line)
+        or @is_contradicted(line)
+        or hint.neighbors > @neighbors(line, line.band)
     })
   }
 
