@@ -93,6 +93,38 @@ def largest_years():
     assert outlook["on_hand"] + outlook["order"]["bands"] >= outlook["needed"] * 1.1
 
 
+def largest_stocktakes():
+    """100 strings of 1000 in one kit, which has one fewer of each for 100 nights."""
+    kit, other = (call("POST", "/kits", {"name": name})["id"] for name in ["Point", "Ridge"])
+    firsts = [2234567890000000 + 1000 * n for n in range(100)]
+    for first in firsts:
+        stock_kit(kit, str(first), 1000)
+
+    def find(kit, night):
+        day = datetime.date.fromisoformat(DAY) + datetime.timedelta(night)
+        runs = [{"first": str(first + night), "last": str(first + 999)} for first in firsts]
+        return call("POST", "/stocktakes", {"kit_id": kit, "day": str(day), "runs": runs})["id"]
+
+    def differences(id):
+        items = call("GET", f"/stocktakes/{id}/differences")["items"]
+        return [(item["kind"], item["count"]) for item in items]
+
+    def on_hand():
+        return call("GET", f"/forecast?through={TODAY + datetime.timedelta(363)}")["sizes"][0]["on_hand"]
+
+    before = on_hand()
+    ids = [find(kit, night) for night in range(100)]
+    assert [len(item["runs"]) for item in call("GET", "/stocktakes")["items"]] == [100] * 100
+    assert differences(ids[0]) == []
+    assert differences(ids[-1]) == [("missing", 99)] * 20
+    assert differences(find(other, 0)) == [("stray", 1000)] * 20
+    assert call("GET", "/skips")["items"] == []
+    assert on_hand() == before - 9900
+
+    call("POST", f"/stocktakes/{ids[-1]}/strike", {"note": "x" * 1000})
+    assert on_hand() == before - 9800
+
+
 servers = []
 try:
     for copy, port in enumerate(PORTS):
@@ -101,7 +133,7 @@ try:
         wait_for(copy)
     for n in range(110):
         call("PUT", f"/species/S{n}", {"name": f"Species {n}", "sizes": ["1"]})
-    for check in [race, largest_string, largest_years]:
+    for check in [race, largest_string, largest_years, largest_stocktakes]:
         started = time.monotonic()
         check()
         print(f"{check.__name__}: {time.monotonic() - started:.1f} s")
