@@ -20,53 +20,51 @@ pub fn by_band(string_ids: [Int]) -> sql.Rows<FoundBand> {
 
 data OnString is Row { string_id: Int, finding: Finding }
 
-// Takes in a stocktake whose runs have just been saved.
+// Takes in a stocktake whose runs have just been saved. Only the rows that they overlap can change.
 pub fn add(edit tx: Tx, member: Member, stocktake_id: Int) {
-  string_ids = strings_in(edit tx, stocktake_id)
+  rows = access.last_found_for(member).where("""
+    exists (
+      select 1 from {access.found_runs()}
+      where found_run.stocktake_id = {stocktake_id} and found_run.string_id = last_found.string_id
+        and found_run.first_position <= last_found.last_position
+        and found_run.last_position >= last_found.first_position)
+    """)
   found = tx.all<OnString>("""
-    select string_id, first_position, last_position, day from {access.last_found()}
-    where string_id = any({string_ids})
+    select string_id, first_position, last_position, day from {rows}
     union all
     select string_id, first_position, last_position, day
     from {access.found_runs()} join {access.stocktakes()} on stocktake.id = found_run.stocktake_id
     where stocktake.id = {stocktake_id}
     order by string_id
     """)
-  save(edit tx, access.last_found_for(member), string_ids, found)
+  replace_rows(edit tx, rows, found)
 }
 
 // Takes out a stocktake that has just been struck, by going back to all the others.
 pub fn remove(edit tx: Tx, leader: Leader, stocktake_id: Int) {
+  string_ids = tx.all<Int>(
+    "select distinct string_id from {access.found_runs()} where stocktake_id = {stocktake_id}"
+  )
+
   // One string at a time, since each may have years of runs.
-  for string_id in strings_in(edit tx, stocktake_id) {
+  for string_id in string_ids {
     found = tx.all<OnString>("""
       select string_id, first_position, last_position, max(day) as day
       from {access.found_runs()} join {access.stocktakes()} on stocktake.id = found_run.stocktake_id
       where string_id = {string_id} and not stocktake.is_struck
       group by string_id, first_position, last_position
       """)
-    save(edit tx, access.last_found_to_redo(leader), [string_id], found)
+    replace_rows(edit tx, access.last_found_to_redo(leader).where("string_id = {string_id}"), found)
   }
 }
 
-fn strings_in(edit tx: Tx, stocktake_id: Int) -> List<Int> {
-  tx.all<Int>(
-    "select distinct string_id from {access.found_runs()} where stocktake_id = {stocktake_id}"
-  )
-}
-
-// Replaces those strings' rows. Each string's findings have to be together.
-fn save(
-  edit tx: Tx,
-  rows: sql.Writable<LastFound, sql.Everyone>,
-  string_ids: [Int],
-  found: [OnString],
-) {
+// Each string's findings have to be together.
+fn replace_rows(edit tx: Tx, rows: sql.Writable<LastFound, sql.Everyone>, found: [OnString]) {
   kept = found.chunks_by(each => each.string_id).flat_map(same => {
     latest = findings.latest(same.map(each => each.finding))
     latest.map(finding => OnString { string_id: same[0].string_id, finding })
   })
 
-  tx.execute("delete from {rows} where string_id = any({string_ids})")
+  tx.execute("delete from {rows}")
   _ = tx.insert_all(rows, kept)
 }

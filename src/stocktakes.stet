@@ -14,9 +14,11 @@ import ./inputs { Note, Paging }
 import ./last_found
 
 pub fn add_routes(edit router: http.Router<Text>) {
-  router.change("POST /stocktakes", record)
   router.query("GET /stocktakes", list)
-  router.change("POST /stocktakes/:id/strike", strike)
+  router.with(http.Options { cpu: 5s }, group => {
+    group.change("POST /stocktakes", record)
+    group.change("POST /stocktakes/:id/strike", strike)
+  })
 }
 
 const max_runs = 100
