@@ -2,8 +2,9 @@
 
 An HTTP service that accounts for a bird station's numbered leg bands. Banders record the strings
 that they check out and the bands that they fit, lose or destroy. The service derives what's left in
-each kit, holds entries that conflict, suggests which digits were misread, and tells the leader what
-to order before migration. It keeps its data in Postgres 14 or later.
+each kit, checks that against stocktakes, holds entries that conflict, suggests which digits were
+misread, and tells the leader what to order before migration. It keeps its data in Postgres 14 or
+later.
 
 ## Running it
 
@@ -54,7 +55,7 @@ an `Idempotency-Key` header, or a retry of an entry will look like a repeated nu
 | `PUT /species/:code` | L | `name`, and `sizes` with the usual one first |
 | `POST /kits` | L | `name` |
 | `POST /strings` | L | `size`, `first`, `count` (up to 1000), `received_on` |
-| `DELETE /strings/:id` | L | Removes a string that has no checkouts |
+| `DELETE /strings/:id` | L | Removes a string that has no checkouts, and no band that a stocktake found |
 | `GET /species`, `/kits`, `/strings` | | Lists |
 | `POST /checkouts` | | `string_id`, `kit_id`, `out_on`, and `back_on` if it's already back |
 | `POST /checkouts/:id/return` | | `back_on` |
@@ -69,6 +70,10 @@ an `Idempotency-Key` header, or a retry of an entry will look like a repeated nu
 | `GET /conflicts` | | Each held entry, its `problems_now`, `related` entries and `suggestions` |
 | `GET /skips` | | Runs of numbers that were passed over, with `suggestions` |
 | `POST /resolutions` | L | See Resolutions |
+| `POST /stocktakes` | | See Stocktakes |
+| `GET /stocktakes` | | Filters: `kit_id`, `day` |
+| `GET /stocktakes/:id/differences` | | How it differs from the kit's contents, with `suggestions` |
+| `POST /stocktakes/:id/strike` | L | `note`. It stays listed, but has no differences and no effect |
 | `PUT /past-catches/:year` | L | Replaces that year's `catches`, each a `day`, `species` and `birds` |
 | `GET /past-catches/:year` | | Those totals |
 | `GET /forecast` | | See The forecast |
@@ -112,6 +117,33 @@ an `entry_id` and an `action`:
 - `correct` strikes it, and adds a copy with the fields in `changes`. A null clears a field, and
   is refused for one that every entry needs.
 
+### Stocktakes
+
+A stocktake has all the bands that were *found* in a kit at the end of a day, as up to 100 `runs`.
+Each run is on one string, and no two overlap. An empty kit has `"runs": []`. To redo a day's
+stocktake, have a leader strike it first.
+
+    api POST /stocktakes '{"kit_id": 1, "day": "2026-09-12", "runs": [{"first": "2811-12311", "last": "2811-12400"}]}'
+    api GET /stocktakes/1/differences
+
+The differences go by the books as they stand now, so a late sheet or a correction clears them. Each
+has a skip's fields and a `kind`:
+
+| `kind` | What it is | Its `suggestions` |
+|-|-|-|
+| `missing` | A run that's in the kit's contents, and wasn't found | Those of a skip |
+| `still_there` | A band that was found, though the counted entry `entry_id` had used it | That entry's |
+| `stray` | A run of other bands that were found, and aren't in the contents | None |
+
+A stocktake changes no standing, status, stock or kit's contents. But whichever kit a band was found
+in:
+
+- An entry that's `still_there` is *contradicted*. Its band is disputed, and it skips no numbers. The
+  leader corrects or strikes it.
+- A number isn't skipped if it was found on or after the day that it was first passed over.
+- A `missing` band isn't `on_hand`, unless it was found on that day or later.
+- A band isn't suggested if it was found on the entry's day or later.
+
 ### The forecast
 
 It replays each of the last `years` (10) from today's date `through` the one that you give, against
@@ -143,11 +175,20 @@ that return. They stop at the SQL: what a statement loads or saves is only teste
 - A band's facts fit exactly one of the six statuses. That's the one that it's given and counted
   under, and the counts add up to the bands received.
 - A suggestion names an unused band of a fitting size that was in that kit that day, and never the
-  one that the entry took off its bird.
+  one that the entry took off its bird, or one that was last found on the entry's day or later.
 - Of the bands that are tried for an entry, each such band is suggested if it's one slip from what
   was written. For a skip, that's if it has more `neighbors` than the written one, or the entry is
-  held and found to name the wrong band. Finding that, choosing the entries and bands to try,
+  judged to name the wrong band. Judging that, choosing the entries and bands to try,
   recognizing a slip and counting `neighbors` are only tested.
+
+**Proved of stocktakes:**
+
+- Of any runs that were found on a string, in any order, just each band's last day is kept: none is
+  made up, forgotten or there twice. Choosing which runs to merge, when a stocktake is recorded or
+  struck, is only tested.
+- The test for a contradicted entry, which disputes and suggestions use, passes exactly when the entry
+  counts and uses a band that was last found on its day or later. Differences, skips and `on_hand` are
+  worked out in SQL, so they're only tested.
 
 **Proved of the forecast:**
 
@@ -165,25 +206,32 @@ In those proofs a bird whose size is known takes that size, and the others are s
 **Checked by the database on every write:** a band has at most one counted use and one counted
 replacement. A counted use is from a kit that had the string, and a string is in one kit at a time.
 A counted recapture of our band follows its fitting. An entry is never deleted or rewritten, and
-only stops being held by a leader's decision.
+only stops being held by a leader's decision. A kit has one stocktake a day, apart from struck ones.
 
 **Only tested, against a plain version on drawn inputs:**
 
-- src/model.tests sends a random series of entries, checkouts, deliveries and resolutions, and
-  compares the server with src/plain.tests after each. That covers giving the proved functions the
-  right records and acting on their answers, that a sound entry counts, that an unusual size needs
-  the leader's waiver, which entries a resolution holds again, kits' contents, skipped numbers,
-  `on_hand`, and each skip's and conflict's whole list of suggestions, in order. It also checks that
-  a lost or destroyed band is never on hand, and that recording one skips no number and lowers
-  `on_hand` by one at most. A second test there compares the suggestions for sheets that have every
-  kind of slip, on strings that change kits or go back to the store.
+- src/model.tests sends a random series of entries, checkouts, deliveries, resolutions, stocktakes
+  and strikes, and compares the server with src/plain.tests after each. That covers giving the proved
+  functions the right records and acting on their answers, that a sound entry counts, that an unusual
+  size needs the leader's waiver, which entries a resolution holds again, kits' contents, disputed
+  bands, skipped numbers, `on_hand`, differences, and each whole list of suggestions, in order. The
+  plain version doesn't know whether a stocktake was recorded before or after an entry, so that
+  can't matter to the server either.
+- Apart from the plain version's rules, it checks that a lost or destroyed band is never on hand, and
+  that recording one skips no number and lowers `on_hand` by one at most. It also checks that a kit's
+  contents and differences add up to what was found, with no band listed twice, and that no
+  suggestion has a band used on or before a day when it was found.
+- A second test there compares the suggestions for sheets that have every kind of slip, on strings
+  that change kits or go back to the store, before and after some stocktakes.
 - src/forecast_model.tests compares the whole forecast, and then receives its order and asks again.
   That covers counting the catches, the fittings and `on_hand`, finding each bird's size, and
   replaying each year both ways. It also checks the forecast against the bands really used.
 - src/slips.tests compares which slip is recognized, with every digit written for every other.
 
 **Only tested, on examples:** rings of replacements, the limit on how many repeats of a number are
-blamed for a skip, who may call what, the list of accounts, tokens, retries, races, and that the
-routes cope with 6,000 entries about one band.
+blamed for a skip, which runs are refused, who may call what, the list of accounts, tokens, retries,
+races, and that the routes cope with 6,000 entries about one band.
 
-On 420,000 bands and 500,000 entries, recording an entry took 2 ms, and the slowest report about 2 s.
+On 520,000 bands, 540,000 entries and ten years of nightly stocktakes of 11 kits, recording an entry
+took under 10 ms, and the slowest report about 2 s. The largest stocktake, of 100,000 bands, took
+0.1 s to record and under 2 s to strike.
