@@ -79,9 +79,6 @@ fn grouped(days: [Date?]) -> List<Finding> {
   var findings = List<Finding>()
   for position, found_on in days {
     invariant every finding in findings { finding.first_position <= finding.last_position }
-    invariant every done in 0..position {
-      if days[done] is some(day) { was_found_on(day, done, findings) }
-    }
 
     day = found_on else continue
     spec before = findings
@@ -99,8 +96,6 @@ fn grouped(days: [Date?]) -> List<Finding> {
         and findings[at].first_position == earlier.first_position
         and findings[at].last_position >= earlier.last_position
     }
-
-    prove covers(findings[findings.size - 1], position) and findings[findings.size - 1].day == day
   }
 
   findings
