@@ -1,11 +1,12 @@
 # Notes
 
 ## Open questions
-- **Is a contradicted entry still "the counted one" when its number is repeated?** It's treated as
-  held for suggestions, and one held entry isn't blamed in another's conflict. But it's the likeliest
-  to be wrong, so it's still blamed there, and is still the first of the 20 that a skip may blame.
-- **Should a stocktake be refused if its day is before a string's `received_on`?** It isn't, since the
-  ticket only asks that the bands were received. They show as `stray`.
+- **Should a bander be able to withdraw their own held entry?** The ticket for withdrawals makes no
+  exception for one, but that would end a conflict without the leader, against rule 4 and SPEC.md. So
+  it gets 409 `needs_leader`. Many fresh mistakes are held, such as a number that's sent twice, and
+  those still wait for the leader. To allow it, rule 4 has to change.
+- **Should a counted entry be withdrawn while a held one conflicts with it?** It can be. Rule 4 is
+  taken to be about held entries, and that one stays in `/conflicts` until the leader decides.
 
 ## Rules that must always hold
 1. Every band that we received has exactly one status, and none is used twice.
@@ -26,6 +27,9 @@
 12. Recording a stocktake before or after the day's entries gives the same answers.
 13. A stocktake changes no standing, status, stock or kit's contents, and a struck one has no effect
     at all.
+14. Nobody withdraws an entry that someone else recorded.
+15. After a withdrawal, the stock, kits' contents, skips and forecast are just what they'd be if a
+    leader had struck that entry.
 
 ## Other rules
 - The service is for one station. Any member may record for any kit, and read everything but the
@@ -40,15 +44,15 @@
   both kits may use it. Its contents for that day are as at the end of it.
 - A second checkout of a string is refused at once and not held, since the bander has the string in
   hand and can look.
-- A checkout can't be ended, amended or canceled so as to leave out a counted use. The leader settles
-  that entry first.
+- A checkout can't be ended, amended or canceled so as to leave out a counted use. That entry has to
+  be settled or withdrawn first.
 - A band that's lost or destroyed in the store has to be checked out to a kit to be recorded.
 - A string isn't received if a counted entry has one of its numbers on a foreign bird.
 - An entry with an unknown kit or species, or the wrong fields for its kind, is refused and not held.
 - A held entry changes no status and no kit's contents. It stays held even if its problem goes away,
   as by a late checkout.
-- If two entries claim a band, the one that was recorded first counts until the leader decides, and
-  the band is marked as disputed.
+- If two entries claim a band, the one that was recorded first counts until the leader decides or
+  it's withdrawn, and the band is marked as disputed.
 - A band that only a held recapture names is marked as disputed, but is still `on_hand` and may be
   suggested, since the recapture's number may be the miscopied one.
 - A resolution's strikes happen first, and then its entries are judged in the order given. So list a
@@ -56,18 +60,29 @@
 - If a fitting is struck or changed, the recaptures and replacements that no longer agree with it
   are held again. So are replacements that are left in a ring, with no first fitting. That comes
   last, so it may hold an entry that the same resolution accepted.
+- A member may withdraw a counted entry that's among the last ten that they recorded, by `id`,
+  whatever those entries' standings and days. That includes one that a leader has accepted.
+- A correction is recorded by the leader who made it, so it's among their ten, and only they can
+  withdraw it. The entry that it corrected stays struck.
+- A withdrawal holds again whatever a strike would, even other members' entries. Its reply doesn't
+  list those.
+- A withdrawal gets the first refusal that fits: 400 for its `note`, 404, 403, and then 409
+  `already_struck`, `too_late` or `needs_leader`.
 - `is_foreign` makes no difference if the number is one of ours.
 - Changing a species' sizes doesn't reopen entries that already count.
 - A band was *found* on a day if that day's stocktake of any kit has it, and isn't struck.
 - A stocktake has to have `runs`, so that a kit isn't written off by leaving them out. An empty kit
   has `[]`. They're listed in the order that they were given.
 - A kit has one stocktake a day, apart from struck ones. A strike's `note` is like a resolution's.
+- A stocktake may be dated before a string's `received_on`. Those bands show as `stray`.
 - A string with a found band can't be removed. If only struck stocktakes have it, it can, and they
   still list their runs.
 - A counted entry is *contradicted* if the band that it uses was found on its day or later. That band
   is disputed, but the entry isn't a conflict, and can't be accepted, since it already counts. The
-  leader corrects or strikes it, or else strikes the stocktake.
-- A lost or destroyed band that's found isn't `on_hand` until the leader settles its entry.
+  leader corrects or strikes it, or strikes the stocktake, unless it's withdrawn first.
+- A contradicted entry is still "the counted one" when its number is repeated. So it's blamed in the
+  other entry's conflict, and is the first of the 20 that a skip may blame.
+- A lost or destroyed band that's found isn't `on_hand` until its entry is settled or withdrawn.
 - A counted fitting or replacement moves its string along, unless it's contradicted. A number is
   *passed over* on the earliest day of the entries that move its string beyond it.
 - A number is skipped if it was passed over, wasn't found on that day or later, and no counted or held
