@@ -220,5 +220,39 @@ pub Migrations is db.Schema {
         create index found_run_by_string on found_run (string_id)
         """,
     ),
+    db.step(
+      "create_withdrawal",
+      """
+        create table withdrawal (
+          entry_id bigint primary key references entry,
+          note text not null,
+          member_id bigint not null references account,
+          at timestamptz not null default now())
+        """,
+    ),
+    db_rules.on_insert(
+      "withdrawn_by_its_recorder",
+      "withdrawal",
+      """
+        exists (
+          select 1 from entry
+          where entry.id = new.entry_id and recorded_by = new.member_id and standing = 'struck')
+        """,
+    ),
+    // This takes the place of settled_by_a_decision. A held entry still needs a decision.
+    db_rules.on_update(
+      "settled_or_withdrawn",
+      "entry",
+      """
+        (old.standing = 'counted' and new.standing = 'held')
+        or (old.standing = 'counted' and new.standing = 'struck'
+          and exists (select 1 from withdrawal where withdrawal.entry_id = new.id))
+        or (old.standing <> 'struck' and exists (
+          select 1 from decision
+          where decision.id = new.decision_id and decision.entry_id = new.id
+            and decision.id > coalesce(old.decision_id, 0)))
+        """,
+    ),
+    db_rules.drop("settled_by_a_decision"),
   ]
 }

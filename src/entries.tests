@@ -138,3 +138,24 @@ test "of two sightings at once that can't both be true, one counts and one is he
     }
   })
 }
+
+fn refuses_withdrawal(id: Int, member_id: Int, standing: Standing = :struck) -> Bool {
+  refuses("""
+    with changed as (update entry set standing = {standing} where id = {id})
+    insert into withdrawal (entry_id, note, member_id) values ({id}, 'Oops.', {member_id})
+    """)
+}
+
+test "the database only lets a counted entry be withdrawn, by whoever recorded it, and for good" {
+  with_station(ann => {
+    for band in ["101", "101", "102"] { _ = fit(ann, band) }
+    expect refuses_withdrawal(1, member_id: 1)
+    expect refuses_withdrawal(2, member_id: 2)
+    expect refuses_withdrawal(1, member_id: 2, standing: :held)
+    expect not refuses_withdrawal(1, member_id: 2)
+
+    expect refuses("update entry set standing = 'counted' where id = 1")
+    expect refuses("update entry set standing = 'struck' where id = 3")
+    expect scenes.standings() == "struck held counted"
+  })
+}
