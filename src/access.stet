@@ -124,6 +124,16 @@ pub fn entries() -> sql.Rows<Entries> { Entries.rows().read_only() }
 pub fn entries_for(_: Member) -> sql.Writable<Entries, sql.Everyone> { Entries.rows() }
 pub fn entries_to_settle(_: Leader) -> sql.Writable<Entries, sql.Everyone> { Entries.rows() }
 
+pub fn own_entries(member: Member) -> sql.Writable<Entries, sql.Everyone> {
+  Entries.rows().where("recorded_by = {account_id(member.id)}")
+}
+
+pub type Withdrawals {}
+Withdrawals is tables.Shared { name = "withdrawal" }
+
+pub fn withdrawals() -> sql.Rows<Withdrawals> { Withdrawals.rows().read_only() }
+pub fn withdrawals_for(_: Member) -> sql.Writable<Withdrawals, sql.Everyone> { Withdrawals.rows() }
+
 pub type Decisions {}
 Decisions is tables.Shared { name = "decision" }
 

@@ -254,5 +254,9 @@ pub Migrations is db.Schema {
         """,
     ),
     db_rules.drop("settled_by_a_decision"),
+    db.step(
+      "index_entry_by_recorder",
+      "create index concurrently if not exists entry_by_recorder on entry (recorded_by, id)",
+    ),
   ]
 }

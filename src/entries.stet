@@ -43,7 +43,14 @@ fn list(_: Member, filter: Filter, paging: Paging) -> Page<EntryView> {
 }
 
 data Decided is Json, Row { action: Action, note: Text, leader_id: Int, decided_at: Moment }
-data History is Json { entry: Flat<EntryView>, corrected_by: Int?, decisions: List<Decided> }
+data Withdrawn is Json, Row { note: Text, at: Moment }
+
+data History is Json {
+  entry: Flat<EntryView>,
+  corrected_by: Int?,
+  decisions: List<Decided>,
+  withdrawn: Withdrawn?,
+}
 
 fn show(_: Member, edit tx: Tx, id: Int) -> History {
   History {
@@ -52,5 +59,6 @@ fn show(_: Member, edit tx: Tx, id: Int) -> History {
     decisions: tx.all<Decided>(
       "select * from {access.decisions()} where entry_id = {id} order by id"
     ),
+    withdrawn: tx.one<Withdrawn>("select * from {access.withdrawals()} where entry_id = {id}"),
   }
 }

@@ -25,6 +25,7 @@ import ./species
 import ./stock
 import ./stocktakes
 import ./strings
+import ./withdrawals
 
 // Whichever route saves a bander's entry, it has just been judged in the same transaction.
 claim before records.add(_, _, report, problems) inside db.change {
@@ -46,6 +47,7 @@ fn add_routes(edit router: http.Router<Text>) {
   entries.add_routes(edit router)
   stock.add_routes(edit router)
   resolutions.add_routes(edit router)
+  withdrawals.add_routes(edit router)
   conflicts.add_routes(edit router)
   skips.add_routes(edit router)
   stocktakes.add_routes(edit router)

@@ -104,6 +104,8 @@ fn set_up_station(name: Str) -> Customer {
   _ = scenes.decide([scenes.striking(ids[0])])
   _ = scenes.decide([scenes.accepting(ids[2], allow_unusual_size: true), scenes.striking(ids[1])])
   _ = scenes.decide([scenes.correcting(ids[3], "{kit}03")])
+  mistake = Report { ..samples.report(:fitted, "{kit}04", 12), kit_id: kit }
+  _ = scenes.withdraw(bander, scenes.enter(bander, mistake).int_at("id"))
   _ = scenes.strike_stocktake(scenes.find(bander, [("{kit}51", "{kit}60")], 12, kit).int_at("id"))
   _ = scenes.find(bander, [("{kit}05", "{kit}10")], 12, kit)
   for path in ["/bands/{kit}01", "/past-catches/2026", "/forecast?through=2027-05-31"] {
@@ -115,7 +117,7 @@ fn set_up_station(name: Str) -> Customer {
     refused: [
       (
         bander,
-        "POST PUT PATCH DELETE /* except /entries /checkouts /checkouts/:id/return /stocktakes",
+        "POST PUT PATCH DELETE /* except /entries /entries/:id/withdraw /checkouts /checkouts/:id/return /stocktakes",
       ),
       (bander, "GET /accounts"),
     ],
@@ -123,7 +125,7 @@ fn set_up_station(name: Str) -> Customer {
 }
 
 // This finds each route by itself, including any that are added later.
-test "a bander can only add entries and stocktakes and move strings, and a stranger can do nothing" {
+test "a bander can only record, withdraw and move strings, and a stranger can do nothing" {
   set_time_limit(5m)
   access_test.run(with_server, set_up_station, [:shared("/*")])
 }

@@ -2,11 +2,12 @@
 // entry and adds another in its place.
 import error
 import json { Json }
+import sql
 import time { Date }
 import server/db { Tx }
 import server/http
 import server/verbs { Verbs }
-import ./access { Leader }
+import ./access { Entries, Leader }
 import ./codes { BandNumber, BandSize, SpeciesCode }
 import ./inputs { Note }
 import ./ledger { Action, Entry, Kind, Problem, Report }
@@ -82,7 +83,7 @@ fn resolve(leader: Leader, edit tx: Tx, resolution: Resolution) -> Resolved {
 
   freed =
     entries.filter_map(entry => if entry.standing is :counted { entry.report.used() } else { none })
-  touched.append(hold_unfounded(edit tx, leader, freed))
+  touched.append(hold_unfounded(edit tx, access.entries_to_settle(leader), freed))
   Resolved {
     entries: tx.all<EntryView>(
       "select * from {access.entries()} where id = any({touched}) order by id"
@@ -146,12 +147,16 @@ fn correct(edit tx: Tx, leader: Leader, entry: Entry, decision: Decision) -> Int
 
 // Holds the entries that have a bird wearing a band whose fitting is now struck, or no longer
 // agrees with them. If that's a replacement, its new band's entries follow. Returns their ids.
-fn hold_unfounded(edit tx: Tx, leader: Leader, take freed: List<BandNumber>) -> List<Int> {
+pub fn hold_unfounded(
+  edit tx: Tx,
+  entries: sql.Writable<Entries, sql.Everyone>,
+  take freed: List<BandNumber>,
+) -> List<Int> {
   var held = List<Int>()
   while freed.pop() is some(number) {
     for (entry, problems) in find_unfounded(edit tx, number) {
       tx.must_change("""
-        update {access.entries_to_settle(leader)}
+        update {entries}
         set standing = 'held', problems = {problems}::text[] where id = {entry.id}
         """)
       held.push(entry.id)

@@ -96,6 +96,10 @@ pub fn fit(bander: TestClient, band: Str, day: Int = 12) -> Reply {
   enter(bander, samples.report(:fitted, band, day))
 }
 
+pub fn withdraw(member: TestClient, id: Int, note: Str = "Sent by mistake.") -> Reply {
+  member.post("/entries/{id}/withdraw", json.object().put("note", note).finish())
+}
+
 // Records a stocktake. Each run is its first and last bands.
 pub fn find(bander: TestClient, runs: [(Str, Str)], day: Int = 12, kit_id: Int = 1) -> Reply {
   written = runs.map(((first, last)) => Ends { first, last })
