@@ -1,6 +1,6 @@
-// Sends the server a random muddle of entries, handovers, stocktakes and decisions about a few
-// bands. After each, it checks NOTES.md's rules, and compares the server with the station in
-// plain.tests.
+// Sends the server a random muddle of entries, handovers, stocktakes, decisions and withdrawals
+// about a few bands. After each, it checks NOTES.md's rules, and compares the server with the
+// station in plain.tests.
 import format { Flat }
 import json { Json }
 import keys
@@ -119,7 +119,15 @@ fn send(bander: TestClient, line: Line) -> Reply {
   bander.post("/entries", `{` + members(line).join(",") + `}`)
 }
 
-fn record(edit rng: Rng, edit station: Station, bander: TestClient) {
+// A crew is in the order of its accounts, whose ids start at 1.
+fn add_crew() -> List<TestClient> {
+  [leader(), scenes.add_bander("ann"), scenes.add_bander("bo")]
+}
+
+// Most entries are Ann's, so that she gets past ten.
+fn record(edit rng: Rng, edit station: Station, crew: [TestClient]) {
+  recorded_by = if rng.chance(0.8) { 2 } else { 3 }
+  bander = crew[recorded_by - 1]
   line = draw_line(edit rng, station)
   problems = station.problems(line)
   standing: Text = if problems.is_empty() { "counted" } else { "held" }
@@ -130,7 +138,7 @@ fn record(edit rng: Rng, edit station: Station, bander: TestClient) {
   expect reply.status() == 201 and scenes.outcome(reply) == ([standing] + problems).join(" ")
   if line.kind == "recaptured" { expect bander.get("/stock").body == before }
   if before_loss is some(supply) { check_loss(supply, read_supply(bander)) }
-  station.lines.push(Line { ..line, id: reply.int_at("id"), standing })
+  station.lines.push(Line { ..line, id: reply.int_at("id"), standing, recorded_by })
 }
 
 type Move = check_out(Stay) | bring_back(Stay, Text) | amend(Stay) | cancel(Stay)
@@ -285,6 +293,25 @@ fn settle(edit rng: Rng, edit station: Station) {
   })
 
   station = after
+}
+
+fn withdraw(edit rng: Rng, edit station: Station, crew: [TestClient]) {
+  line = rng.choice(station.lines) else return
+  member_id = if rng.chance(0.7) { line.recorded_by } else { rng.between(1, crew.size) }
+  reply = scenes.withdraw(crew[member_id - 1], line.id)
+
+  // Whatever the rules for withdrawals, every conflict is still there for the leader.
+  listed = items<Conflict>(leader(), "/conflicts").map(found => found.entry)
+  expect station.lines.all(each => each.standing != "held" or listed.has(each))
+
+  if member_id != line.recorded_by {
+    expect reply.status() == 403
+  } else if station.why_it_stays(line) is some(code) {
+    expect scenes.refusal(reply) == "409 {code}"
+  } else {
+    expect reply.status() == 200
+    station = station.with_struck(line)
+  }
 }
 
 // Mostly finds what the books say. Some neighboring bands are in separate runs, in any order.
@@ -499,17 +526,19 @@ test "the rules hold through any muddle" (seed: u64) {
   set_time_limit(120s)
   scenes.with_server(() => {
     set_up()
-    ann = scenes.add_bander("ann")
+    crew = add_crew()
+    ann = crew[1]
     var rng = random.new(seed), station = read_station(ann)
-    for _ in 0..36 {
-      match rng.below(36) {
+    for _ in 0..41 {
+      match rng.below(41) {
         0 => restock(edit rng, edit station)
         1 => change_sizes(edit rng, edit station)
         2..=6 => hand_over(edit rng, edit station, ann)
         7..=13 => settle(edit rng, edit station)
         14..=18 => take_stock(edit rng, edit station, ann)
         19 => strike_stocktake(edit rng, edit station)
-        else => record(edit rng, edit station, ann)
+        20..=24 => withdraw(edit rng, edit station, crew)
+        else => record(edit rng, edit station, crew)
       }
 
       // No entry is lost or rewritten, and only a decision about it lets one stop being held.
@@ -523,6 +552,38 @@ test "the rules hold through any muddle" (seed: u64) {
       if rng.choice(station.stocktakes) is some(taken) { check_differences(ann, station, taken) }
     }
   })
+}
+
+// Draws ten entries and a stocktake on a new station, and has `remove` take away each counted entry
+// in turn. It's given the member who recorded that. Returns the server's reports after each.
+fn reports_after(seed: u64, remove: fn(TestClient, Int) -> Reply) -> List<Text> {
+  var reports = List<Text>()
+  scenes.with_server(() => {
+    set_up()
+    crew = add_crew()
+    var rng = random.new(seed), station = read_station(leader())
+    for _ in 0..10 { record(edit rng, edit station, crew) }
+    take_stock(edit rng, edit station, leader())
+
+    while rng.choice(read_station(leader()).counted()) is some(line) {
+      expect remove(crew[line.recorded_by - 1], line.id).status() == 200
+      for path in [
+        "/stock", "/kits/1/contents", "/kits/2/contents", "/skips", "/forecast?through=2027-10-31",
+      ] {
+        reply = leader().get(path)
+        expect reply.status() == 200
+        reports.push(reply.body)
+      }
+    }
+  })
+
+  reports
+}
+
+test "the reports are the same after a withdrawal as after a leader's strike" (seed: u64) {
+  set_time_limit(120s)
+  expect reports_after(seed, (recorder, id) => scenes.withdraw(recorder, id))
+    == reports_after(seed, (_, id) => scenes.decide([scenes.striking(id)]))
 }
 
 // ## Sheets

@@ -3,6 +3,8 @@
 import format { Flat }
 import json { Json }
 
+const leader_id = 1
+
 pub data Line {
   id: Int = 0,
   standing: Text = "counted",
@@ -15,6 +17,7 @@ pub data Line {
   size: Text? = none,
   is_foreign: Bool = false,
   corrects: Int? = none,
+  recorded_by: Int = leader_id,
 }
 
 pub data BandString { id: Int, size: Text, first: Text, count: Int, received_on: Text }
@@ -445,6 +448,7 @@ pub fn Station.resolved(take self, decisions: [Decision]) -> Station {
         id: -decision.line.id,
         standing: "counted",
         corrects: decision.line.id,
+        recorded_by: leader_id,
       }
     }
 
@@ -463,4 +467,20 @@ pub fn Station.resolved(take self, decisions: [Decision]) -> Station {
     ) else return self
     @set_standing(unfounded.id, "held")
   }
+}
+
+// ## Withdrawals
+
+// Returns the code that says why the member who recorded this entry can't withdraw it.
+pub fn Station.why_it_stays(self, line: Line) -> Text? {
+  theirs = @lines.filter(other => other.recorded_by == line.recorded_by)
+  those_found([
+    ("already_struck", line.standing == "struck"),
+    ("too_late", not theirs.sorted_by(other => other.id).last_items(10).has(line)),
+    ("needs_leader", line.standing == "held"),
+  ]).first()
+}
+
+pub fn Station.with_struck(self, line: Line) -> Station {
+  @resolved([Decision { line, verdict: :strike, allows_unusual_size: false }])
 }
