@@ -76,6 +76,17 @@ test "a fitting can be corrected after thousands of recaptures" {
   })
 }
 
+test "a fitting can be withdrawn after someone else's thousands of recaptures" {
+  set_time_limit(120s)
+  with_station(ann => {
+    _ = fit(ann, "101", 12)
+    _ = enter(leader(), report(:recaptured, "101", 13))
+    repeat(2, 6000)
+    expect scenes.withdraw(ann, 1).status() == 200
+    expect ann.get("/entries?standing=counted").json_at("items") == "[]"
+  })
+}
+
 test "every route copes with thousands of any kind of entry about one band" {
   set_time_limit(120s)
   with_station(ann => {

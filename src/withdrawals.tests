@@ -1,4 +1,5 @@
 import keys
+import tasks
 import server/scenarios { TestClient }
 import ./samples { replacement, report, spoiled }
 import ./scenes {
@@ -162,5 +163,58 @@ test "an accepted entry can be withdrawn, and a correction only by the leader wh
     expect withdraw(ann, 3).status() == 403
     expect withdraw(leader(), 3).status() == 200
     expect standings() == "struck struck struck"
+  })
+}
+
+// ## Races and retries
+
+test "of two withdrawals and a leader's strike at once, just one is saved" {
+  with_one_string(ann => {
+    _ = fit(ann, "101")
+    statuses = simulate(only: [], () => tasks.map_index(3, i => {
+      (if i == 0 { decide([scenes.striking(1)]) } else { withdraw(ann, 1) }).status()
+    }))
+
+    expect statuses.sorted() == [200, 409, 409]
+    entry = ann.get("/entries/1")
+    expect entry.contains("withdrawn") == (statuses[0] == 409)
+    expect entry.int_at("decisions.size") == if statuses[0] == 200 { 1 } else { 0 }
+  })
+}
+
+test "a recapture that comes in while its fitting is withdrawn ends up held" {
+  with_one_string(ann => {
+    _ = fit(ann, "101")
+    statuses = simulate(only: [], () => tasks.map_index(2, i => {
+      (if i == 0 {
+        withdraw(ann, 1)
+      } else {
+        enter(leader(), report(:recaptured, "101", 13))
+      }).status()
+    }))
+
+    expect statuses == [200, 201] and standings() == "struck held"
+  })
+}
+
+test "a recapture that's withdrawn along with its fitting either goes first or stays held" {
+  with_one_string(ann => {
+    members = [ann, add_bander("bo")]
+    _ = fit(ann, "101")
+    _ = enter(members[1], report(:recaptured, "101", 13))
+    statuses =
+      simulate(only: [], () => tasks.map_index(2, i => withdraw(members[i], i + 1).status()))
+    expect (statuses == [200, 200] and standings() == "struck struck")
+      or (statuses == [200, 409] and standings() == "struck held")
+  })
+}
+
+test "a withdrawal that's retried after a lost reply gets that reply" {
+  with_one_string(ann => {
+    _ = fit(ann, "101")
+    retrying = ann.with_header("idempotency-key", "oops")
+    _ = simulate(only: [:lost_reply], () => withdraw(retrying, 1))
+    expect withdraw(retrying, 1).text_at("standing") == "struck"
+    expect withdraw(leader().with_header("idempotency-key", "oops"), 1).status() == 403
   })
 }

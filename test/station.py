@@ -16,11 +16,11 @@ LAST_YEAR = TODAY.year - 1
 DAY = f"{LAST_YEAR}-09-12"
 
 
-def call(method, path, body=None, copy=0):
+def call(method, path, body=None, copy=0, token=TOKEN):
     request = urllib.request.Request(
         f"http://127.0.0.1:{PORTS[copy]}{path}",
         data=None if body is None else json.dumps(body, separators=(",", ":")).encode(),
-        headers={"authorization": f"Bearer {TOKEN}", "content-type": "application/json"},
+        headers={"authorization": f"Bearer {token}", "content-type": "application/json"},
         method=method,
     )
     try:
@@ -125,6 +125,24 @@ def largest_stocktakes():
     assert on_hand() == before - 9800
 
 
+def largest_withdrawal():
+    """The longest note, for a fitting whose bird was then given the rest of a string of 1000."""
+    kit = call("POST", "/kits", {"name": "Spit"})["id"]
+    first = 3234567890123000
+    stock_kit(kit, str(first), 1000)
+    account = call("POST", "/accounts", {"name": "Ann", "role": "bander"})["id"]
+    ann = call("POST", f"/accounts/{account}/token")["token"]
+    fitting = fit(kit, str(first))["id"]
+    replacement = {"kind": "replaced", "day": DAY, "kit_id": kit, "species": "S0"}
+    for band in range(first + 1, first + 1000):
+        call("POST", "/entries", {**replacement, "band": str(band), "old_band": str(band - 1)}, token=ann)
+    assert call("GET", f"/kits/{kit}/contents")["sizes"] == []
+
+    assert call("POST", f"/entries/{fitting}/withdraw", {"note": "x" * 1000})["standing"] == "struck"
+    assert call("GET", f"/entries/{fitting}", copy=1)["withdrawn"]["note"] == "x" * 1000
+    assert call("GET", f"/kits/{kit}/contents")["sizes"][0]["count"] == 1000
+
+
 servers = []
 try:
     for copy, port in enumerate(PORTS):
@@ -133,7 +151,7 @@ try:
         wait_for(copy)
     for n in range(110):
         call("PUT", f"/species/S{n}", {"name": f"Species {n}", "sizes": ["1"]})
-    for check in [race, largest_string, largest_years, largest_stocktakes]:
+    for check in [race, largest_string, largest_years, largest_stocktakes, largest_withdrawal]:
         started = time.monotonic()
         check()
         print(f"{check.__name__}: {time.monotonic() - started:.1f} s")
