@@ -63,7 +63,8 @@ an `Idempotency-Key` header, or a retry of an entry will look like a repeated nu
 | `GET /checkouts` | | Filters: `string_id`, `kit_id` |
 | `POST /entries` | | See Entries |
 | `GET /entries` | | Filters: `kit_id`, `day`, `band`, `standing` |
-| `GET /entries/:id` | | The entry, and the decisions about it |
+| `GET /entries/:id` | | The entry, leaders' `decisions` about it, and `withdrawn` if it was |
+| `POST /entries/:id/withdraw` | | See Withdrawals |
 | `GET /bands/:number` | | Its entries, and its status: `in_store`, `in_kit`, `fitted`, `replaced`, `lost` or `destroyed` |
 | `GET /stock` | | The bands of each size in each status |
 | `GET /kits/:id/contents` | | Its unused bands now, or at the end of `day` |
@@ -117,6 +118,17 @@ an `entry_id` and an `action`:
 - `correct` strikes it, and adds a copy with the fields in `changes`. A null clears a field, and
   is refused for one that every entry needs.
 
+### Withdrawals
+
+The member in an entry's `recorded_by` can take it back, with a `note`. Anyone else gets 403, even a
+leader. It has the same effect as a leader's `strike`, so the recaptures and replacements that rested
+on it are held. The reply is the entry, now `struck`, and `GET /entries/:id` then has `withdrawn`,
+with the `note` and the time, `at`. Or else it's 409, with the first `code` that fits:
+
+- `already_struck`.
+- `too_late`, if it isn't among the last ten entries that this member recorded, counting struck ones.
+- `needs_leader`, if it's held. A conflict stays visible until the leader resolves it.
+
 ### Stocktakes
 
 A stocktake has all the bands that were *found* in a kit at the end of a day, as up to 100 `runs`.
@@ -139,7 +151,7 @@ A stocktake changes no standing, status, stock or kit's contents. But whichever 
 in:
 
 - An entry that's `still_there` is *contradicted*. Its band is disputed, and it skips no numbers. The
-  leader corrects or strikes it.
+  leader corrects or strikes it, unless it's withdrawn first.
 - A number isn't skipped if it was found on or after the day that it was first passed over.
 - A `missing` band isn't `on_hand`, unless it was found on that day or later.
 - A band isn't suggested if it was found on the entry's day or later.
@@ -170,6 +182,8 @@ that return. They stop at the SQL: what a statement loads or saves is only teste
   a bird, gets no others. Two sightings that clash do so whichever is recorded first.
 - The routes judge an entry in the transaction that saves it. They only accept or correct one if
   that finds no problem but `unusual_size`.
+- The route for withdrawals only goes on to strike an entry that counts, and that its caller
+  recorded. The limit of ten, and what the strike changes, are only tested.
 - A recapture is never judged as using a band. The counts of stock come from SQL, so it's only tested
   that a recapture leaves those alone.
 - A band's facts fit exactly one of the six statuses. That's the one that it's given and counted
@@ -206,23 +220,27 @@ In those proofs a bird whose size is known takes that size, and the others are s
 **Checked by the database on every write:** a band has at most one counted use and one counted
 replacement. A counted use is from a kit that had the string, and a string is in one kit at a time.
 A counted recapture of our band follows its fitting. An entry is never deleted or rewritten, and
-only stops being held by a leader's decision. A kit has one stocktake a day, apart from struck ones.
+only stops being held by a leader's decision. A counted one is only struck by such a decision, or by
+a withdrawal in the name of the member who recorded it. A kit has one stocktake a day, apart from
+struck ones.
 
 **Only tested, against a plain version on drawn inputs:**
 
-- src/model.tests sends a random series of entries, checkouts, deliveries, resolutions, stocktakes
-  and strikes, and compares the server with src/plain.tests after each. That covers giving the proved
-  functions the right records and acting on their answers, that a sound entry counts, that an unusual
-  size needs the leader's waiver, which entries a resolution holds again, kits' contents, disputed
-  bands, skipped numbers, `on_hand`, differences, and each whole list of suggestions, in order. The
-  plain version doesn't know whether a stocktake was recorded before or after an entry, so that
-  can't matter to the server either.
+- src/model.tests sends a random series of entries, checkouts, deliveries, resolutions, withdrawals,
+  stocktakes and strikes, and compares the server with src/plain.tests after each. That covers which
+  entries can be withdrawn, giving the proved functions the right records and acting on their
+  answers, that a sound entry counts, that an unusual size needs the leader's waiver, which entries a
+  resolution or a withdrawal holds again, kits' contents, disputed bands, skipped numbers, `on_hand`,
+  differences, and each whole list of suggestions, in order. The plain version doesn't know whether a
+  stocktake was recorded before or after an entry, so that can't matter to the server either.
 - Apart from the plain version's rules, it checks that a lost or destroyed band is never on hand, and
   that recording one skips no number and lowers `on_hand` by one at most. It also checks that a kit's
   contents and differences add up to what was found, with no band listed twice, and that no
   suggestion has a band used on or before a day when it was found.
 - A second test there compares the suggestions for sheets that have every kind of slip, on strings
   that change kits or go back to the store, before and after some stocktakes.
+- A third removes the same entries from two stations, by withdrawals on one and a leader's strikes on
+  the other, and compares their stock, kits' contents, skips and forecasts.
 - src/forecast_model.tests compares the whole forecast, and then receives its order and asks again.
   That covers counting the catches, the fittings and `on_hand`, finding each bird's size, and
   replaying each year both ways. It also checks the forecast against the bands really used.
@@ -234,4 +252,5 @@ races, and that the routes cope with 6,000 entries about one band.
 
 On 520,000 bands, 540,000 entries and ten years of nightly stocktakes of 11 kits, recording an entry
 took under 10 ms, and the slowest report about 2 s. The largest stocktake, of 100,000 bands, took
-0.1 s to record and under 2 s to strike.
+0.1 s to record and under 2 s to strike. Among 570,000 entries, a withdrawal took 20 ms, or 2 s if it
+left 6,000 recaptures held.
