@@ -169,53 +169,52 @@ which is `lead_days` (30) before the stock stops covering that margin. If that d
 ## What's proved, and what isn't
 
 The proofs are of the functions that decide, for whatever records they're given, and cover the calls
-that return. They stop at the SQL: what a statement loads or saves is only tested.
+that return. Giving them the right records, and saving or showing their answers, are only tested. So
+is all that's worked out in SQL, such as kits' contents, skips, differences and `on_hand`.
 
 **Proved of entries and bands:**
 
 - A band is cleared for use exactly when it was received, was in that kit that day, has no counted
-  use, and is of the right size.
+  use, and its size agrees with the species and with any size that was written.
 - The band that a bird wore is cleared exactly when it was fitted by that day (or isn't ours, and is
   called foreign), is on the same species, and hadn't come off. A replacement also has to be that
   band's only one, with no later sighting.
-- Each problem is named just when it's there, except that a band that wasn't received, or wasn't on
-  a bird, gets no others. Two sightings that clash do so whichever is recorded first.
-- The routes judge an entry in the transaction that saves it. They only accept or correct one if
-  that finds no problem but `unusual_size`.
-- The route for withdrawals only goes on to strike an entry that counts, and that its caller
-  recorded. The limit of ten, and what the strike changes, are only tested.
-- A recapture is never judged as using a band. The counts of stock come from SQL, so it's only tested
-  that a recapture leaves those alone.
-- A band's facts fit exactly one of the six statuses. That's the one that it's given and counted
+- If a band wasn't received, or wasn't on a bird, that problem is named. Otherwise each problem is
+  named just when it's there. Two sightings that clash do so whichever is recorded first.
+- An entry is only saved after being judged in the same transaction. A leader can only accept or
+  correct one if that finds no problem but `unusual_size`. It isn't proved that a conflicting entry
+  is always saved, and REVIEWS.md has a race in which one isn't.
+- A member can only withdraw a counted entry that they recorded. The limit of ten, that an allowed
+  withdrawal goes through, and what it changes, are only tested.
+- A recapture is never judged as using a band. That it leaves the stock alone is only tested.
+- A band's records fit exactly one of the six statuses. That's the one that it's given and counted
   under, and the counts add up to the bands received.
-- A suggestion names an unused band of a fitting size that was in that kit that day, and never the
-  one that the entry took off its bird, or one that was last found on the entry's day or later.
-- Of the bands that are tried for an entry, each such band is suggested if it's one slip from what
-  was written. For a skip, that's if it has more `neighbors` than the written one, or the entry is
-  judged to name the wrong band. Judging that, choosing the entries and bands to try,
-  recognizing a slip and counting `neighbors` are only tested.
+- A suggestion names an unused band that was in that kit that day. It has the size that was written,
+  even if the species can't wear that, or else one of the species' sizes. It's never the band that
+  the entry took off its bird, or one that was last found on the entry's day or later.
+- Every band that's tried is suggested, if it meets that rule and is one slip from what was written.
+  For a skip, it also needs more `neighbors` than the written band, unless the entry is judged to
+  name the wrong one. Judging that, choosing the entries and bands to try, recognizing a slip and
+  counting `neighbors` are only tested.
 
 **Proved of stocktakes:**
 
-- Of any runs that were found on a string, in any order, just each band's last day is kept: none is
-  made up, forgotten or there twice. Choosing which runs to merge, when a stocktake is recorded or
-  struck, is only tested.
-- The test for a contradicted entry, which disputes and suggestions use, passes exactly when the entry
-  counts and uses a band that was last found on its day or later. Differences, skips and `on_hand` are
-  worked out in SQL, so they're only tested.
+- Merging stocktakes' runs, in any order, gives each band the last day that it was found. No band is
+  made up, forgotten or there twice. Choosing which runs to merge is only tested.
+- For disputes and suggestions, an entry is contradicted exactly when it counts and uses a band that
+  was last found on its day or later.
 
 **Proved of the forecast:**
 
-- The days that it asks the database for include all that fall in the coming season, even a leap
-  day, and each catch moves to its own day of that season.
-- A size's share is the bands of that size that the species was given, plus ten for its usual one.
-  Its part of the birds is rounded up, so there are never fewer bands than birds.
-- From the seasons' catches, the shares and `on_hand`: the order is the fewest strings that cover
+- It asks for every day of an earlier year that falls in the coming season, even a leap day, and
+  moves each catch to its own day of that season.
+- Birds of unknown size are split among their species' sizes by shares. A size's share is the number
+  of its bands that the species was given, plus ten for the usual size. Each part is rounded up, so
+  there are never fewer bands than birds. Any other bird takes its own size.
+- Given the seasons' catches, the shares and `on_hand`, the order is the fewest strings that cover
   every size on every day of every season, with the margin. `needed` is the most that a season
   takes, `runs_out_on` is the first day that one exceeds the stock, and `by` is `lead_days` before
   the first that eats into the margin.
-
-In those proofs a bird whose size is known takes that size, and the others are split by the shares.
 
 **Checked by the database on every write:** a band has at most one counted use and one counted
 replacement. A counted use is from a kit that had the string, and a string is in one kit at a time.
@@ -248,7 +247,7 @@ struck ones.
 
 **Only tested, on examples:** rings of replacements, the limit on how many repeats of a number are
 blamed for a skip, which runs are refused, who may call what, the list of accounts, tokens, retries,
-races, and that the routes cope with 6,000 entries about one band.
+races on a small station, and that the routes cope with 6,000 entries about one band.
 
 On 520,000 bands, 540,000 entries and ten years of nightly stocktakes of 11 kits, recording an entry
 took under 10 ms, and the slowest report about 2 s. The largest stocktake, of 100,000 bands, took
