@@ -60,3 +60,56 @@ I saw each of these. They follow README.md and NOTES.md, but could hurt someone.
    stocktake misses them.
 6. **A suggestion can have a size that the species doesn't wear,** if that size was written. Taking
    the suggestion gets 409 `unusual_size`, unless the leader waives that.
+
+## 2027-01-08, of commit ca6b81e
+
+**I found no new bug.** The one above is still open. I read the code, and tried these over HTTP, on
+Postgres 15:
+
+- Pairs of calls at once, to two copies of the server, among 200,000 entries. They were 100 each of
+  11 kinds, such as a delivery and a foreign recapture, two checkouts, a return and a fitting, a
+  string's removal and a stocktake, and two sets of a year's totals. Each pair ended as if it were
+  sent in turn. But when a correction lost its band to a fitting, it got the above bug's "it already
+  exists" in place of `already_used`, in 59 of 87 tries. So test the fix with corrections too.
+- Killing one copy 26 times, while four callers sent 2,000 entries and retried with their keys on
+  the other. Each was saved once.
+- Upgrading a database from the build before stocktakes, and then a dump and restore.
+- Deliveries, changes to checkouts, and 100 corrections at once, among those 200,000 entries. The
+  corrections took about 1 s while others were recording, and the rest much less.
+- Sixteen callers on one kit, and an import of 20,000 entries that was sent three times without keys.
+- Unknown and repeated fields, numbers that run out of digits, codes such as `NULL` and `1E5`, the
+  ends of the forecast's ranges, and a retry with a token that had been replaced.
+
+### For the owner to decide
+
+I saw each of these. None clearly breaks a rule in README.md or NOTES.md, but they could hurt someone.
+Each starts with 101 to 200 in kit 1.
+
+1. **One bird is enough for a forecast of "nothing to order".** With no catches, the forecast from
+   January 8 through May 31 is refused. Fit one bird on 2026-01-08, and it has `needed` 1 and no
+   order, though nothing is known of any spring. A held entry does that too. The only sign is
+   `"birds": 1` in `seasons`.
+2. **A string that was entered wrongly can't be mended once it's used.** SOSP wears 1 and 1B, and the
+   string was entered as 1, but is really 1B. Fit 101. No route amends a string, and removing it or
+   its checkout gets 409. The forecast has 99 of the wrong size, until the leader strikes each counted
+   entry on it, and has them all sent again.
+3. **A suggestion can name a band that a stocktake had shown to be elsewhere.** On September 11, 103
+   is `missing` from kit 1, and is found in kit 2. On the 12th, kit 1 fits 101, 102, 108, and then
+   104 to 108. The first suggestion is that entry 3 meant 103, and that correction goes through. So
+   "in that kit that day" goes by the checkouts, whatever earlier stocktakes found.
+4. **A repeated number isn't investigated while both of its entries are held.** Send that same sheet
+   before the string's checkout is recorded, and then record it. All eight conflicts have no
+   `problems_now` and no suggestions, and there's no skip. Only `related` shows the two 108s.
+   Accepting all eight gets 409 `already_used`.
+5. **A misspelled query parameter is ignored.** With 99 on hand and 50 needed, `margin_percent=200`
+   orders a string. `margin=200` orders nothing, and the reply doesn't say which margin it used.
+   `GET /entries?kit=2` lists every kit's entries. A misspelled field in a body is refused.
+6. **A sheet that's sent twice doubles its catch,** until the leader strikes the copies. Send 40
+   fittings of 2026-04-20 twice. `needed` goes from 40 to 80, and a string is ordered.
+7. **A string that's checked out after the evening's stocktake is written off,** if that day is its
+   `out_on`. All 100 are `missing`, and aren't `on_hand` until a stocktake finds them.
+8. **A letter for a digit gets the wrong entry blamed.** Fit 101, 102, `1O3` with the letter O, and
+   104. The held entry has no suggestions, and the skip's only one is that 104 meant 103.
+9. **Any number of kits can have a string on the day that it goes out.** Kit 1's checkout begins on
+   September 12, and is still open. Kits 2, 3 and 4 can each add one that's out and back on that day,
+   and all four kits' fittings count. NOTES.md only speaks of two kits, at a handover.
