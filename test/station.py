@@ -143,6 +143,29 @@ def largest_withdrawal():
     assert call("GET", f"/kits/{kit}/contents")["sizes"][0]["count"] == 1000
 
 
+def crowds():
+    """After 5,000 more entries, up to 32 banders at once fit a band, and then all replace it."""
+    kit = call("POST", "/kits", {"name": "Cove"})["id"]
+    for first in range(10000, 16000, 1000):
+        stock_kit(kit, str(first), 1000)
+    for band in range(10000, 15000):
+        fit(kit, str(band))
+
+    replacement = {"kind": "replaced", "day": DAY, "kit_id": kit, "species": "S0"}
+    band = 15000
+    for banders in [2] * 100 + [32] * 3:
+
+        def replace(i):
+            bands = {"old_band": str(band), "band": str(band + 1 + i)}
+            return call("POST", "/entries", {**replacement, **bands}, i % 2)
+
+        for send, problem in [(lambda i: fit(kit, str(band), i % 2), "already_used"), (replace, "already_replaced")]:
+            with ThreadPoolExecutor(banders) as pool:
+                problems = sorted(entry["problems"] for entry in pool.map(send, range(banders)))
+            assert problems == [[]] + [[problem]] * (banders - 1), problems
+        band += 1 + banders
+
+
 servers = []
 try:
     for copy, port in enumerate(PORTS):
@@ -151,7 +174,7 @@ try:
         wait_for(copy)
     for n in range(110):
         call("PUT", f"/species/S{n}", {"name": f"Species {n}", "sizes": ["1"]})
-    for check in [race, largest_string, largest_years, largest_stocktakes, largest_withdrawal]:
+    for check in [race, largest_string, largest_years, largest_stocktakes, largest_withdrawal, crowds]:
         started = time.monotonic()
         check()
         print(f"{check.__name__}: {time.monotonic() - started:.1f} s")
