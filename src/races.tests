@@ -3,6 +3,7 @@
 import keys
 import tasks
 import server/scenarios { TestClient }
+import ./ledger { Report }
 import ./samples { replacement }
 import ./scenes { correcting, decide, enter, fit, on_hand, outcome, refusal }
 
@@ -64,5 +65,102 @@ test "if a correction and a fitting want one band at once, the loser is told why
     } else {
       expect refusal(replies[0]) == "409 already_used" and outcome(replies[1]) == "counted"
     }
+  })
+}
+
+// ## Any two calls
+
+// Each is about the bands and entries of a `Trial`.
+type Call =
+  | fit_spare
+  | lose_spare
+  | accept_fitting
+  | correct_to_spare
+  | recapture_later
+  | replace_with_spare
+  | replace_with_other
+  | accept_replacement
+  | replace_foreign
+  | replace_foreign_with_other
+  | withdraw_fitting
+  | strike_fitting
+
+// Five bands that nothing else names, and three entries about them.
+data Trial {
+  worn: Text,     // `fitting` put it on a bird, and `held_replacement` would take it off.
+  spare: Text,    // `held_fitting` would use it.
+  other: Text,    // unused
+  foreign: Text,  // not one of ours
+  fitting: Int,
+  held_fitting: Int,
+  held_replacement: Int,
+}
+
+// Receives a string that begins at `first`. The held entries came before its checkout, so they have
+// no problem left.
+fn begin_trial(bander: TestClient, first: Int) -> Trial {
+  string = scenes.add_string("1", "{first}", 4)
+  (worn, spare) = ("{first}", "{first + 1}")
+  held_fitting = fit(bander, spare).int_at("id")
+  held_replacement = enter(bander, replacement(worn, "{first + 3}", 12)).int_at("id")
+  _ = scenes.lend(string, 1, "2026-09-01")
+  Trial {
+    worn,
+    spare,
+    other: "{first + 2}",
+    foreign: "F{first}",
+    fitting: fit(bander, worn).int_at("id"),
+    held_fitting,
+    held_replacement,
+  }
+}
+
+// Returns what the caller is told, without any ids.
+fn Trial.send(self, bander: TestClient, call: Call) -> Text {
+  off_foreign = Report { ..replacement(@foreign, @spare, 12), is_foreign: true }
+  reply = match call {
+    :fit_spare => fit(bander, @spare)
+    :lose_spare => enter(bander, samples.spoiled(:lost, @spare))
+    :accept_fitting => decide([scenes.accepting(@held_fitting)])
+    :correct_to_spare => decide([correcting(@fitting, @spare)])
+    :recapture_later => enter(bander, samples.report(:recaptured, @worn, 13))
+    :replace_with_spare => enter(bander, replacement(@worn, @spare, 12))
+    :replace_with_other => enter(bander, replacement(@worn, @other, 12))
+    :accept_replacement => decide([scenes.accepting(@held_replacement)])
+    :replace_foreign => enter(bander, off_foreign)
+    :replace_foreign_with_other => {
+      enter(bander, Report { ..off_foreign, band: samples.number(@other) })
+    }
+    :withdraw_fitting => scenes.withdraw(bander, @fitting)
+    :strike_fitting => decide([scenes.striking(@fitting)])
+  }
+
+  match reply.status() {
+    200 => "done"
+    201 => outcome(reply)
+    else => if reply.contains("code") { refusal(reply) } else { reply.body }
+  }
+}
+
+test "any two calls at once are answered as they would be in one order or the other" {
+  set_time_limit(5m)
+  with_history(banders => {
+    ann = banders[0]
+    var first = 20000, odd = List<(Call, Call)>()
+    for at, a in Call.all {
+      for b in Call.all[at..] {
+        (forward, backward) = (begin_trial(ann, first), begin_trial(ann, first + 10))
+        in_turn = [
+          [a, b].map(call => forward.send(ann, call)),
+          [b, a].map(call => backward.send(ann, call)).reversed(),
+        ]
+
+        racing = begin_trial(ann, first + 20)
+        if not in_turn.has(tasks.map([a, b], call => racing.send(ann, call))) { odd.push((a, b)) }
+        first += 30
+      }
+    }
+
+    expect odd == []
   })
 }
