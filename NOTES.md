@@ -30,6 +30,8 @@
 14. Nobody withdraws an entry that someone else recorded.
 15. After a withdrawal, the stock, kits' contents, skips and forecast are just what they'd be if a
     leader had struck that entry.
+16. A conflicting entry is saved and shown to the leader, whatever else is sent at that moment,
+    however large the station.
 
 ## Other rules
 - The service is for one station. Any member may record for any kit, and read everything but the

@@ -45,7 +45,7 @@ Add an earlier spring's catches, and ask what to order. `through` has to be with
 Every route but `/healthz` needs a bearer token. Those marked L are for leaders. Send a write with
 an `Idempotency-Key` header, or a retry of an entry will look like a repeated number. A list has
 `items` and perhaps `next`, and takes `limit` and `after`. A refusal has an `error`, and often a
-`code` or a `field`.
+`code` or a `field`. Calls that are sent at once end as if they were sent in turn.
 
 | Route | | What it takes or gives |
 |-|-|-|
@@ -182,8 +182,8 @@ is all that's worked out in SQL, such as kits' contents, skips, differences and 
 - If a band wasn't received, or wasn't on a bird, that problem is named. Otherwise each problem is
   named just when it's there. Two sightings that clash do so whichever is recorded first.
 - An entry is only saved after being judged in the same transaction. A leader can only accept or
-  correct one if that finds no problem but `unusual_size`. It isn't proved that a conflicting entry
-  is always saved, and REVIEWS.md has a race in which one isn't.
+  correct one if that finds no problem but `unusual_size`. That a conflicting entry is always
+  saved is only tested.
 - A member can only withdraw a counted entry that they recorded. The limit of ten, that an allowed
   withdrawal goes through, and what it changes, are only tested.
 - A recapture is never judged as using a band. That it leaves the stock alone is only tested.
@@ -247,7 +247,9 @@ struck ones.
 
 **Only tested, on examples:** rings of replacements, the limit on how many repeats of a number are
 blamed for a skip, which runs are refused, who may call what, the list of accounts, tokens, retries,
-races on a small station, and that the routes cope with 6,000 entries about one band.
+that the routes cope with 6,000 entries about one band, and races. Among 5,000 entries,
+src/races.tests sends every pair of twelve calls at once, and compares their replies with those that
+they get in turn. test/station.py has up to 32 banders race on two copies of the server.
 
 On 520,000 bands, 540,000 entries and ten years of nightly stocktakes of 11 kits, recording an entry
 took under 10 ms, and the slowest report about 2 s. The largest stocktake, of 100,000 bands, took

@@ -128,6 +128,12 @@ pub fn own_entries(member: Member) -> sql.Writable<Entries, sql.Everyone> {
   Entries.rows().where("recorded_by = {account_id(member.id)}")
 }
 
+pub type NumberLocks {}
+NumberLocks is tables.Shared { name = "number_lock" }
+
+// These rows record nothing, so it doesn't matter who writes them.
+pub fn number_locks() -> sql.Writable<NumberLocks, sql.Everyone> { NumberLocks.rows() }
+
 pub type Withdrawals {}
 Withdrawals is tables.Shared { name = "withdrawal" }
 

@@ -258,5 +258,7 @@ pub Migrations is db.Schema {
       "index_entry_by_recorder",
       "create index concurrently if not exists entry_by_recorder on entry (recorded_by, id)",
     ),
+    // See `records.lock_numbers`. A foreign band's number has no row of its own to lock.
+    db.step("create_number_lock", "create table number_lock (number text primary key)"),
   ]
 }

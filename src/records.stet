@@ -116,6 +116,19 @@ pub fn check_form(edit tx: Tx, report: Report) {
   }
 }
 
+// Call this before saving or counting a report. If another call has done that for one of its
+// numbers since this transaction began, this one is run again, and so judges the report afresh.
+// Being serializable isn't enough, since a unique index may refuse the entry first. Nor is a lock
+// that writes nothing, since the transaction would go on with what it had read.
+pub fn lock_numbers(edit tx: Tx, report: Report) {
+  for number in report.numbers().sorted() {
+    tx.execute("""
+      insert into {access.number_locks()} (number) values ({number})
+      on conflict (number) do update set number = excluded.number
+      """)
+  }
+}
+
 // Saves a report, which is held if it has any problems.
 pub fn add(edit tx: Tx, member: Member, report: Report, problems: [Problem]) -> EntryView {
   standing: Standing = if problems.is_empty() { :counted } else { :held }
@@ -139,6 +152,7 @@ fn insert(
   report: Report,
   other_columns: sql.Assign<Entries, sql.Everyone>,
 ) -> EntryView {
+  lock_numbers(edit tx, report)
   row.required(tx.execute_one<EntryView>("""
     insert into {entries}
     set kind = {report.kind}, day = {report.day}, kit_id = {report.kit_id}, band = {report.band},

@@ -65,6 +65,11 @@ fn resolve(leader: Leader, edit tx: Tx, resolution: Resolution) -> Resolved {
         and found.all(problem => problem is :unusual_size))
   }
 
+  // If another call takes its band meanwhile, this one is run again.
+  claim before settle(_, _, entry, standing) {
+    standing is :struck or records.lock_numbers(_, entry.report) called
+  }
+
   var touched = resolution.decisions.map(decision => decision.entry_id)
   if Set.of(touched).size < touched.size { fail inputs.invalid("decisions", "has an entry twice") }
 
@@ -134,6 +139,7 @@ fn check_can_count(edit tx: Tx, report: Report, decision: Decision) {
 
 fn accept(edit tx: Tx, leader: Leader, entry: Entry, decision: Decision) {
   check_can_count(edit tx, entry.report, decision)
+  records.lock_numbers(edit tx, entry.report)
   settle(edit tx, leader, entry, :counted)
 }
 

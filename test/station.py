@@ -166,6 +166,22 @@ def crowds():
         band += 1 + banders
 
 
+def races_with_the_leader():
+    """The leader accepts a held fitting of each of 100 bands, just as a bander fits it."""
+    kit = call("POST", "/kits", {"name": "Reef"})["id"]
+    held = {band: fit(kit, str(band))["id"] for band in range(20000, 20100)}
+    stock_kit(kit, "20000", 100)
+    for band, id in held.items():
+        resolution = {"note": "x", "decisions": [{"entry_id": id, "action": "accept"}]}
+        with ThreadPoolExecutor(1) as pool:
+            accepting = pool.submit(call, "POST", "/resolutions", resolution)
+            problems = fit(kit, str(band), 1)["problems"]
+        if refusal := accepting.exception():
+            assert problems == [] and '"code":"already_used"' in str(refusal), refusal
+        else:
+            assert problems == ["already_used"], problems
+
+
 servers = []
 try:
     for copy, port in enumerate(PORTS):
@@ -174,7 +190,9 @@ try:
         wait_for(copy)
     for n in range(110):
         call("PUT", f"/species/S{n}", {"name": f"Species {n}", "sizes": ["1"]})
-    for check in [race, largest_string, largest_years, largest_stocktakes, largest_withdrawal, crowds]:
+    for check in [
+        race, largest_string, largest_years, largest_stocktakes, largest_withdrawal, crowds, races_with_the_leader
+    ]:
         started = time.monotonic()
         check()
         print(f"{check.__name__}: {time.monotonic() - started:.1f} s")
