@@ -139,3 +139,48 @@ test "each used band is still there by itself, and splits a stray run, over any 
     expect compare(2).status() == 404
   })
 }
+
+test "bands that a stocktake missed stay missing when their string is returned that day" {
+  with_one_string(ann => {
+    is_returned_first = each(false, true)
+    if is_returned_first { _ = scenes.give_back(1, "2026-09-12") }
+    _ = find(ann, [("161", "200")])
+    if not is_returned_first { _ = scenes.give_back(1, "2026-09-12") }
+
+    expect listed(compare(1)) == ["missing 101-160"] and on_hand(ann) == 40
+    expect ann.get("/forecast?through=2027-05-31").json_at("sizes.0.order")
+      == `{"strings":1,"bands":100,"by":"2027-03-21","is_late":false}`
+    expect ann.get("/kits/1/contents?day=2026-09-12").json_at("sizes") == "[]"
+  })
+}
+
+test "a string that's returned that day isn't missing if none of it is found" {
+  with_one_string(ann => {
+    _ = scenes.give_back(1, "2026-09-12")
+    _ = find(ann, [])
+    expect listed(compare(1)) == [] and on_hand(ann) == 100
+  })
+}
+
+test "a string that goes out after the evening's stocktake isn't missing until the next" {
+  with_one_string(ann => {
+    _ = find(ann, [("101", "200")])
+    _ = scenes.lend(scenes.add_string("1", "201", 100), 1, "2026-09-12")
+    expect listed(compare(1)) == [] and on_hand(ann) == 200
+    expect ann.get("/kits/1/contents?day=2026-09-12").int_at("sizes.0.count") == 200
+
+    _ = find(ann, [("101", "200")], 13)
+    expect listed(compare(2)) == ["missing 201-300"] and on_hand(ann) == 100
+  })
+}
+
+test "a string that comes back and goes out again on one day is compared once" {
+  with_one_string(ann => {
+    _ = scenes.give_back(1, "2026-09-12")
+    _ = scenes.lend(1, each(1, 2), "2026-09-12")
+    _ = find(ann, [("161", "200")])
+    _ = find(ann, [], kit_id: 2)
+    expect listed(compare(1)) == ["missing 101-160"] and listed(compare(2)) == []
+    expect on_hand(ann) == 40
+  })
+}
