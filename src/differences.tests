@@ -184,3 +184,23 @@ test "a string that comes back and goes out again on one day is compared once" {
     expect on_hand(ann) == 40
   })
 }
+
+type Position = Int where 0 <= it < 100
+
+test "moving a string on a stocktake's day doesn't change how much of it was seen to be left" (
+  ends: [Position; 2],
+) {
+  with_one_string(ann => {
+    (first, last) = (101 + min(ends[0], ends[1]), 101 + max(ends[0], ends[1]))
+    _ = find(ann, [("{first}", "{last}")])
+    before = compare(1).body
+    for days in [
+      `"out_on":"2026-09-01","back_on":"2026-09-12"`,
+      `"out_on":"2026-09-12","back_on":"2026-09-12"`,
+      `"out_on":"2026-09-12"`,
+    ] {
+      expect leader().put("/checkouts/1", `{"string_id":1,"kit_id":1,` + days + `}`).status() == 200
+      expect compare(1).body == before and on_hand(ann) == last - first + 1
+    }
+  })
+}

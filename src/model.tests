@@ -511,14 +511,25 @@ fn check_differences(client: TestClient, station: Station, taken: Stocktake) {
   check_not_found_later(differences.flat_map(each => each.suggestions), station)
   if taken.is_struck { return }
 
-  // Whatever the rules, the server's own contents and differences have to add up to what was found.
+  // What it's compared with and its differences have to add up to what was found. Unless a string
+  // moved that day, that goes by the server's own contents.
   reply = client.get("/kits/{taken.kit_id}/contents?day={taken.day}")
   contents = json.decode<List<Left>>(reply.json_at("sizes")).flat_map(left => left.runs)
-  for band in station.strings.flat_map(string => string.bands()) {
-    listed = differences.filter(each => each.run.value.has(band))
-    change = listed.sum(each => if each.kind == "missing" { -1 } else { 1 })
-    expect listed.size <= 1
-    expect contents.count(run => run.has(band)) + change == if taken.has(band) { 1 } else { 0 }
+  for string in station.strings {
+    for band in string.bands() {
+      compared = if not station.has_moved(string, taken) {
+        contents.count(run => run.has(band))
+      } else if station.is_expected(band, taken) {
+        1
+      } else {
+        0
+      }
+
+      listed = differences.filter(each => each.run.value.has(band))
+      change = listed.sum(each => if each.kind == "missing" { -1 } else { 1 })
+      expect listed.size <= 1
+      expect compared + change == if taken.has(band) { 1 } else { 0 }
+    }
   }
 }
 

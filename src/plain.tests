@@ -189,9 +189,23 @@ fn Station.was_found_since(self, band: Text, day: Text) -> Bool {
   @stocktakes.any(taken => not taken.is_struck and taken.day >= day and taken.has(band))
 }
 
-fn Station.is_expected(self, band: Text, taken: Stocktake) -> Bool {
-  size = (@string_of(band) else return false).size
-  @left_in(taken.kit_id, size, taken.day).any(run => run.has(band))
+// Returns whether the string went out to the stocktake's kit on its day, or came back from it.
+pub fn Station.has_moved(self, string: BandString, taken: Stocktake) -> Bool {
+  @stays.any(stay => {
+    stay.string_id == string.id
+      and stay.kit_id == taken.kit_id
+      and (stay.out_on == taken.day or stay.back_on == taken.day)
+  })
+}
+
+pub fn Station.is_expected(self, band: Text, taken: Stocktake) -> Bool {
+  string = @string_of(band) else return false
+  if @has_moved(string, taken) {
+    return string.bands().any(other => taken.has(other))
+      and not @counted().any(line => line.uses(band) and line.day <= taken.day)
+  }
+
+  @left_in(taken.kit_id, string.size, taken.day).any(run => run.has(band))
 }
 
 fn Station.is_missing(self, band: Text, taken: Stocktake) -> Bool {
