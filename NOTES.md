@@ -21,7 +21,7 @@
    `on_hand` by one at most.
 8. A band that's lost or destroyed is never counted on for the coming season.
 9. A skip leaves out no suggestion that the rules give it.
-10. A kit's contents for the day, less what's `missing`, plus what's `still_there` or `stray`, are
+10. What a stocktake is compared with, less what's `missing`, plus what's `still_there` or `stray`, is
     exactly what the stocktake found. No band is listed twice.
 11. No suggestion says that a band was used on or before a day when it was found.
 12. Recording a stocktake before or after the day's entries gives the same answers.

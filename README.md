@@ -147,6 +147,11 @@ has a skip's fields and a `kind`:
 | `still_there` | A band that was found, though the counted entry `entry_id` had used it | That entry's |
 | `stray` | A run of other bands that were found, and aren't in the contents | None |
 
+If a string went out to the kit or came back from it on the stocktake's day, the days can't say which
+came first. So it's compared as if it was in the kit's contents if that stocktake found any of its
+bands, and otherwise as if it wasn't. The limit is that such a string's loss doesn't show in that
+stocktake if none of it is found.
+
 A stocktake changes no standing, status, stock or kit's contents. But whichever kit a band was found
 in:
 
@@ -233,9 +238,9 @@ struck ones.
   differences, and each whole list of suggestions, in order. The plain version doesn't know whether a
   stocktake was recorded before or after an entry, so that can't matter to the server either.
 - Apart from the plain version's rules, it checks that a lost or destroyed band is never on hand, and
-  that recording one skips no number and lowers `on_hand` by one at most. It also checks that a kit's
-  contents and differences add up to what was found, with no band listed twice, and that no
-  suggestion has a band used on or before a day when it was found.
+  that recording one skips no number and lowers `on_hand` by one at most. It also checks that what a
+  stocktake is compared with and its differences add up to what was found, with no band listed twice,
+  and that no suggestion has a band used on or before a day when it was found.
 - A second test there compares the suggestions for sheets that have every kind of slip, on strings
   that change kits or go back to the store, before and after some stocktakes.
 - A third removes the same entries from two stations, by withdrawals on one and a leader's strikes on

@@ -1,4 +1,4 @@
-// Compares a stocktake with its kit's contents for that day, as the books stand now.
+// Compares a stocktake with what it should have found, as the books stand now.
 import error
 import format { Flat }
 import json { Json }
@@ -44,6 +44,11 @@ fn list(_: Member, edit tx: Tx, id: Int, paging: ShortPaging) -> Page<Explained>
 // A band differs if it's on just one of the two sides. Along a run, position and rank go up
 // together, so their difference tells runs apart.
 fn differences(stocktake: Stocktake) -> sql.Rows<Difference> {
+  expected = access.checkouts().where("""
+    id in (
+      select checkout_id from {stocktakes.compared()} compared where stocktake_id = {stocktake.id})
+    """)
+
   """
     select kind, string_id, size, min(number) as first, max(number) as last, count(*) as count,
       entry_id
@@ -57,7 +62,7 @@ fn differences(stocktake: Stocktake) -> sql.Rows<Difference> {
           select string_id, position, number, bool_or(was_found) as was_found
           from (
             select string_id, position, number, false as was_found
-            from {kits.contents(stocktake.kit_id, stocktake.day)} contents
+            from {kits.bands_left(expected, stocktake.day)} expected
             union all
             select band.string_id, band.position, band.number, true
             from {access.found_runs()} join {access.bands()} on band.string_id = found_run.string_id

@@ -12,6 +12,7 @@ import ./codes { BandSize, SpeciesCode }
 import ./demand { Advice, Catch, Demand, Percent, Shares, StringLength, taken_by }
 import ./inputs
 import ./skips
+import ./stocktakes
 
 pub fn add_routes(edit router: http.Router<Text>) {
   router.with(http.Options { cpu: 5s }, group => group.query("GET /forecast", show))
@@ -213,32 +214,24 @@ fn load_shares(edit tx: Tx) -> Shares {
 
 data OnHand is Row { size: BandSize, count: Size }
 
-data Checked is Row { string_id: Int, day: Date? }
-
-// Returns the last day that each string should have been found, since its kit had a stocktake.
-fn last_checked() -> sql.Rows<Checked> {
-  """
-    select checkout.string_id, max((
-      select max(stocktake.day) from {access.stocktakes()}
-      where stocktake.kit_id = checkout.kit_id and not stocktake.is_struck
-        and stocktake.day >= checkout.out_on
-        and stocktake.day < coalesce(checkout.back_on, 'infinity'))) as day
-    from {access.checkouts()}
-    group by checkout.string_id
-    """
-}
-
 // Counts the unused bands in the store and the kits. One that was skipped, or that a held entry
-// says was used, may well be gone, so it's left out. So is one that went missing and hasn't been
-// found since, and its string's last check is enough to tell that.
+// says was used, may well be gone, so it's left out. So is one that has gone missing, because a
+// stocktake was compared with its string after the last day that it was found.
 fn load_on_hand(edit tx: Tx) -> Map<BandSize, Size> {
   unused = skips.unused(edit tx)
+
+  // With `not exists`, Postgres expects so much work that it spends a second compiling this.
   counts = tx.all<OnHand>("""
-    select band_string.size, count(*) as count
-    from {unused} unused
-      join {access.strings()} on band_string.id = unused.string_id
-      left join {last_checked()} checked on checked.string_id = unused.string_id
-    where not unused.is_skipped and (checked.day is null or unused.last_found_on >= checked.day)
+    select band_string.size, sum(alike.count)::bigint as count
+    from (
+      select string_id, last_found_on, count(*) as count from {unused} unused
+      where not is_skipped group by string_id, last_found_on
+    ) alike join {access.strings()} on band_string.id = alike.string_id
+    where (
+      select 1 from {stocktakes.compared()} compared
+      where compared.string_id = alike.string_id
+        and compared.day > coalesce(alike.last_found_on, '-infinity')
+      limit 1) is null
     group by band_string.size
     """)
   Map.of(counts, each => (each.size, each.count))

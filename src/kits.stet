@@ -7,7 +7,7 @@ import server/db { Page, Tx }
 import server/http { Created }
 import server/row_ids { Id }
 import server/verbs { Verbs }
-import ./access { Kits, Leader, Member }
+import ./access { Checkouts, Kits, Leader, Member }
 import ./codes { BandNumber, BandSize }
 import ./inputs { Name, Paging }
 
@@ -34,19 +34,22 @@ fn list(_: Member, paging: Paging) -> Page<Kit> { db.page<Kit>(access.kits(), "i
 
 pub data KitBand is Row { size: BandSize, string_id: Int, position: Int, number: BandNumber }
 
-// Returns the bands that the books have in the kit at the end of that day.
-pub fn contents(kit_id: Int, day: Date) -> sql.Rows<KitBand> {
+// Returns the bands that the books have left on those checkouts' strings at the end of that day.
+pub fn bands_left(checkouts: sql.Rows<Checkouts>, day: Date) -> sql.Rows<KitBand> {
   """
     select band_string.size, band.string_id, band.position, band.number
-    from {access.checkouts()}
-      join {access.strings()} on band_string.id = checkout.string_id
-      join {access.bands()} on band.string_id = checkout.string_id
-    where checkout.kit_id = {kit_id} and checkout.out_on <= {day}
-      and (checkout.back_on is null or checkout.back_on > {day})
+    from {access.strings()} join {access.bands()} on band.string_id = band_string.id
+    where band_string.id in (select string_id from {checkouts})
       and not exists (
         select 1 from {access.entries()}
         where entry.used = band.number and entry.standing = 'counted' and entry.day <= {day})
     """
+}
+
+fn contents(kit_id: Int, day: Date) -> sql.Rows<KitBand> {
+  still_out = access.checkouts()
+    .where("kit_id = {kit_id} and out_on <= {day} and (back_on is null or back_on > {day})")
+  bands_left(still_out, day)
 }
 
 // Unused bands that are next to each other on a string.

@@ -179,13 +179,16 @@ test "a missing band isn't on hand until it's found on that day or later" {
   })
 }
 
-test "a string is looked for on the day that it goes out, and not on the day that it comes back" {
+test "a whole string only goes missing between the days that it goes out and comes back" {
   with_one_string(ann => {
     _ = scenes.give_back(1, "2026-09-12")
     _ = find(ann, [], 12)
     expect on_hand(ann) == 100
 
     _ = find(ann, [], 1)
+    expect on_hand(ann) == 100
+
+    _ = find(ann, [], each(2, 11))
     expect on_hand(ann) == 0
   })
 }
