@@ -204,3 +204,46 @@ test "moving a string on a stocktake's day doesn't change how much of it was see
     }
   })
 }
+
+fn write_108_for_103(bander: TestClient) {
+  for band in ["101", "102", "108", "104", "105", "106", "107", "108"] { _ = fit(bander, band) }
+}
+
+test "a band that was missing the night before isn't suggested, until that stocktake is struck" {
+  with_one_string(ann => {
+    _ = find(ann, [("101", "102"), ("104", "200")], 11)
+    if each(true, false) { _ = find(ann, [("103", "103")], 11, kit_id: 2) }
+    write_108_for_103(ann)
+
+    expect skipped(ann) == ["103-103"] and suggested(ann.get("/skips")) == []
+    expect listed(compare(1)) == ["missing 103-103"] and suggested(compare(1)) == []
+    before = suggested(ann.get("/conflicts"))
+    expect before.size == 22 and not before.any(hint => hint.ends_with(":103"))
+
+    _ = strike_stocktake(1)
+    after = suggested(ann.get("/conflicts"))
+    expect after.size == 24 and after[0] == "3:103"
+  })
+}
+
+test "only the latest stocktake before an entry's day can rule out a missing band" {
+  with_one_string(ann => {
+    _ = find(ann, [("101", "102"), ("104", "200")], 10)
+    _ = find(ann, [("101", "200")], 11)
+    write_108_for_103(ann)
+    _ = find(ann, [("109", "200")])
+    for path in ["/skips", "/conflicts"] {
+      expect ann.get(path).json_at("items.0.suggestions")
+        == `[{"entry_id":3,"written":"108","band":"103","slip":"look_alike","neighbors":2},`
+          + `{"entry_id":8,"written":"108","band":"103","slip":"look_alike","neighbors":0}]`
+    }
+  })
+}
+
+test "a missing band that turns up can be fitted, or named in a correction" {
+  with_one_string(ann => {
+    _ = find(ann, [("104", "200")], 11)
+    expect scenes.outcome(fit(ann, "101")) == "counted"
+    expect scenes.decide([scenes.correcting(1, "103")]).status() == 200
+  })
+}
