@@ -422,14 +422,22 @@ fn check_story(station: Station) {
 data Conflict is Json { entry: Line, problems_now: List<Text>, suggestions: List<Hint> }
 data Skip is Json { run: Flat<Run>, suggestions: List<Hint> }
 
-// No suggestion has a band used on or before a day when it was found. This doesn't ask the plain
-// station's rules.
-fn check_not_found_later(hints: [Hint], station: Station) {
+// No suggestion has a band used on or before a day when it was found, or one that the server itself
+// lists as missing from that kit's last stocktake. This doesn't ask the plain station's rules.
+fn check_against_stocktakes(client: TestClient, hints: [Hint], station: Station) {
+  var differences = Map<Int, List<Difference>>()
   for hint in hints {
     line = station.lines.first_where(each => each.id == hint.entry_id) else panic("no such entry")
     expect station.stocktakes.all(
       taken => taken.is_struck or not taken.has(hint.band) or taken.day < line.day
     )
+
+    id = station.stocktake_before(line)?.id else continue
+    if not differences.has(id) {
+      differences[id] = items<Difference>(client, "/stocktakes/{id}/differences")
+    }
+
+    expect not differences[id].any(each => each.kind == "missing" and each.run.value.has(hint.band))
   }
 }
 
@@ -437,20 +445,20 @@ fn check_conflicts(client: TestClient, station: Station) {
   conflicts = items<Conflict>(client, "/conflicts")
   expect conflicts.map(found => found.entry)
     == station.lines.filter(line => line.standing == "held")
+  check_against_stocktakes(client, conflicts.flat_map(found => found.suggestions), station)
   for found in conflicts {
     held = found.entry
     expect found.problems_now == station.problems(held)
     expect found.suggestions == station.conflict_hints(held)
-    check_not_found_later(found.suggestions, station)
   }
 }
 
 fn check_skips(client: TestClient, station: Station) {
   skips = items<Skip>(client, "/skips")
   expect skips.map(skip => skip.run.value) == station.skips()
+  check_against_stocktakes(client, skips.flat_map(skip => skip.suggestions), station)
   for skip in skips {
     expect skip.suggestions == station.skip_hints(skip.run.value)
-    check_not_found_later(skip.suggestions, station)
   }
 }
 
@@ -508,7 +516,7 @@ fn check_kits(client: TestClient, station: Station, day: Text?) {
 fn check_differences(client: TestClient, station: Station, taken: Stocktake) {
   differences = items<Difference>(client, "/stocktakes/{taken.id}/differences")
   expect differences == station.differences(taken)
-  check_not_found_later(differences.flat_map(each => each.suggestions), station)
+  check_against_stocktakes(client, differences.flat_map(each => each.suggestions), station)
   if taken.is_struck { return }
 
   // What it's compared with and its differences have to add up to what was found. Unless a string

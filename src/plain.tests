@@ -212,6 +212,13 @@ fn Station.is_missing(self, band: Text, taken: Stocktake) -> Bool {
   not taken.is_struck and not taken.has(band) and @is_expected(band, taken)
 }
 
+// Returns the latest stocktake of the entry's kit before its day, leaving out struck ones.
+pub fn Station.stocktake_before(self, line: Line) -> Stocktake? {
+  @stocktakes
+    .filter(taken => not taken.is_struck and taken.kit_id == line.kit_id and taken.day < line.day)
+    .max_by(taken => taken.day)
+}
+
 fn Line.is_still_there(self, taken: Stocktake) -> Bool {
   not taken.is_struck
     and taken.has(@band)
@@ -345,6 +352,7 @@ fn Station.could_have_meant(self, line: Line, band: Text) -> Bool {
   @was_in_kit(band, line.kit_id, line.day)
     and not @is_spoken_for(band)
     and not @was_found_since(band, line.day)
+    and not (@stocktake_before(line) is some(taken) and @is_missing(band, taken))
     and line.worn() != band
     and if line.size is none { @can_wear(line.species, size) } else { line.size == size }
 }
