@@ -32,6 +32,8 @@
     leader had struck that entry.
 16. A conflicting entry is saved and shown to the leader, whatever else is sent at that moment,
     however large the station.
+17. No suggestion names a band that was `missing` at its entry's kit's latest stocktake before that
+    day.
 
 ## Other rules
 - The service is for one station. Any member may record for any kit, and read everything but the

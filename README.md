@@ -161,6 +161,11 @@ in:
 - A `missing` band isn't `on_hand`, unless it was found on that day or later.
 - A band isn't suggested if it was found on the entry's day or later.
 
+Nor is a band suggested for an entry if it's `missing` in that entry's kit's latest stocktake before
+the entry's day, leaving out struck ones, even if another kit found it. Only that one earlier
+stocktake is consulted. Entries and corrections are still judged by the checkouts, since a band can
+turn up.
+
 ### The forecast
 
 It replays each of the last `years` (10) from today's date `through` the one that you give, against
@@ -196,7 +201,8 @@ is all that's worked out in SQL, such as kits' contents, skips, differences and 
   under, and the counts add up to the bands received.
 - A suggestion names an unused band that was in that kit that day. It has the size that was written,
   even if the species can't wear that, or else one of the species' sizes. It's never the band that
-  the entry took off its bird, or one that was last found on the entry's day or later.
+  the entry took off its bird, or one that was last found on the entry's day or later. Nor is it one
+  of those listed as missing from the kit's previous stocktake. Making that list is only tested.
 - Every band that's tried is suggested, if it meets that rule and is one slip from what was written.
   For a skip, it also needs more `neighbors` than the written band, unless the entry is judged to
   name the wrong one. Judging that, choosing the entries and bands to try, recognizing a slip and
@@ -240,7 +246,8 @@ struck ones.
 - Apart from the plain version's rules, it checks that a lost or destroyed band is never on hand, and
   that recording one skips no number and lowers `on_hand` by one at most. It also checks that what a
   stocktake is compared with and its differences add up to what was found, with no band listed twice,
-  and that no suggestion has a band used on or before a day when it was found.
+  and that no suggestion has a band used on or before a day when it was found, or names one that the
+  server shows as `missing` in the kit's previous stocktake.
 - A second test there compares the suggestions for sheets that have every kind of slip, on strings
   that change kits or go back to the store, before and after some stocktakes.
 - A third removes the same entries from two stations, by withdrawals on one and a leader's strikes on

@@ -63,13 +63,15 @@ fn investigate(edit tx: Tx, held: EntryView) -> Conflict {
 // Returns the suggestions for a held or contradicted entry, which uses the band `written`. When a
 // number is repeated, the entry that came first is as likely to be the wrong one.
 pub fn suggest(edit tx: Tx, entry_id: Int, written: BandNumber) -> List<Suggestion> {
-  suspects = evidence.load_suspects(edit tx, tx.all<Entry>("""
+  entries = tx.all<Entry>("""
     select * from {access.entries()}
     where used = {written} and (id = {entry_id} or standing = 'counted')
-    """))
+    """)
+  near = slips.near(written)
+  suspects = evidence.load_suspects(edit tx, entries, near)
   if not suspects.any(suspect => suspect.names_wrong_band()) { return [] }
 
-  candidates = records.load_bands(edit tx, slips.near(written)).values()
+  candidates = records.load_bands(edit tx, near).values()
   takings = evidence.load_takings(edit tx, candidates)
   suggestions.ranked(suspects.flat_map(suspect => suspect.suggest(candidates, takings)))
 }

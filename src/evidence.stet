@@ -1,21 +1,50 @@
 // Loads what's needed to suggest corrections.
+import sql { Row }
 import server/db { Tx }
 import ./access
+import ./codes { BandNumber }
 import ./ledger { Band, Entry }
 import ./records
+import ./stocktakes
 import ./suggestions { Suspect, Taking }
 
-// The entries have to be ones that use a band.
-pub fn load_suspects(edit tx: Tx, entries: [Entry]) -> List<Suspect> {
+// The entries have to be ones that use a band. Only the `candidates` may be suggested for them.
+pub fn load_suspects(edit tx: Tx, entries: [Entry], candidates: [BandNumber]) -> List<Suspect> {
   bands = records.load_bands(edit tx, entries.map(entry => entry.report.band))
+  gone = load_gone(edit tx, entries.map(entry => entry.id), candidates)
   var suspects = List<Suspect>()
   for entry in entries {
     wearable = records.wearable_sizes(edit tx, entry.report)
     band = bands[entry.report.band].outline().without(entry)
-    suspects.push(Suspect { entry, band, wearable })
+    suspects.push(Suspect { entry, band, wearable, gone: gone[entry.id] })
   }
 
   suspects
+}
+
+data Gone is Row { entry_id: Int, number: BandNumber }
+
+// Returns each entry's `Suspect.gone`, from among those numbers.
+fn load_gone(edit tx: Tx, entry_ids: [Int], numbers: [BandNumber]) -> Map<Int, List<BandNumber>> {
+  rows = tx.all<Gone>("""
+    select entry.id as entry_id, band.number
+    from {access.entries()}
+      cross join lateral (
+        select stocktake.id from {access.stocktakes()}
+        where stocktake.kit_id = entry.kit_id and stocktake.day < entry.day
+          and not stocktake.is_struck
+        order by stocktake.day desc limit 1) latest
+      join {stocktakes.compared()} compared on compared.stocktake_id = latest.id
+      join {access.bands()} on band.string_id = compared.string_id
+    where entry.id = any({entry_ids}) and band.number = any({numbers}) and not exists (
+      select 1 from {access.found_runs()}
+      where found_run.stocktake_id = latest.id and found_run.string_id = band.string_id
+        and band.position between found_run.first_position and found_run.last_position)
+    """)
+
+  var gone = Map.of(entry_ids, id => (id, List<BandNumber>()))
+  for each in rows { gone[each.entry_id].push(each.number) }
+  gone
 }
 
 // Returns the order in which these bands' strings were used. A held entry from a kit that didn't

@@ -101,7 +101,7 @@ const max_repeats = 20
 pub fn suggest(edit tx: Tx, run: Run) -> List<Suggestion> {
   ends = records.load_bands(edit tx, [run.first, run.last]).values()
   miscopies = ends.flat_map(band => slips.near(band.number))
-  suspects = evidence.load_suspects(edit tx, tx.all<Entry>("""
+  entries = tx.all<Entry>("""
     select * from (
       select entry.*, row_number() over (partition by used order by standing = 'held', id) as repeats
       from {access.entries()}
@@ -110,8 +110,9 @@ pub fn suggest(edit tx: Tx, run: Run) -> List<Suggestion> {
         where checkout.string_id = {run.string_id} and checkout.kit_id = entry.kit_id
           and entry.day between checkout.out_on and coalesce(checkout.back_on, entry.day))
     ) nearby where repeats <= {max_repeats}
-    """))
+    """)
 
+  suspects = evidence.load_suspects(edit tx, entries, [run.first, run.last])
   takings = evidence.load_takings(edit tx, ends + suspects.map(suspect => suspect.band))
   suggestions.ranked(suspects.flat_map(suspect => suspect.suggest_for_gap(ends, takings)))
 }

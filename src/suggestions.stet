@@ -7,7 +7,9 @@ import ./ledger { Band, Entry, Report, uses, was_in_kit, was_still_there, wears 
 import ./slips { Slip }
 
 // An entry that uses a band, with that band's outline and the sizes that its species can wear.
-pub data Suspect { entry: Entry, band: Band, wearable: List<BandSize>? }
+// `gone` has the bands that had already left its kit: the kit's latest stocktake before that day
+// was compared with their string, and didn't find them.
+pub data Suspect { entry: Entry, band: Band, wearable: List<BandSize>?, gone: List<BandNumber> }
 
 // An entry's claim to have taken a band off a string. Lists of these are in order of day and line.
 pub data Taking { day: Date, line: Int, string_id: Int, position: Int, is_spoiled: Bool }
@@ -46,6 +48,7 @@ spec fn is_plausible(band: Band, suspect: Suspect) -> Bool {
     and not wears(suspect.entry.report, band.number)
     and was_in_kit(band, suspect.entry.report.kit_id, suspect.entry.report.day)
     and not was_still_there(band, suspect.entry.report.day)
+    and not suspect.gone.has(band.number)
     and is_right_size(band, suspect)
 }
 
@@ -54,7 +57,7 @@ fn Suspect.could_have_used(self, band: Band) -> Bool {
 
   report = @entry.report
   receipt = band.receipt else return false
-  if band.is_found_since(report.day) { return false }
+  if band.is_found_since(report.day) or @gone.has(band.number) { return false }
 
   is_taken = band.entries.any(other => {
     other.standing is not :struck and other.report.used() == band.number
@@ -90,8 +93,8 @@ fn Suspect.neighbors(self, band: Band, takings: [Taking]) -> Int {
 
 // Returns the corrections that would give the entry one of the candidates.
 pub fn Suspect.suggest(self, candidates: [Band], takings: [Taking]) -> List<Suggestion> {
-  // Each names an unused band of a fitting size, which was in that kit that day, and wasn't found
-  // that evening or later.
+  // Each names an unused band of a fitting size, which was in that kit that day, hadn't gone
+  // missing, and wasn't found that evening or later.
   claim every suggestion in result {
     suggestion.entry_id == @entry.id
       and any band in candidates { band.number == suggestion.band and is_plausible(band, self) }

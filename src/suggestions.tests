@@ -5,6 +5,7 @@ fn suspect(written: Report, id: Int = 1) -> Suspect {
     entry: entry(written, :held, id),
     band: band(written.band.code),
     wearable: some([size("1")]),
+    gone: [],
   }
 }
 
