@@ -130,3 +130,22 @@ test "a contradicted entry is blamed when its number really comes up" {
     expect suggested(ann.get("/conflicts"))[0] == "2:102"
   })
 }
+
+test "a conflict still shows what it clashed with, once that's withdrawn, struck or corrected" {
+  with_one_string(ann => {
+    _ = fit(ann, "101")
+    _ = fit(scenes.add_bander("bo"), "101")
+    removal = match each(0..3) {
+      0 => scenes.withdraw(ann, 1)
+      1 => decide([scenes.striking(1)])
+      else => decide([correcting(1, "102")])
+    }
+
+    expect removal.status() == 200
+    found = ann.get("/conflicts")
+    expect found.int_at("items.0.related_count") == 1 and found.int_at("items.0.related.size") == 1
+    expect found.int_at("items.0.related.0.id") == 1
+      and found.text_at("items.0.related.0.standing") == "struck"
+    expect found.json_at("items.0.problems_now") == "[]" and suggested(found) == []
+  })
+}

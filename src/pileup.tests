@@ -67,6 +67,23 @@ test "a conflict with too many related entries keeps those that it clashes with"
   })
 }
 
+test "struck entries are the first to be left out of a conflict's related ones" {
+  with_station(ann => {
+    _ = scenes.withdraw(ann, fit(ann, "101").int_at("id"))
+    repeat(1, 9)
+    for _ in 11..=12 { _ = fit(ann, "101") }
+    repeat(enter(ann, report(:recaptured, "101", 11)).int_at("id"), 96)  // 13 to 109 are held.
+
+    found = ann.get("/conflicts?limit=1")
+    expect found.int_at("items.0.entry.id") == 12 and found.int_at("items.0.related_count") == 108
+    ids = List.filled_by(found.int_at("items.0.related.size"), at => {
+      found.int_at("items.0.related.{at}.id")
+    })
+
+    expect ids == List.filled_by(97, at => 13 + at) + [1, 2, 11]
+  })
+}
+
 test "a fitting can be corrected after thousands of recaptures" {
   with_station(ann => {
     _ = fit(ann, "101", 12)
