@@ -419,7 +419,14 @@ fn check_story(station: Station) {
   }
 }
 
-data Conflict is Json { entry: Line, problems_now: List<Text>, suggestions: List<Hint> }
+data Conflict is Json {
+  entry: Line,
+  problems_now: List<Text>,
+  related: List<Line>,
+  related_count: Int,
+  suggestions: List<Hint>,
+}
+
 data Skip is Json { run: Flat<Run>, suggestions: List<Hint> }
 
 // No suggestion has a band used on or before a day when it was found, or one that the server itself
@@ -449,6 +456,7 @@ fn check_conflicts(client: TestClient, station: Station) {
   for found in conflicts {
     held = found.entry
     expect found.problems_now == station.problems(held)
+    expect found.related == station.related(held) and found.related_count == found.related.size
     expect found.suggestions == station.conflict_hints(held)
   }
 }

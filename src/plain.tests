@@ -372,6 +372,14 @@ fn Station.is_held_for_its_band(self, line: Line) -> Bool {
   line.standing == "held" and not @problems_using(line).is_empty()
 }
 
+// This leaves out the limit of 100, which is tested in pileup.tests.
+pub fn Station.related(self, held: Line) -> List<Line> {
+  bands: List<Text> = [held.band, held.old_band else held.band]
+  @lines
+    .filter(line => line != held and bands.any(band => line.band == band or line.old_band == band))
+    .sorted_by(line => (@moment(line), line.id))
+}
+
 pub fn Station.conflict_hints(self, held: Line) -> List<Hint> {
   if not @is_held_for_its_band(held) { return [] }
   bands = @strings.flat_map(string => string.bands())
