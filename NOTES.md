@@ -57,6 +57,8 @@
   as by a late checkout.
 - If two entries claim a band, the one that was recorded first counts until the leader decides or
   it's withdrawn, and the band is marked as disputed.
+- A conflict's `related` entries are in order of day, and then as they were recorded. A correction
+  takes the place of the entry that it corrected, and on the same day comes just after it.
 - A band that only a held recapture names is marked as disputed, but is still `on_hand` and may be
   suggested, since the recapture's number may be the miscopied one.
 - A resolution's strikes happen first, and then its entries are judged in the order given. So list a

@@ -98,8 +98,9 @@ from outside this stock. An entry's `standing` is `counted`, or `held` if it has
 - The band that the bird wore: `worn_not_received`, `not_on_a_bird`, `other_species`,
   `already_replaced` or `seen_later` (than this replacement).
 
-A conflict's `related` entries are the others that name its bands. If `related_count` is over 100,
-only 100 are shown, and `GET /entries?band=` has the rest.
+A conflict's `related` entries are the others that name its bands. That includes struck ones, though
+they get no suggestions. If `related_count` is over 100, only 100 are shown, and struck ones are the
+first to be left out. `GET /entries?band=` has the rest.
 
 A suggestion says that entry `entry_id` may have meant `band`. Its `slip` is `look_alike`,
 `swapped`, `one_behind`, `dropped_digit`, `extra_digit` or `wrong_digit`. Its `neighbors`, from 0 to

@@ -35,17 +35,17 @@ fn list(_: Member, edit tx: Tx, paging: ShortPaging) -> Page<Conflict> {
 fn investigate(edit tx: Tx, held: EntryView) -> Conflict {
   report = held.report.value
   numbers = report.numbers()
-  others = access.entries().where(
-    "(used = any({numbers}) or worn = any({numbers})) and standing <> 'struck' and id <> {held.id}"
-  )
+  others =
+    access.entries().where("(used = any({numbers}) or worn = any({numbers})) and id <> {held.id}")
 
   // If there are too many, this keeps those that it can conflict with: the counted entries that
-  // used a band, and then the latest counted recaptures.
+  // used a band, and then the latest counted recaptures. Struck ones are the first to go.
   related = tx.all<EntryView>("""
     select * from (
-      select * from {others} order by standing = 'held', used is null, day desc, line
+      select * from {others}
+      order by standing = 'struck', standing = 'held', used is null, day desc, line, id
       limit {max_related}
-    ) kept order by day, line
+    ) kept order by day, line, id
     """)
   Conflict {
     entry: held,
