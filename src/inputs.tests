@@ -37,3 +37,42 @@ test "a parameter's name is decoded, and it counts whatever its value" {
     }
   })
 }
+
+// README.md's query parameters for each GET route. One that's added later has to be listed here.
+table parameters(route: Str) -> Str? {
+  "/accounts" or "/species" or "/kits" or "/strings" => "after limit"
+  "/conflicts" or "/skips" or "/stocktakes/:id/differences" => "after limit"
+  "/checkouts"         => "after limit string_id kit_id"
+  "/entries"           => "after limit kit_id day band standing"
+  "/stocktakes"        => "after limit kit_id day"
+  "/kits/:id/contents" => "day"
+  "/forecast"          => "through years margin_percent lead_days string_length"
+  else                 => none
+}
+
+const without_parameters: [Str] = [
+  "/healthz", "/stock", "/bands/:number", "/entries/:id", "/past-catches/:year",
+]
+
+// Each parameter that any route takes, with a value that suits it, and some that none does.
+const given: [Str] = [
+  "after=", "limit=5", "string_id=1", "kit_id=1", "day=2026-09-12", "band=101", "standing=held",
+  "through=2027-05-31", "years=2", "margin_percent=5", "lead_days=5", "string_length=50",
+  "id=1", "LIMIT=5", "kit-id=1", "filter=1", "paging=1",
+]
+
+test "every route that takes query parameters takes its own, and refuses all others" {
+  with_one_string(ann => {
+    _ = scenes.find(ann, [])
+    for (method, route) in scenarios.served_routes() {
+      if method != "GET" or without_parameters.has(route) { continue }
+      known = (parameters(route) else panic("a route isn't listed")).words().list()
+      for parameter in given {
+        name = parameter.cut('=').0
+        needed = if route == "/forecast" and name != "through" { "&through=2027-05-31" } else { "" }
+        expected: Text = if known.has(name) { "200" } else { "400 {name}" }
+        expect answer("{route.replace(":id", "1")}?{parameter}{needed}") == expected
+      }
+    }
+  })
+}
