@@ -43,6 +43,7 @@
   away. It stays in the list.
 - Case doesn't matter in a number, a size or a species' code. Nor do hyphens and spaces in a number,
   but leading zeros do.
+- A route that takes no query parameters, such as `GET /stock`, ignores any that are sent.
 - A day that hasn't begun anywhere on Earth is refused. The forecast's "today" is in UTC.
 - A kit has a string on the day it goes out and the day it comes back, so on the day of a handover
   both kits may use it. Its contents for that day are as at the end of it.

@@ -45,7 +45,8 @@ Add an earlier spring's catches, and ask what to order. `through` has to be with
 Every route but `/healthz` needs a bearer token. Those marked L are for leaders. Send a write with
 an `Idempotency-Key` header, or a retry of an entry will look like a repeated number. A list has
 `items` and perhaps `next`, and takes `limit` and `after`. A refusal has an `error`, and often a
-`code` or a `field`. Calls that are sent at once end as if they were sent in turn.
+`code` or a `field`. A route that takes query parameters refuses any other with 400, and that name is
+the `field`. Calls that are sent at once end as if they were sent in turn.
 
 | Route | | What it takes or gives |
 |-|-|-|

@@ -8,7 +8,7 @@ import server/http { Created }
 import server/row
 import server/verbs { Verbs }
 import ./access { Leader, Role }
-import ./inputs { Name, Paging }
+import ./inputs { Name, Only, Paging }
 
 pub fn add_routes(edit router: http.Router<Text>) {
   router.change("POST /accounts", add_account)
@@ -30,7 +30,7 @@ fn add_account(leader: Leader, edit tx: Tx, new: NewAccount) -> Created<Added> {
 
 data Account is Json, Row { id: Int, name: Text, role: Role }
 
-fn list(leader: Leader, paging: Paging) -> Page<Account> {
+fn list(leader: Leader, _: Only<Paging>, paging: Paging) -> Page<Account> {
   db.page<Account>(access.accounts_for(leader), "id", paging.page())
 }
 

@@ -9,7 +9,7 @@ import server/row
 import server/row_ids { Id }
 import server/verbs { Verbs }
 import ./access { Checkouts, Leader, Member }
-import ./inputs { Paging }
+import ./inputs { Only, Paging }
 
 pub fn add_routes(edit router: http.Router<Text>) {
   router.change("POST /checkouts", check_out)
@@ -83,7 +83,7 @@ fn bring_back(member: Member, edit tx: Tx, id: Int, given: Return) -> Checkout {
 
 data Filter is http.Query { string_id: Int? = none, kit_id: Int? = none }
 
-fn list(_: Member, filter: Filter, paging: Paging) -> Page<Checkout> {
+fn list(_: Member, _: Only<Filter, Paging>, filter: Filter, paging: Paging) -> Page<Checkout> {
   var rows = access.checkouts()
   if filter.string_id is some(id) { rows = rows.where("string_id = {id}") }
   if filter.kit_id is some(id) { rows = rows.where("kit_id = {id}") }

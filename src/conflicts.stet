@@ -7,7 +7,7 @@ import server/verbs { Verbs }
 import ./access { Member }
 import ./codes { BandNumber }
 import ./evidence
-import ./inputs { ShortPaging }
+import ./inputs { Only, ShortPaging }
 import ./ledger { Entry, Problem }
 import ./records { EntryView }
 import ./slips
@@ -27,7 +27,7 @@ data Conflict is Json {
   suggestions: List<Suggestion>,
 }
 
-fn list(_: Member, edit tx: Tx, paging: ShortPaging) -> Page<Conflict> {
+fn list(_: Member, edit tx: Tx, _: Only<ShortPaging>, paging: ShortPaging) -> Page<Conflict> {
   page = tx.page<EntryView>(access.entries().where("standing = 'held'"), "id", paging.page())
   Page { items: page.items.map(held => investigate(edit tx, held)), next: page.next }
 }

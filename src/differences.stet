@@ -8,7 +8,7 @@ import server/http
 import server/verbs { Verbs }
 import ./access { Member }
 import ./conflicts
-import ./inputs { ShortPaging }
+import ./inputs { Only, ShortPaging }
 import ./kits
 import ./skips { Run }
 import ./stocktakes { Stocktake }
@@ -28,7 +28,13 @@ Kind is Json, Row
 data Difference is Json, Row { kind: Kind, run: Flat<Run>, entry_id: Int? }
 data Explained is Json { difference: Flat<Difference>, suggestions: List<Suggestion> }
 
-fn list(_: Member, edit tx: Tx, id: Int, paging: ShortPaging) -> Page<Explained> {
+fn list(
+  _: Member,
+  edit tx: Tx,
+  id: Int,
+  _: Only<ShortPaging>,
+  paging: ShortPaging,
+) -> Page<Explained> {
   stocktake = error.found(tx.find<Stocktake>(access.stocktakes(), id))
   if stocktake.is_struck { return Page { items: [], next: none } }
 

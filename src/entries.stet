@@ -9,7 +9,7 @@ import server/http { Created }
 import server/verbs { Verbs }
 import ./access { Member }
 import ./codes { BandNumber }
-import ./inputs { Paging }
+import ./inputs { Only, Paging }
 import ./ledger { Action, Report, Standing }
 import ./records { EntryView }
 
@@ -33,7 +33,7 @@ data Filter is http.Query {
   standing: Standing? = none,
 }
 
-fn list(_: Member, filter: Filter, paging: Paging) -> Page<EntryView> {
+fn list(_: Member, _: Only<Filter, Paging>, filter: Filter, paging: Paging) -> Page<EntryView> {
   var rows = access.entries()
   if filter.kit_id is some(id) { rows = rows.where("kit_id = {id}") }
   if filter.day is some(day) { rows = rows.where("day = {day}") }

@@ -10,7 +10,7 @@ import ./access { Member }
 import ./calendar { Days, plus_years }
 import ./codes { BandSize, SpeciesCode }
 import ./demand { Advice, Catch, Demand, Percent, Shares, StringLength, taken_by }
-import ./inputs
+import ./inputs { Only }
 import ./skips
 import ./stocktakes
 
@@ -42,7 +42,7 @@ data Outlook is Json {
 
 data Forecast is Json { from: Date, through: Date, seasons: List<Season>, sizes: List<Outlook> }
 
-fn show(_: Member, edit tx: Tx, question: Question) -> Forecast {
+fn show(_: Member, edit tx: Tx, _: Only<Question>, question: Question) -> Forecast {
   today = time.date(Clock.now())
   if not (today <= question.through < plus_years(today, 1)) {
     fail inputs.invalid("through", "must be from today to less than a year ahead")

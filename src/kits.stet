@@ -9,7 +9,7 @@ import server/row_ids { Id }
 import server/verbs { Verbs }
 import ./access { Checkouts, Kits, Leader, Member }
 import ./codes { BandNumber, BandSize }
-import ./inputs { Name, Paging }
+import ./inputs { Name, Only, Paging }
 
 pub fn add_routes(edit router: http.Router<Text>) {
   router.change("POST /kits", add_kit)
@@ -30,7 +30,9 @@ fn add_kit(leader: Leader, edit tx: Tx, new: NewKit) -> Created<Kit> {
   Created(kit)
 }
 
-fn list(_: Member, paging: Paging) -> Page<Kit> { db.page<Kit>(access.kits(), "id", paging.page()) }
+fn list(_: Member, _: Only<Paging>, paging: Paging) -> Page<Kit> {
+  db.page<Kit>(access.kits(), "id", paging.page())
+}
 
 pub data KitBand is Row { size: BandSize, string_id: Int, position: Int, number: BandNumber }
 
@@ -61,7 +63,7 @@ data Contents is Json { sizes: List<SizeContents> }
 // Asks for the contents at the end of that day. With no day, all that's recorded counts.
 data AsOf is http.Query { day: Date = Date { year: 9999, month: 12, day: 31 } }
 
-fn show_contents(_: Member, edit tx: Tx, id: Int, as_of: AsOf) -> Contents {
+fn show_contents(_: Member, edit tx: Tx, id: Int, _: Only<AsOf>, as_of: AsOf) -> Contents {
   _ = error.found(tx.find<Kit>(access.kits(), id))
 
   // Along a run, position and rank go up together, so their difference tells runs apart.

@@ -9,7 +9,7 @@ import server/verbs { Verbs }
 import ./access { Member }
 import ./codes { BandNumber, BandSize }
 import ./evidence
-import ./inputs { ShortPaging }
+import ./inputs { Only, ShortPaging }
 import ./last_found
 import ./ledger { Entry }
 import ./records
@@ -86,7 +86,7 @@ fn runs(bands: sql.Rows<Unused>) -> sql.Rows<Run> {
 
 data Skip is Json { run: Flat<Run>, suggestions: List<Suggestion> }
 
-fn list(_: Member, edit tx: Tx, paging: ShortPaging) -> Page<Skip> {
+fn list(_: Member, edit tx: Tx, _: Only<ShortPaging>, paging: ShortPaging) -> Page<Skip> {
   skipped = runs(unused(edit tx))
   page = tx.page<Run>(skipped, "string_id, first", paging.page())
   items = page.items.map(run => Skip { run: Flat(run), suggestions: suggest(edit tx, run) })

@@ -6,7 +6,7 @@ import server/http
 import server/verbs { Verbs }
 import ./access { Leader, Member }
 import ./codes { BandSize, SpeciesCode }
-import ./inputs { Name, Paging }
+import ./inputs { Name, Only, Paging }
 
 pub fn add_routes(edit router: http.Router<Text>) {
   router.change("PUT /species/:code", describe)
@@ -29,6 +29,6 @@ fn describe(leader: Leader, edit tx: Tx, code: SpeciesCode, new: Description) {
     """)
 }
 
-fn list(_: Member, paging: Paging) -> Page<Species> {
+fn list(_: Member, _: Only<Paging>, paging: Paging) -> Page<Species> {
   db.page<Species>(access.species(), "code", paging.page())
 }

@@ -10,7 +10,7 @@ import server/row_ids { Id }
 import server/verbs { Verbs }
 import ./access { Leader, Member, Stocktakes }
 import ./codes { BandNumber }
-import ./inputs { Note, Paging }
+import ./inputs { Note, Only, Paging }
 import ./last_found
 
 pub fn add_routes(edit router: http.Router<Text>) {
@@ -126,7 +126,13 @@ fn place_of(end: Str, places: [Place]) -> Place {
 
 data Filter is http.Query { kit_id: Int? = none, day: Date? = none }
 
-fn list(_: Member, edit tx: Tx, filter: Filter, paging: Paging) -> Page<StocktakeView> {
+fn list(
+  _: Member,
+  edit tx: Tx,
+  _: Only<Filter, Paging>,
+  filter: Filter,
+  paging: Paging,
+) -> Page<StocktakeView> {
   var rows = access.stocktakes()
   if filter.kit_id is some(id) { rows = rows.where("kit_id = {id}") }
   if filter.day is some(day) { rows = rows.where("day = {day}") }

@@ -10,7 +10,7 @@ import server/row_ids { Id }
 import server/verbs { Verbs }
 import ./access { Leader, Member, Strings }
 import ./codes { BandNumber, BandSize }
-import ./inputs { Paging }
+import ./inputs { Only, Paging }
 
 pub fn add_routes(edit router: http.Router<Text>) {
   router.change("POST /strings", receive)
@@ -64,7 +64,7 @@ fn receive(leader: Leader, edit tx: Tx, new: Delivery) -> Created<BandString> {
   Created(added)
 }
 
-fn list(_: Member, paging: Paging) -> Page<BandString> {
+fn list(_: Member, _: Only<Paging>, paging: Paging) -> Page<BandString> {
   db.page<BandString>(access.strings(), "id", paging.page())
 }
 
