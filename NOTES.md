@@ -1,12 +1,7 @@
 # Notes
 
 ## Open questions
-- **Should a bander be able to withdraw their own held entry?** The ticket for withdrawals makes no
-  exception for one, but that would end a conflict without the leader, against rule 4 and SPEC.md. So
-  it gets 409 `needs_leader`. Many fresh mistakes are held, such as a number that's sent twice, and
-  those still wait for the leader. To allow it, rule 4 has to change.
-- **Should a counted entry be withdrawn while a held one conflicts with it?** It can be. Rule 4 is
-  taken to be about held entries, and that one stays in `/conflicts` until the leader decides.
+None.
 
 ## Rules that must always hold
 1. Every band that we received has exactly one status, and none is used twice.
@@ -69,6 +64,9 @@
   last, so it may hold an entry that the same resolution accepted.
 - A member may withdraw a counted entry that's among the last ten that they recorded, by `id`,
   whatever those entries' standings and days. That includes one that a leader has accepted.
+- A held entry can't be withdrawn, since that would end a conflict without the leader.
+- A counted entry can be withdrawn while a held one conflicts with it. The held one stays in
+  `/conflicts` until the leader decides.
 - A correction is recorded by the leader who made it, so it's among their ten, and only they can
   withdraw it. The entry that it corrected stays struck.
 - A withdrawal holds again whatever a strike would, even other members' entries. Its reply doesn't

@@ -121,7 +121,6 @@ test "a band is ruled out if it's found in any kit on the entry's day or later, 
   })
 }
 
-// NOTES.md has this as an open question.
 test "a contradicted entry is blamed when its number really comes up" {
   with_one_string(ann => {
     for band in ["101", "103"] { _ = fit(ann, band) }
