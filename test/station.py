@@ -124,6 +124,12 @@ def largest_stocktakes():
     call("POST", f"/stocktakes/{ids[-1]}/strike", {"note": "x" * 1000})
     assert on_hand() == before - 9800
 
+    back_on = str(datetime.date.fromisoformat(DAY) + datetime.timedelta(98))
+    for checkout in call("GET", f"/checkouts?kit_id={kit}")["items"]:
+        call("POST", f"/checkouts/{checkout['id']}/return", {"back_on": back_on})
+    assert differences(ids[98]) == [("missing", 98)] * 20
+    assert on_hand() == before - 9800
+
 
 def largest_withdrawal():
     """The longest note, for a fitting whose bird was then given the rest of a string of 1000."""
