@@ -243,12 +243,14 @@ struck ones.
   entries can be withdrawn, giving the proved functions the right records and acting on their
   answers, that a sound entry counts, that an unusual size needs the leader's waiver, which entries a
   resolution or a withdrawal holds again, kits' contents, disputed bands, skipped numbers, `on_hand`,
-  differences, and each whole list of suggestions, in order. The plain version doesn't know whether a
-  stocktake was recorded before or after an entry, so that can't matter to the server either.
+  differences, `related` entries, and each whole list of suggestions, in order. The plain version
+  doesn't know whether a stocktake was recorded before or after an entry or a checkout, so that can't
+  matter to the server either.
 - Apart from the plain version's rules, it checks that a lost or destroyed band is never on hand, and
   that recording one skips no number and lowers `on_hand` by one at most. It also checks that what a
   stocktake is compared with and its differences add up to what was found, with no band listed twice,
-  and that no suggestion has a band used on or before a day when it was found, or names one that the
+  though for a string that moved that day it asks the plain version what's compared. And it checks
+  that no suggestion has a band used on or before a day when it was found, or names one that the
   server shows as `missing` in the kit's previous stocktake.
 - A second test there compares the suggestions for sheets that have every kind of slip, on strings
   that change kits or go back to the store, before and after some stocktakes.
@@ -259,11 +261,12 @@ struck ones.
   replaying each year both ways. It also checks the forecast against the bands really used.
 - src/slips.tests compares which slip is recognized, with every digit written for every other.
 
-**Only tested, on examples:** rings of replacements, the limit on how many repeats of a number are
-blamed for a skip, which runs are refused, who may call what, the list of accounts, tokens, retries,
-that the routes cope with 6,000 entries about one band, and races. Among 5,000 entries,
-src/races.tests sends every pair of twelve calls at once, and compares their replies with those that
-they get in turn. test/station.py has up to 32 banders race on two copies of the server.
+**Only tested, on examples:** rings of replacements, the limits on `related` and on how many repeats
+of a number are blamed for a skip, which runs are refused, each route's query parameters, who may
+call what, the list of accounts, tokens, retries, that the routes cope with 6,000 entries about one
+band, and races. Among 5,000 entries, src/races.tests sends every pair of twelve calls at once, and
+compares their replies with those that they get in turn. test/station.py has up to 32 banders race on
+two copies of the server.
 
 On 520,000 bands, 540,000 entries and ten years of nightly stocktakes of 11 kits, recording an entry
 took under 10 ms, and the slowest report about 2 s. The largest stocktake, of 100,000 bands, took
