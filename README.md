@@ -265,7 +265,7 @@ struck ones.
 of a number are blamed for a skip, which runs are refused, each route's query parameters, who may
 call what, the list of accounts, tokens, retries, that the routes cope with 6,000 entries about one
 band, and races. Among 5,000 entries, src/races.tests sends every pair of twelve calls at once, and
-compares their replies with those that they get in turn. test/station.py has up to 32 banders race on
+compares their replies with those that they get in turn. test/races.py has up to 32 banders race on
 two copies of the server.
 
 On 520,000 bands, 540,000 entries and ten years of nightly stocktakes of 11 kits, recording an entry

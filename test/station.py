@@ -1,52 +1,9 @@
 #!/usr/bin/env python3
 """Runs two copies of the built server on one database, with racing banders and the largest inputs."""
 import datetime
-import json
-import os
-import subprocess
-import time
-import urllib.error
-import urllib.request
 from concurrent.futures import ThreadPoolExecutor
 
-TOKEN = "a token for this script alone"
-PORTS = [int(os.environ["PORT"]), int(os.environ["PORT"]) + 1]
-TODAY = datetime.datetime.now(datetime.timezone.utc).date()
-LAST_YEAR = TODAY.year - 1
-DAY = f"{LAST_YEAR}-09-12"
-
-
-def call(method, path, body=None, copy=0, token=TOKEN):
-    request = urllib.request.Request(
-        f"http://127.0.0.1:{PORTS[copy]}{path}",
-        data=None if body is None else json.dumps(body, separators=(",", ":")).encode(),
-        headers={"authorization": f"Bearer {token}", "content-type": "application/json"},
-        method=method,
-    )
-    try:
-        with urllib.request.urlopen(request, timeout=60) as reply:
-            return json.loads(reply.read() or "null")
-    except urllib.error.HTTPError as refusal:
-        raise AssertionError(f"{method} {path}: {refusal.code} {refusal.read()}") from None
-
-
-def wait_for(copy):
-    for _ in range(600):
-        try:
-            return call("GET", "/kits", copy=copy)
-        except OSError:
-            time.sleep(0.1)
-    raise AssertionError("the server didn't start")
-
-
-def stock_kit(kit, first, count):
-    string = call("POST", "/strings", {"size": "1", "first": first, "count": count, "received_on": DAY})
-    call("POST", "/checkouts", {"string_id": string["id"], "kit_id": kit, "out_on": DAY})
-
-
-def fit(kit, band, copy=0):
-    entry = {"kind": "fitted", "day": DAY, "kit_id": kit, "band": band, "species": "S0"}
-    return call("POST", "/entries", entry, copy)
+from copies import DAY, LAST_YEAR, TODAY, call, fit, run, stock_kit
 
 
 def race():
@@ -149,60 +106,4 @@ def largest_withdrawal():
     assert call("GET", f"/kits/{kit}/contents")["sizes"][0]["count"] == 1000
 
 
-def crowds():
-    """After 5,000 more entries, up to 32 banders at once fit a band, and then all replace it."""
-    kit = call("POST", "/kits", {"name": "Cove"})["id"]
-    for first in range(10000, 16000, 1000):
-        stock_kit(kit, str(first), 1000)
-    for band in range(10000, 15000):
-        fit(kit, str(band))
-
-    replacement = {"kind": "replaced", "day": DAY, "kit_id": kit, "species": "S0"}
-    band = 15000
-    for banders in [2] * 100 + [32] * 3:
-
-        def replace(i):
-            bands = {"old_band": str(band), "band": str(band + 1 + i)}
-            return call("POST", "/entries", {**replacement, **bands}, i % 2)
-
-        for send, problem in [(lambda i: fit(kit, str(band), i % 2), "already_used"), (replace, "already_replaced")]:
-            with ThreadPoolExecutor(banders) as pool:
-                problems = sorted(entry["problems"] for entry in pool.map(send, range(banders)))
-            assert problems == [[]] + [[problem]] * (banders - 1), problems
-        band += 1 + banders
-
-
-def races_with_the_leader():
-    """The leader accepts a held fitting of each of 100 bands, just as a bander fits it."""
-    kit = call("POST", "/kits", {"name": "Reef"})["id"]
-    held = {band: fit(kit, str(band))["id"] for band in range(20000, 20100)}
-    stock_kit(kit, "20000", 100)
-    for band, id in held.items():
-        resolution = {"note": "x", "decisions": [{"entry_id": id, "action": "accept"}]}
-        with ThreadPoolExecutor(1) as pool:
-            accepting = pool.submit(call, "POST", "/resolutions", resolution)
-            problems = fit(kit, str(band), 1)["problems"]
-        if refusal := accepting.exception():
-            assert problems == [] and '"code":"already_used"' in str(refusal), refusal
-        else:
-            assert problems == ["already_used"], problems
-
-
-servers = []
-try:
-    for copy, port in enumerate(PORTS):
-        settings = {**os.environ, "PORT": str(port), "ADMIN_TOKEN": TOKEN}
-        servers.append(subprocess.Popen([os.environ["PROGRAM"]], env=settings))
-        wait_for(copy)
-    for n in range(110):
-        call("PUT", f"/species/S{n}", {"name": f"Species {n}", "sizes": ["1"]})
-    for check in [
-        race, largest_string, largest_years, largest_stocktakes, largest_withdrawal, crowds, races_with_the_leader
-    ]:
-        started = time.monotonic()
-        check()
-        print(f"{check.__name__}: {time.monotonic() - started:.1f} s")
-finally:
-    for server in servers:
-        server.terminate()
-        server.wait()
+run([race, largest_string, largest_years, largest_stocktakes, largest_withdrawal])
