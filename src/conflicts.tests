@@ -1,7 +1,6 @@
 import keys
 import server/scenarios { kill, start }
-import ./ledger { Report }
-import ./samples { replacement, report }
+import ./samples { replacement, report, spoiled }
 import ./scenes {
   accepting, correcting, decide, enter, find, fit, suggested, with_one_string, with_station,
 }
@@ -42,7 +41,7 @@ test "suggestions keep to the kit, the size and the day" {
     expect suggested(ann.get("/conflicts")) == ["1:125"]
 
     _ = decide([scenes.striking(1)])
-    _ = enter(ann, Report { ..report(:lost, "725", 13), species: none })
+    _ = enter(ann, spoiled(:lost, "725", 13))
     expect suggested(ann.get("/conflicts")) == ["2:125", "2:225", "2:325"]
   })
 }

@@ -14,10 +14,7 @@ fn compare(id: Int, query: Str = "") -> Reply {
 
 // Returns each difference, as in "missing 103-105".
 fn listed(page: Reply) -> List<Text> {
-  List.filled_by(page.int_at("items.size"), at => {
-    item = "items.{at}"
-    "{page.text_at("{item}.kind")} {page.text_at("{item}.first")}-{page.text_at("{item}.last")}"
-  })
+  scenes.items(page).map(each => "{each.text_at("kind")} {scenes.ends_of(each)}")
 }
 
 fn write_172_for_112(bander: TestClient) {

@@ -1,7 +1,7 @@
 import keys
 import tasks
 import server/scenarios
-import ./samples { replacement, report }
+import ./samples { replacement, report, spoiled }
 import ./scenes { enter, fit, give_back, outcome, refusal, refuses, with_station }
 
 with scenarios
@@ -99,7 +99,7 @@ test "the database refuses a counted entry whose band wasn't in the kit, or wasn
   with_station(ann => {
     _ = fit(ann, "101", 12)
     _ = enter(ann, replacement("101", "102", 13))
-    _ = enter(ann, Report { ..report(:lost, "103", 12), species: none })
+    _ = enter(ann, spoiled(:lost, "103"))
     expect refuses_counted(report(:fitted, "301", 12))
     expect refuses_counted(report(:fitted, "999", 12))
     for band in ["102", "103", "104", "999"] {

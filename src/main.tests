@@ -39,8 +39,8 @@ test "any leader may list the accounts, and nobody else" {
     expect anonymous().get("/accounts").status() == 401
 
     bo = scenes.with_token("bo", leader().post("/accounts/2/token", "").text_at("token"))
-    listed = bo.get("/accounts")
-    expect [0, 1, 2].map(at => listed.text_at("items.{at}.name")) == ["admin", "Bo", "ann"]
+    names = scenes.items(bo.get("/accounts")).map(account => account.text_at("name"))
+    expect names == ["admin", "Bo", "ann"]
   })
 }
 
@@ -54,7 +54,7 @@ test "the admin's token is a setting, so it can't be replaced by a request" {
 test "a token that's stored for the admin doesn't sign in" {
   with_server(() => {
     ann = add_bander("ann")
-    expect not scenes.refuses("""
+    scenes.run_sql("""
       with gone as (delete from account where id = 2 returning token_hash)
       update account set token_hash = (select token_hash from gone) where id = 1
       """)

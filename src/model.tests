@@ -15,7 +15,8 @@ import ./scenes { leader }
 with scenarios
 with Keys, keys.KeyChecks = scenes.station_keys()
 
-fn items<T: Json + Owned>(client: TestClient, path: Str) -> List<T> {
+// Returns the items on all the pages of a list.
+fn read_all<T: Json + Owned>(client: TestClient, path: Str) -> List<T> {
   var reply = client.get(path), found = List<T>()
   loop {
     found.append(json.decode<List<T>>(reply.json_at("items")))
@@ -26,11 +27,11 @@ fn items<T: Json + Owned>(client: TestClient, path: Str) -> List<T> {
 
 fn read_station(client: TestClient) -> Station {
   Station {
-    species: items<Species>(client, "/species"),
-    strings: items<BandString>(client, "/strings"),
-    stays: items<Stay>(client, "/checkouts"),
-    lines: items<Line>(client, "/entries"),
-    stocktakes: items<Stocktake>(client, "/stocktakes"),
+    species: read_all<Species>(client, "/species"),
+    strings: read_all<BandString>(client, "/strings"),
+    stays: read_all<Stay>(client, "/checkouts"),
+    lines: read_all<Line>(client, "/entries"),
+    stocktakes: read_all<Stocktake>(client, "/stocktakes"),
   }
 }
 
@@ -301,7 +302,7 @@ fn withdraw(edit rng: Rng, edit station: Station, crew: [TestClient]) {
   reply = scenes.withdraw(crew[member_id - 1], line.id)
 
   // Whatever the rules for withdrawals, every conflict is still there for the leader.
-  listed = items<Conflict>(leader(), "/conflicts").map(found => found.entry)
+  listed = read_all<Conflict>(leader(), "/conflicts").map(found => found.entry)
   expect station.lines.all(each => each.standing != "held" or listed.has(each))
 
   if member_id != line.recorded_by {
@@ -441,7 +442,7 @@ fn check_against_stocktakes(client: TestClient, hints: [Hint], station: Station)
 
     id = station.stocktake_before(line)?.id else continue
     if not differences.has(id) {
-      differences[id] = items<Difference>(client, "/stocktakes/{id}/differences")
+      differences[id] = read_all<Difference>(client, "/stocktakes/{id}/differences")
     }
 
     expect not differences[id].any(each => each.kind == "missing" and each.run.value.has(hint.band))
@@ -449,7 +450,7 @@ fn check_against_stocktakes(client: TestClient, hints: [Hint], station: Station)
 }
 
 fn check_conflicts(client: TestClient, station: Station) {
-  conflicts = items<Conflict>(client, "/conflicts")
+  conflicts = read_all<Conflict>(client, "/conflicts")
   expect conflicts.map(found => found.entry)
     == station.lines.filter(line => line.standing == "held")
   check_against_stocktakes(client, conflicts.flat_map(found => found.suggestions), station)
@@ -462,7 +463,7 @@ fn check_conflicts(client: TestClient, station: Station) {
 }
 
 fn check_skips(client: TestClient, station: Station) {
-  skips = items<Skip>(client, "/skips")
+  skips = read_all<Skip>(client, "/skips")
   expect skips.map(skip => skip.run.value) == station.skips()
   check_against_stocktakes(client, skips.flat_map(skip => skip.suggestions), station)
   for skip in skips {
@@ -474,13 +475,13 @@ fn check_skips(client: TestClient, station: Station) {
 data Supply { skipped: List<Run>, on_hand: Int, unused: Int }
 
 fn sum_of_sizes(reply: Reply, field: Str) -> Int {
-  List.filled_by(reply.int_at("sizes.size"), at => reply.int_at("sizes.{at}.{field}")).sum()
+  scenes.items(reply, "sizes").sum(each => each.int_at(field))
 }
 
 fn read_supply(client: TestClient) -> Supply {
   stock = client.get("/stock")
   Supply {
-    skipped: items<Run>(client, "/skips"),
+    skipped: read_all<Run>(client, "/skips"),
     on_hand: sum_of_sizes(client.get("/forecast?through=2027-05-31&years=1"), "on_hand"),
     unused: sum_of_sizes(stock, "in_store") + sum_of_sizes(stock, "in_kit"),
   }
@@ -522,7 +523,7 @@ fn check_kits(client: TestClient, station: Station, day: Text?) {
 }
 
 fn check_differences(client: TestClient, station: Station, taken: Stocktake) {
-  differences = items<Difference>(client, "/stocktakes/{taken.id}/differences")
+  differences = read_all<Difference>(client, "/stocktakes/{taken.id}/differences")
   expect differences == station.differences(taken)
   check_against_stocktakes(client, differences.flat_map(each => each.suggestions), station)
   if taken.is_struck { return }

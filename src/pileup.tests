@@ -3,7 +3,7 @@
 import keys
 import server/scenarios
 import ./ledger { Report }
-import ./samples { replacement, report }
+import ./samples { replacement, report, spoiled }
 import ./scenes { decide, enter, fit, leader, with_station }
 
 with scenarios
@@ -11,7 +11,7 @@ with Keys, keys.KeyChecks = scenes.station_keys()
 
 // Adds copies of an entry, which would take too long through the route.
 fn repeat(id: Int, times: Int) {
-  expect not scenes.refuses("""
+  scenes.run_sql("""
     insert into entry
       (kind, day, kit_id, band, old_band, species, is_foreign, standing, problems, recorded_by)
     select kind, day, kit_id, band, old_band, species, is_foreign, standing, problems, recorded_by
@@ -76,10 +76,7 @@ test "struck entries are the first to be left out of a conflict's related ones" 
 
     found = ann.get("/conflicts?limit=1")
     expect found.int_at("items.0.entry.id") == 12 and found.int_at("items.0.related_count") == 108
-    ids = List.filled_by(found.int_at("items.0.related.size"), at => {
-      found.int_at("items.0.related.{at}.id")
-    })
-
+    ids = scenes.items(found, "items.0.related").map(entry => entry.int_at("id"))
     expect ids == List.filled_by(97, at => 13 + at) + [1, 2, 11]
   })
 }
@@ -112,7 +109,7 @@ test "every route copes with thousands of any kind of entry about one band" {
     line = each(
       report(:fitted, "101", 13),
       report(:fitted, "702", 13),
-      Report { ..report(:lost, "101", 13), species: none },
+      spoiled(:lost, "101", 13),
       report(:recaptured, "101", 13),
       report(:recaptured, "102", 13),
       Report { ..report(:recaptured, "702", 13), is_foreign: true },

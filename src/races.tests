@@ -18,12 +18,12 @@ fn with_history(scene: fn([TestClient])) {
       _ = scenes.lend(scenes.add_string("1", "{first}", 1000), 1, "2026-09-01")
     }
 
-    expect not scenes.refuses("""
+    scenes.run_sql("""
       insert into entry (kind, day, kit_id, band, species, standing, recorded_by)
       select 'fitted', '2026-09-12', 1, number::text, 'SOSP', 'counted', 2
       from generate_series(10000, 14999) number
       """)
-    expect not scenes.refuses("analyze")
+    scenes.run_sql("analyze")
     scene([ann, scenes.add_bander("bo")])
   })
 }

@@ -155,7 +155,7 @@ test "the database lets an entry stop being held only by a leader's new decision
       insert into decision (entry_id, action, note, leader_id) values (1, 'strike', 'by ann', 2)
       """)
     _ = decide([accepting(1, allow_unusual_size: true)])
-    expect not refuses("update entry set standing = 'held'")
+    scenes.run_sql("update entry set standing = 'held'")
     expect refuses("update entry set standing = 'counted'")
   })
 }

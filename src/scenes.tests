@@ -113,9 +113,16 @@ pub fn strike_stocktake(id: Int) -> Reply {
   leader().post("/stocktakes/{id}/strike", `{"note":"Miscounted."}`)
 }
 
+// Returns each object in one of a reply's lists, to be read like a reply of its own.
+pub fn items(reply: Reply, path: Str = "items") -> List<Reply> {
+  List.filled_by(reply.int_at("{path}.size"), at => {
+    Reply { end: reply.end, body: reply.json_at("{path}.{at}") }
+  })
+}
+
 // Returns a new entry's standing and its problems, as in "held already_used".
 pub fn outcome(reply: Reply) -> Text {
-  problems = List.filled_by(reply.int_at("problems.size"), i => reply.text_at("problems.{i}"))
+  problems = json.decode<List<Text>>(reply.json_at("problems"))
   ([reply.text_at("standing")] + problems).join(" ")
 }
 
@@ -141,25 +148,21 @@ pub fn correcting(id: Int, band: Str) -> Text {
 
 // Returns every entry's standing, in the order of their ids.
 pub fn standings() -> Text {
-  page = leader().get("/entries")
-  List.filled_by(page.int_at("items.size"), i => page.text_at("items.{i}.standing")).join(" ")
+  items(leader().get("/entries")).map(entry => entry.text_at("standing")).join(" ")
 }
+
+pub fn status_of(band: Str) -> Text { leader().get("/bands/{band}").text_at("status") }
 
 // Returns the suggestions for one item of a list, each as "entry:band".
 pub fn suggested(list: Reply, item: Int = 0) -> List<Text> {
-  path = "items.{item}.suggestions"
-  List.filled_by(list.int_at("{path}.size"), i => {
-    "{list.int_at("{path}.{i}.entry_id")}:{list.text_at("{path}.{i}.band")}"
-  })
+  items(list, "items.{item}.suggestions")
+    .map(suggestion => "{suggestion.int_at("entry_id")}:{suggestion.text_at("band")}")
 }
 
-// Returns each run of skipped numbers, as in "103-105".
-pub fn skipped(client: TestClient) -> List<Text> {
-  page = client.get("/skips")
-  List.filled_by(page.int_at("items.size"), i => {
-    "{page.text_at("items.{i}.first")}-{page.text_at("items.{i}.last")}"
-  })
-}
+// Returns a run's ends, as in "103-105".
+pub fn ends_of(run: Reply) -> Text { "{run.text_at("first")}-{run.text_at("last")}" }
+
+pub fn skipped(client: TestClient) -> List<Text> { items(client.get("/skips")).map(ends_of) }
 
 pub fn on_hand(client: TestClient) -> Int {
   client.get("/forecast?through=2027-05-31").int_at("sizes.0.on_hand")
@@ -174,12 +177,16 @@ pub fn set_catches(year: Int, totals: [(Str, Str, Int)]) -> Reply {
   leader().put("/past-catches/{year}", `{"catches":[` + catches.join(",") + "]}")
 }
 
+// Sends a statement straight to the database, and fails if that refuses it.
+pub fn run_sql(statement: Sql) {
+  with db.Pool = db.new_pool(), db.Db = test_db.of_scene() {
+    db.transaction(tx => tx.execute(db.unchecked(statement)))
+  }
+}
+
 // Returns whether the database refuses a write that doesn't come from a route.
 pub fn refuses(statement: Sql) -> Bool {
-  with db.Pool = db.new_pool(), db.Db = test_db.of_scene() {
-    db.transaction(tx => tx.execute(db.unchecked(statement))) catch _ { return true }
-  }
-
+  run_sql(statement) catch _ { return true }
   false
 }
 

@@ -31,7 +31,7 @@ test "a band that was simply passed over casts no doubt on its neighbors" {
     expect ann.get("/skips").json_at("items")
       == `[{"string_id":1,"size":"1","first":"103","last":"103","count":1,"suggestions":[]}]`
 
-    _ = enter(ann, Report { ..report(:lost, "103", 13), species: none })
+    _ = enter(ann, spoiled(:lost, "103", 13))
     expect ann.get("/skips").int_at("items.size") == 0
   })
 }

@@ -1,25 +1,20 @@
 import keys
-import server/scenarios { TestClient }
-import ./ledger { Report }
-import ./samples { replacement, report }
-import ./scenes { enter, fit, with_station }
+import server/scenarios
+import ./samples { replacement, report, spoiled }
+import ./scenes { enter, fit, status_of, with_station }
 
 with scenarios
 with Keys, keys.KeyChecks = scenes.station_keys()
-
-fn status_of(client: TestClient, band: Str) -> Text {
-  client.get("/bands/{band}").text_at("status")
-}
 
 test "each band has one status, and they add up to what was received" {
   with_station(ann => {
     _ = scenes.give_back(3, "2026-09-02")
     _ = fit(ann, "101")
     _ = enter(ann, replacement("101", "102", 13))
-    _ = enter(ann, Report { ..report(:lost, "103", 13), species: none })
-    _ = enter(ann, Report { ..report(:destroyed, "104", 13), species: none })
+    _ = enter(ann, spoiled(:lost, "103", 13))
+    _ = enter(ann, spoiled(:destroyed, "104", 13))
 
-    statuses = ["101", "102", "103", "104", "105", "301"].map(band => status_of(ann, band))
+    statuses = ["101", "102", "103", "104", "105", "301"].map(band => status_of(band))
     expect statuses == ["replaced", "fitted", "lost", "destroyed", "in_kit", "in_store"]
     expect ann.get("/bands/105").int_at("kit_id") == 1 and ann.get("/bands/999").status() == 404
     expect ann.get("/stock").json_at("sizes.1")
@@ -41,7 +36,7 @@ test "a recapture uses no band" {
 test "a held entry changes no status, but marks its band as disputed" {
   with_station(ann => {
     _ = fit(ann, "301")
-    expect status_of(ann, "301") == "in_kit"
+    expect status_of("301") == "in_kit"
     expect ann.get("/bands/301").json_at("is_disputed") == "true"
     expect ann.get("/bands/302").json_at("is_disputed") == "false"
   })

@@ -8,8 +8,7 @@ with scenarios
 with Keys, keys.KeyChecks = scenes.station_keys()
 
 fn listed(query: Str = "") -> List<Int> {
-  page = leader().get("/stocktakes{query}")
-  List.filled_by(page.int_at("items.size"), at => page.int_at("items.{at}.id"))
+  scenes.items(leader().get("/stocktakes{query}")).map(stocktake => stocktake.int_at("id"))
 }
 
 test "a stocktake is listed as it was recorded" {

@@ -3,8 +3,8 @@ import tasks
 import server/scenarios { TestClient }
 import ./samples { replacement, report, spoiled }
 import ./scenes {
-  add_bander, decide, enter, fit, leader, on_hand, refusal, skipped, standings, with_one_string,
-  withdraw,
+  add_bander, decide, enter, fit, leader, on_hand, refusal, skipped, standings, status_of,
+  with_one_string, withdraw,
 }
 
 with scenarios
@@ -14,7 +14,6 @@ fn fit_run(bander: TestClient, first: Int, last: Int) {
   for band in first..=last { _ = fit(bander, "{band}") }
 }
 
-fn status_of(band: Str) -> Text { leader().get("/bands/{band}").text_at("status") }
 fn stock_of(status: Str) -> Int { leader().get("/stock").int_at("sizes.0.{status}") }
 
 // ## The ticket's cases
