@@ -16,7 +16,7 @@ fn fit_run(bander: TestClient, first: Int, last: Int) {
 
 fn stock_of(status: Str) -> Int { leader().get("/stock").int_at("sizes.0.{status}") }
 
-// ## The ticket's cases
+// ## Who may withdraw an entry, and what that changes
 
 test "a withdrawn entry stays on record, and its band can be fitted again" {
   with_one_string(ann => {

@@ -1,8 +1,20 @@
 #!/usr/bin/env python3
-"""Has banders and the leader race on two copies of the built server, at a station with some history."""
+"""Has banders and the leader race on two copies of the built server."""
 from concurrent.futures import ThreadPoolExecutor
 
 from copies import DAY, call, fit, run, stock_kit
+
+
+def repeats():
+    """On a new station, each of 25 numbers is sent four times at once, to both copies."""
+    kit = call("POST", "/kits", {"name": "Dune"})["id"]
+    stock_kit(kit, "2811-12301", 100)
+    with ThreadPoolExecutor(4) as pool:
+        for band in range(281112301, 281112326):
+            entries = pool.map(lambda i: fit(kit, str(band), i % 2), range(4))
+            assert sorted(entry["standing"] for entry in entries) == ["counted"] + ["held"] * 3
+    (stock,) = call("GET", "/stock")["sizes"]
+    assert (stock["fitted"], stock["in_kit"]) == (25, 75), stock
 
 
 def crowds():
@@ -44,4 +56,4 @@ def races_with_the_leader():
             assert problems == ["already_used"], problems
 
 
-run([crowds, races_with_the_leader])
+run([repeats, crowds, races_with_the_leader])

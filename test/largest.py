@@ -1,21 +1,8 @@
 #!/usr/bin/env python3
-"""Runs two copies of the built server on one database, with racing banders and the largest inputs."""
+"""Sends the built server the largest inputs that its limits allow."""
 import datetime
-from concurrent.futures import ThreadPoolExecutor
 
 from copies import DAY, LAST_YEAR, TODAY, call, fit, run, stock_kit
-
-
-def race():
-    """Each of 25 numbers is sent four times at once, to both copies."""
-    kit = call("POST", "/kits", {"name": "Dune"})["id"]
-    stock_kit(kit, "2811-12301", 100)
-    with ThreadPoolExecutor(4) as pool:
-        for band in range(281112301, 281112326):
-            entries = pool.map(lambda i: fit(kit, str(band), i % 2), range(4))
-            assert sorted(entry["standing"] for entry in entries) == ["counted"] + ["held"] * 3
-    (stock,) = call("GET", "/stock")["sizes"]
-    assert (stock["fitted"], stock["in_kit"]) == (25, 75), stock
 
 
 def largest_string():
@@ -25,6 +12,8 @@ def largest_string():
     stock_kit(kit, str(first), 1000)
     ids = [fit(kit, str(first + 2 * i))["id"] for i in range(100)]
     assert len(call("GET", "/skips")["items"]) == 20
+    for i in range(25):
+        fit(kit, str(first + 2 * i))
     assert len(call("GET", "/conflicts")["items"]) == 20
 
     decisions = [
@@ -106,4 +95,4 @@ def largest_withdrawal():
     assert call("GET", f"/kits/{kit}/contents")["sizes"][0]["count"] == 1000
 
 
-run([race, largest_string, largest_years, largest_stocktakes, largest_withdrawal])
+run([largest_string, largest_years, largest_stocktakes, largest_withdrawal])
