@@ -1,5 +1,6 @@
 import keys
 import server/scenarios { kill, start }
+import ./ledger { Report }
 import ./samples { replacement, report, spoiled }
 import ./scenes {
   accepting, correcting, decide, enter, find, fit, suggested, with_one_string, with_station,
@@ -46,6 +47,19 @@ test "suggestions keep to the kit, the size and the day" {
   })
 }
 
+test "a suggestion has the written size, even if the species can't wear it" {
+  with_one_string(ann => {
+    _ = scenes.lend(scenes.add_second_string(size: "2"), 1, "2026-09-01")
+    reply = enter(ann, Report { ..report(:fitted, "701", 12), size: samples.size("2") })
+    expect scenes.outcome(reply) == "held not_received"
+    expect ann.get("/conflicts").json_at("items.0.suggestions")
+      == `[{"entry_id":1,"written":"701","band":"201","slip":"look_alike","neighbors":1}]`
+
+    expect scenes.refusal(decide([correcting(1, "201")])) == "409 unusual_size"
+    expect decide([correcting(1, "201", allow_unusual_size: true)]).status() == 200
+  })
+}
+
 test "there are no suggestions for a band that a bird was already wearing" {
   with_station(ann => {
     _ = enter(ann, report(:recaptured, "108", 12))
@@ -83,6 +97,29 @@ test "entries that came in before their checkout still show which band was next"
     for band in ["401", "402", "703", "404"] { _ = fit(ann, band) }
     _ = scenes.lend(string, 1, "2026-09-01")
     expect suggested(ann.get("/conflicts"), 2) == ["3:403", "3:103"]
+  })
+}
+
+test "a repeated number gets no suggestions until one of its two entries counts" {
+  with_one_string(ann => {
+    string = scenes.add_second_string()
+    for band in ["201", "202", "208", "204", "205", "206", "207", "208"] { _ = fit(ann, band) }
+    _ = scenes.lend(string, 1, "2026-09-01")
+    conflicts = scenes.items(ann.get("/conflicts"))
+    expect conflicts.size == 8 and scenes.skipped(ann) == []
+    for conflict in conflicts {
+      expect conflict.json_at("problems_now") == "[]" and conflict.json_at("suggestions") == "[]"
+    }
+
+    decisions = List.filled_by(8, at => accepting(at + 1))
+    expect scenes.refusal(decide(decisions)) == "409 already_used"
+    expect scenes.standings() == "held held held held held held held held"
+
+    expect decide(decisions[..7]).status() == 200
+    found = ann.get("/conflicts")
+    expect found.int_at("items.0.entry.id") == 8
+    expect found.json_at("items.0.suggestions.0")
+      == `{"entry_id":3,"written":"208","band":"203","slip":"look_alike","neighbors":2}`
   })
 }
 

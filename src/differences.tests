@@ -182,6 +182,20 @@ test "a string that comes back and goes out again on one day is compared once" {
   })
 }
 
+test "bands that are passed over at a string's end aren't skipped, but can go missing" {
+  with_one_string(ann => {
+    _ = scenes.lend(scenes.add_second_string(), 1, "2026-09-01")
+    scenes.fit_run(ann, 101, 198)
+    _ = fit(ann, "203")
+    expect skipped(ann) == ["201-202"] and on_hand(ann) == 99
+    expect scenes.items(ann.get("/kits/1/contents"), "sizes.0.runs").map(scenes.ends_of)
+      == ["199-200", "201-202", "204-300"]
+
+    _ = find(ann, [("204", "300")])
+    expect listed(compare(1)) == ["missing 199-200", "missing 201-202"] and on_hand(ann) == 97
+  })
+}
+
 type Position = Int where 0 <= it < 100
 
 test "moving a string on a stocktake's day doesn't change how much of it was seen to be left" (
@@ -233,6 +247,26 @@ test "only the latest stocktake before an entry's day can rule out a missing ban
       expect ann.get(path).json_at("items.0.suggestions")
         == `[{"entry_id":3,"written":"108","band":"103","slip":"look_alike","neighbors":2},`
           + `{"entry_id":8,"written":"108","band":"103","slip":"look_alike","neighbors":0}]`
+    }
+  })
+}
+
+test "a missing band is suggested for an entry from before that stocktake, and not for a later one" {
+  with_one_string(ann => {
+    for band in ["101", "102", "108"] { _ = fit(ann, band, 10) }
+    _ = find(ann, [("104", "107"), ("109", "200")], 11)
+    scenes.fit_run(ann, 104, 108)
+
+    first = `{"entry_id":3,"written":"108","band":"103","slip":"look_alike","neighbors":2}`
+    conflicts = ann.get("/conflicts")
+    expect conflicts.int_at("items.0.entry.id") == 8
+    expect conflicts.json_at("items.0.suggestions.0") == first
+    others = suggested(conflicts)[1..]
+    expect others.size == 11 and others.all(hint => hint.starts_with("8:") and hint != "8:103")
+
+    expect skipped(ann) == ["103-103"] and listed(compare(1)) == ["missing 103-103"]
+    for list in [ann.get("/skips"), compare(1)] {
+      expect list.json_at("items.0.suggestions") == "[{first}]"
     }
   })
 }

@@ -118,3 +118,24 @@ test "a forecast needs an earlier season, and an end within a year" {
     }
   })
 }
+
+test "one bird makes a season, and a sheet that's sent twice doubles its catch until it's struck" {
+  scenes.with_one_string(ann => {
+    forecast = "/forecast?through=2027-10-31"
+    _ = set_catches(2026, [])
+    expect refusal(ann.get(forecast)) == "409 no_earlier_seasons"
+
+    _ = fit(ann, "101")
+    expect ann.get(forecast).json_at("seasons") == `[{"year":2026,"birds":1}]`
+    expect ann.get(forecast).json_at("sizes") == `[{"size":"1","on_hand":99,"needed":1}]`
+
+    scenes.fit_run(ann, 102, 140)
+    scenes.fit_run(ann, 101, 140)
+    expect ann.get(forecast).json_at("sizes")
+      == `[{"size":"1","on_hand":60,"needed":80,"runs_out_on":"2027-09-12",`
+        + `"order":{"strings":1,"bands":100,"by":"2027-08-13","is_late":false}}]`
+
+    expect scenes.decide(List.filled_by(40, at => scenes.striking(41 + at))).status() == 200
+    expect ann.get(forecast).json_at("sizes") == `[{"size":"1","on_hand":60,"needed":40}]`
+  })
+}

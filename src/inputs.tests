@@ -38,6 +38,13 @@ test "a parameter's name is decoded, and it counts whatever its value" {
   })
 }
 
+test "a route that takes no query parameters ignores them" {
+  with_one_string(ann => {
+    reply = ann.get("/stock?kit=2")
+    expect reply.status() == 200 and reply.body == ann.get("/stock").body
+  })
+}
+
 // README.md's query parameters for each GET route. One that's added later has to be listed here.
 table parameters(route: Str) -> Str? {
   "/accounts" or "/species" or "/kits" or "/strings" => "after limit"

@@ -88,12 +88,21 @@ pub fn with_one_string(scene: fn(TestClient)) {
   })
 }
 
+// Adds 201 to 300 to the station of `with_one_string`, in its store. Returns that string's id.
+pub fn add_second_string(size: Str = "1") -> Int {
+  deliver(size, "201", 100, "2026-08-01").int_at("id")
+}
+
 pub fn enter(bander: TestClient, report: Report) -> Reply {
   bander.post("/entries", json.encode(report))
 }
 
 pub fn fit(bander: TestClient, band: Str, day: Int = 12) -> Reply {
   enter(bander, samples.report(:fitted, band, day))
+}
+
+pub fn fit_run(bander: TestClient, first: Int, last: Int) {
+  for band in first..=last { _ = fit(bander, "{band}") }
 }
 
 pub fn withdraw(member: TestClient, id: Int, note: Str = "Sent by mistake.") -> Reply {
@@ -141,8 +150,9 @@ pub fn striking(id: Int) -> Text {
   json.object().put("entry_id", id).put("action", "strike").finish()
 }
 
-pub fn correcting(id: Int, band: Str) -> Text {
-  decision = json.object().put("entry_id", id).put("action", "correct")
+pub fn correcting(id: Int, band: Str, allow_unusual_size: Bool = false) -> Text {
+  var decision = json.object().put("entry_id", id).put("action", "correct")
+  if allow_unusual_size { decision = decision.put("allow_unusual_size", true) }
   decision.object("changes", json.object().put("band", band)).finish()
 }
 

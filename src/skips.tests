@@ -104,6 +104,16 @@ test "a 9 that was written for a 4 is a look-alike" {
   })
 }
 
+test "a letter that's written for a digit isn't a slip" {
+  with_one_string(ann => {
+    for band in ["101", "102", "1O3", "104"] { _ = fit(ann, band) }
+    expect scenes.outcome(ann.get("/entries/3")) == "held not_received"
+    expect suggested(ann.get("/conflicts")) == [] and skipped(ann) == ["103-103"]
+    expect ann.get("/skips").json_at("items.0.suggestions")
+      == `[{"entry_id":4,"written":"104","band":"103","slip":"wrong_digit","neighbors":1}]`
+  })
+}
+
 test "the last number of a skipped run is tried too" {
   with_one_string(ann => {
     for band in ["101", "102", "705", "106"] { _ = fit(ann, band) }

@@ -3,16 +3,12 @@ import tasks
 import server/scenarios { TestClient }
 import ./samples { replacement, report, spoiled }
 import ./scenes {
-  add_bander, decide, enter, fit, leader, on_hand, refusal, skipped, standings, status_of,
+  add_bander, decide, enter, fit, fit_run, leader, on_hand, refusal, skipped, standings, status_of,
   with_one_string, withdraw,
 }
 
 with scenarios
 with Keys, keys.KeyChecks = scenes.station_keys()
-
-fn fit_run(bander: TestClient, first: Int, last: Int) {
-  for band in first..=last { _ = fit(bander, "{band}") }
-}
 
 fn stock_of(status: Str) -> Int { leader().get("/stock").int_at("sizes.0.{status}") }
 
