@@ -238,8 +238,8 @@ struck ones.
 
 **Only tested, against a plain version on drawn inputs:**
 
-- src/model.tests sends a random series of entries, checkouts, deliveries, resolutions, withdrawals,
-  stocktakes and strikes, and compares the server with src/plain.tests after each. That covers which
+- src/model/muddle.tests sends a random series of entries, checkouts, deliveries, resolutions, withdrawals,
+  stocktakes and strikes, and compares the server with src/model/plain.tests after each. That covers which
   entries can be withdrawn, giving the proved functions the right records and acting on their
   answers, that a sound entry counts, that an unusual size needs the leader's waiver, which entries a
   resolution or a withdrawal holds again, kits' contents, disputed bands, skipped numbers, `on_hand`,
@@ -256,7 +256,7 @@ struck ones.
   that change kits or go back to the store, before and after some stocktakes.
 - A third removes the same entries from two stations, by withdrawals on one and a leader's strikes on
   the other, and compares their stock, kits' contents, skips and forecasts.
-- src/forecast_model.tests compares the whole forecast, and then receives its order and asks again.
+- src/model/forecast_model.tests compares the whole forecast, and then receives its order and asks again.
   That covers counting the catches, the fittings and `on_hand`, finding each bird's size, and
   replaying each year both ways. It also checks the forecast against the bands really used.
 - src/slips.tests compares which slip is recognized, with every digit written for every other.

@@ -1,4 +1,4 @@
-import ./plain
+import ./model/plain
 import ./samples { number }
 
 fn slip(written: Str, actual: Str) -> Slip? { between(number(written), number(actual)) }
