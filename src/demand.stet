@@ -257,7 +257,6 @@ spec fn is_first_short_day(found: Date?, stock: Int, needs: [Need], margin: Int)
 // `needs` has those of all the seasons, in any order.
 fn advise(on_hand: Size, needs: [Need], margin: Percent, length: StringLength) -> Advice {
   // With the order, no season runs out on any day, and the margin is still there.
-  claim every need in needs { on_hand + result.strings * length >= need.bands }
   claim every need in needs { covers(on_hand + result.strings * length, need, margin) }
 
   // One string fewer wouldn't do.

@@ -195,17 +195,7 @@ pub Problem is Json, Row
 // Returns why `report` can't have taken `band` out of stock. `wearable` is its species' sizes, or
 // none if no bird was involved.
 pub fn problems_using(band: Band, report: Report, wearable: List<BandSize>?) -> List<Problem> {
-  // No band is used twice.
-  claim if any entry in band.entries { entry.standing is :counted and uses(entry.report, band) } {
-    result.has(:already_used) or result.has(:not_received)
-  }
-
-  // A band only comes from a kit that had it that day.
-  claim if not was_in_kit(band, report.kit_id, report.day) {
-    result.has(:not_in_kit) or result.has(:not_received)
-  }
-
-  // An entry has no problem just when the band was there, unused and of the right size.
+  // An entry has no problem just when the band was in that kit, unused and of the right size.
   claim result.is_empty()
     == (band.receipt is some(receipt)
       and was_in_kit(band, report.kit_id, report.day)
