@@ -22,7 +22,7 @@ pub fn add_routes(edit router: http.Router<Text>) {
 // Until a string is brought back, there's no `back_on`.
 data Terms is Json, Row { string_id: Int, kit_id: Int, out_on: Date, back_on: Date? = none }
 
-data Checkout is Json, Row {
+data CheckoutView is Json, Row {
   id: Id<Checkouts>,
   string_id: Int,
   kit_id: Int,
@@ -48,9 +48,9 @@ fn check_terms(edit tx: Tx, terms: Terms) {
   }
 }
 
-fn check_out(member: Member, edit tx: Tx, terms: Terms) -> Created<Checkout> {
+fn check_out(member: Member, edit tx: Tx, terms: Terms) -> Created<CheckoutView> {
   check_terms(edit tx, terms)
-  Created(row.required(tx.execute_one<Checkout>("""
+  Created(row.required(tx.execute_one<CheckoutView>("""
     insert into {access.checkouts_for(member)} (string_id, kit_id, out_on, back_on)
     values ({terms.string_id}, {terms.kit_id}, {terms.out_on}, {terms.back_on}) returning *
     """)))
@@ -61,9 +61,9 @@ fn set_terms(
   checkouts: sql.Writable<Checkouts, sql.Everyone>,
   id: Int,
   terms: Terms,
-) -> Checkout {
+) -> CheckoutView {
   check_terms(edit tx, terms)
-  error.found(tx.execute_one<Checkout>("""
+  error.found(tx.execute_one<CheckoutView>("""
     update {checkouts} set string_id = {terms.string_id}, kit_id = {terms.kit_id},
       out_on = {terms.out_on}, back_on = {terms.back_on}
     where id = {id} returning *
@@ -72,7 +72,7 @@ fn set_terms(
 
 data Return is Json { back_on: Date }
 
-fn bring_back(member: Member, edit tx: Tx, id: Int, given: Return) -> Checkout {
+fn bring_back(member: Member, edit tx: Tx, id: Int, given: Return) -> CheckoutView {
   terms = error.found(tx.one<Terms>("select * from {access.checkouts()} where id = {id}"))
   if terms.back_on is not none {
     fail error.conflict("That string was already brought back.", code: "already_back")
@@ -83,14 +83,14 @@ fn bring_back(member: Member, edit tx: Tx, id: Int, given: Return) -> Checkout {
 
 data Filter is http.Query { string_id: Int? = none, kit_id: Int? = none }
 
-fn list(_: Member, _: Only<Filter, Paging>, filter: Filter, paging: Paging) -> Page<Checkout> {
+fn list(_: Member, _: Only<Filter, Paging>, filter: Filter, paging: Paging) -> Page<CheckoutView> {
   var rows = access.checkouts()
   if filter.string_id is some(id) { rows = rows.where("string_id = {id}") }
   if filter.kit_id is some(id) { rows = rows.where("kit_id = {id}") }
-  db.page<Checkout>(rows, "id", paging.page())
+  db.page<CheckoutView>(rows, "id", paging.page())
 }
 
-fn amend(leader: Leader, edit tx: Tx, id: Int, terms: Terms) -> Checkout {
+fn amend(leader: Leader, edit tx: Tx, id: Int, terms: Terms) -> CheckoutView {
   set_terms(edit tx, access.checkouts_to_amend(leader), id, terms)
 }
 

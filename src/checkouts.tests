@@ -1,7 +1,7 @@
 import keys
 import tasks
 import server/scenarios
-import ./scenes { add_bander, add_kit, add_string, give_back, leader, lend, refusal, with_server }
+import ./scenes { add_bander, add_kit, add_string, give_back, leader, refusal, with_server }
 
 with scenarios
 with Keys, keys.KeyChecks = scenes.station_keys()
@@ -9,13 +9,13 @@ with Keys, keys.KeyChecks = scenes.station_keys()
 test "a string is in one kit at a time, but may change kits during a day" {
   with_server(() => {
     (dune, marsh, string) = (add_kit("Dune"), add_kit("Marsh"), add_string("0", "1001", 10))
-    id = lend(string, dune, "2026-09-01").int_at("id")
-    expect lend(string, marsh, "2026-09-05").status() == 409
-    expect lend(string, marsh, "2026-08-01").status() == 409
+    id = scenes.check_out(string, dune, "2026-09-01").int_at("id")
+    expect scenes.check_out(string, marsh, "2026-09-05").status() == 409
+    expect scenes.check_out(string, marsh, "2026-08-01").status() == 409
     expect give_back(id, "2026-09-05").text_at("back_on") == "2026-09-05"
     expect refusal(give_back(id, "2026-09-06")) == "409 already_back"
-    expect lend(string, marsh, "2026-09-04").status() == 409
-    expect lend(string, marsh, "2026-09-05").status() == 201
+    expect scenes.check_out(string, marsh, "2026-09-04").status() == 409
+    expect scenes.check_out(string, marsh, "2026-09-05").status() == 201
     expect leader().get("/checkouts?string_id={string}").int_at("items.size") == 2
     expect leader().get("/checkouts?kit_id={dune}").int_at("items.size") == 1
   })
@@ -24,7 +24,7 @@ test "a string is in one kit at a time, but may change kits during a day" {
 test "when two kits take a string at once, only one gets it" {
   with_server(() => {
     (kits, string) = ([add_kit("Dune"), add_kit("Marsh")], add_string("0", "1001", 10))
-    statuses = tasks.map_index(2, i => lend(string, kits[i], "2026-09-01").status())
+    statuses = tasks.map_index(2, i => scenes.check_out(string, kits[i], "2026-09-01").status())
     expect statuses.sorted() == [201, 409]
   })
 }
@@ -32,11 +32,11 @@ test "when two kits take a string at once, only one gets it" {
 test "a checkout needs a kit, a string, and days in order" {
   with_server(() => {
     (kit, string) = (add_kit("Dune"), add_string("0", "1001", 10))
-    expect lend(string, 99, "2026-09-01").text_at("field") == "kit_id"
-    expect lend(99, kit, "2026-09-01").text_at("field") == "string_id"
-    expect lend(string, kit, "2019-12-31").text_at("field") == "out_on"
-    expect refusal(lend(string, kit, "2027-09-01")) == "400 future_day"
-    id = lend(string, kit, "2026-09-01").int_at("id")
+    expect scenes.check_out(string, 99, "2026-09-01").text_at("field") == "kit_id"
+    expect scenes.check_out(99, kit, "2026-09-01").text_at("field") == "string_id"
+    expect scenes.check_out(string, kit, "2019-12-31").text_at("field") == "out_on"
+    expect refusal(scenes.check_out(string, kit, "2027-09-01")) == "400 future_day"
+    id = scenes.check_out(string, kit, "2026-09-01").int_at("id")
     expect give_back(id, "2026-08-31").text_at("field") == "back_on"
     expect refusal(give_back(id, "2027-09-01")) == "400 future_day"
     expect give_back(99, "2026-09-02").status() == 404

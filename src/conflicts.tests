@@ -38,7 +38,7 @@ test "suggestions keep to the kit, the size and the day" {
     _ = fit(ann, "725")
     expect suggested(ann.get("/conflicts")) == ["1:125"]
     _ = scenes.give_back(3, "2026-09-13")
-    _ = scenes.lend(3, 1, "2026-09-13")
+    _ = scenes.check_out(3, 1, "2026-09-13")
     expect suggested(ann.get("/conflicts")) == ["1:125"]
 
     _ = decide([scenes.striking(1)])
@@ -49,7 +49,7 @@ test "suggestions keep to the kit, the size and the day" {
 
 test "a suggestion has the written size, even if the species can't wear it" {
   with_one_string(ann => {
-    _ = scenes.lend(scenes.add_second_string(size: "2"), 1, "2026-09-01")
+    _ = scenes.check_out(scenes.add_second_string(size: "2"), 1, "2026-09-01")
     reply = enter(ann, Report { ..report(:fitted, "701", 12), size: samples.size("2") })
     expect scenes.outcome(reply) == "held not_received"
     expect ann.get("/conflicts").json_at("items.0.suggestions")
@@ -80,7 +80,7 @@ test "a conflict outlasts a restart and a late checkout, until the leader resolv
   with_station(ann => {
     string = scenes.add_string("1", "401", 10)
     _ = fit(ann, "401")
-    _ = scenes.lend(string, 1, "2026-09-01")
+    _ = scenes.check_out(string, 1, "2026-09-01")
     kill()
     start([])
     found = ann.get("/conflicts")
@@ -95,7 +95,7 @@ test "entries that came in before their checkout still show which band was next"
   with_station(ann => {
     string = scenes.add_string("1", "401", 10)
     for band in ["401", "402", "703", "404"] { _ = fit(ann, band) }
-    _ = scenes.lend(string, 1, "2026-09-01")
+    _ = scenes.check_out(string, 1, "2026-09-01")
     expect suggested(ann.get("/conflicts"), 2) == ["3:403", "3:103"]
   })
 }
@@ -104,7 +104,7 @@ test "a repeated number gets no suggestions until one of its two entries counts"
   with_one_string(ann => {
     string = scenes.add_second_string()
     for band in ["201", "202", "208", "204", "205", "206", "207", "208"] { _ = fit(ann, band) }
-    _ = scenes.lend(string, 1, "2026-09-01")
+    _ = scenes.check_out(string, 1, "2026-09-01")
     conflicts = scenes.items(ann.get("/conflicts"))
     expect conflicts.size == 8 and scenes.skipped(ann) == []
     for conflict in conflicts {

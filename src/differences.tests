@@ -162,7 +162,7 @@ test "a string that's returned that day isn't missing if none of it is found" {
 test "a string that goes out after the evening's stocktake isn't missing until the next" {
   with_one_string(ann => {
     _ = find(ann, [("101", "200")])
-    _ = scenes.lend(scenes.add_string("1", "201", 100), 1, "2026-09-12")
+    _ = scenes.check_out(scenes.add_string("1", "201", 100), 1, "2026-09-12")
     expect listed(compare(1)) == [] and on_hand(ann) == 200
     expect ann.get("/kits/1/contents?day=2026-09-12").int_at("sizes.0.count") == 200
 
@@ -174,7 +174,7 @@ test "a string that goes out after the evening's stocktake isn't missing until t
 test "a string that comes back and goes out again on one day is compared once" {
   with_one_string(ann => {
     _ = scenes.give_back(1, "2026-09-12")
-    _ = scenes.lend(1, each(1, 2), "2026-09-12")
+    _ = scenes.check_out(1, each(1, 2), "2026-09-12")
     _ = find(ann, [("161", "200")])
     _ = find(ann, [], kit_id: 2)
     expect listed(compare(1)) == ["missing 101-160"] and listed(compare(2)) == []
@@ -184,7 +184,7 @@ test "a string that comes back and goes out again on one day is compared once" {
 
 test "bands that are passed over at a string's end aren't skipped, but can go missing" {
   with_one_string(ann => {
-    _ = scenes.lend(scenes.add_second_string(), 1, "2026-09-01")
+    _ = scenes.check_out(scenes.add_second_string(), 1, "2026-09-01")
     scenes.fit_run(ann, 101, 198)
     _ = fit(ann, "203")
     expect skipped(ann) == ["201-202"] and on_hand(ann) == 99

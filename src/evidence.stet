@@ -50,7 +50,7 @@ fn load_gone(edit tx: Tx, entry_ids: [Int], numbers: [BandNumber]) -> Map<Int, L
 // Returns the order in which these bands' strings were used. A held entry from a kit that didn't
 // have the string says nothing about that.
 pub fn load_takings(edit tx: Tx, bands: [Band]) -> List<Taking> {
-  string_ids = Set.of(bands.filter_map(band => band.receipt?.string_id)).keys()
+  string_ids = Set.of(bands.filter_map(band => band.stock?.string_id)).keys()
   tx.all<Taking>("""
     select entry.day, entry.line, band.string_id, band.position,
       entry.kind in ('lost', 'destroyed') as is_spoiled

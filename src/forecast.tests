@@ -52,7 +52,7 @@ test "entries count as catches, apart from recaptures, and a day isn't counted t
 
 test "demand follows the sizes that a species has been given" {
   with_station(ann => {
-    _ = scenes.lend(scenes.add_string("1B", "401", 10), 1, "2026-09-01")
+    _ = scenes.check_out(scenes.add_string("1B", "401", 10), 1, "2026-09-01")
     for n in 401..=410 { _ = fit(ann, "{n}") }
     _ = set_catches(2026, [("2026-04-01", "SOSP", 80)])
     found = ann.get("/forecast?through=2027-05-31")
@@ -63,7 +63,7 @@ test "demand follows the sizes that a species has been given" {
 
 test "a size that a season's birds really took is ordered, whatever their usual one is" {
   with_station(ann => {
-    _ = scenes.lend(scenes.add_string("1B", "401", 16), 1, "2026-09-01")
+    _ = scenes.check_out(scenes.add_string("1B", "401", 16), 1, "2026-09-01")
     for n in 401..=410 { _ = fit(ann, "{n}") }
     expect ann.get("/forecast?through=2027-10-31").json_at("sizes.2")
       == `{"size":"1B","on_hand":6,"needed":10,"runs_out_on":"2027-09-12",`

@@ -18,7 +18,7 @@ test "a kit holds the unused bands of the strings that it has that day" {
   with_station(ann => {
     for (band, day) in [("101", 12), ("102", 12), ("105", 13)] { _ = fit(ann, band, day) }
     _ = scenes.give_back(1, "2026-09-15")
-    _ = scenes.lend(1, 2, "2026-09-15")
+    _ = scenes.check_out(1, 2, "2026-09-15")
 
     expect ann.get("/kits/1/contents?day=2026-08-31").int_at("sizes.size") == 0
     expect ann.get("/kits/1/contents?day=2026-09-01").int_at("sizes.1.count") == 50

@@ -4,7 +4,7 @@
 import sql { Row }
 import time { Date }
 import server/db { Tx }
-import ./access { Leader, LastFound, Member }
+import ./access { LastFound, Leader, Member }
 import ./findings { Finding }
 
 pub data FoundBand is Row { string_id: Int, position: Int, day: Date }

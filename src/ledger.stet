@@ -74,25 +74,26 @@ pub Entry is Row
 // ## Bands
 
 // A kit has a string on both the day that it goes out and the day that it comes back.
-pub data Loan { kit_id: Int, out_on: Date, back_on: Date? }
-pub Loan is Row
+pub data Checkout { kit_id: Int, out_on: Date, back_on: Date? }
+pub Checkout is Row
 
-pub data Receipt {
+// What the station has on file for one of its own bands, apart from the entries.
+pub data StockRecord {
   string_id: Int,
   position: Int,
   size: BandSize,
-  loans: List<Loan>,
+  checkouts: List<Checkout>,
   last_found_on: Date?,  // by a stocktake of any kit
 }
 
-// All that's known about a number: where it came from if it's ours, and the entries that name it.
-pub data Band { number: BandNumber, receipt: Receipt?, entries: List<Entry> }
+// All that's known about a number. It only has a `stock` record if it was received.
+pub data Band { number: BandNumber, stock: StockRecord?, entries: List<Entry> }
 
 pub spec fn was_in_kit(band: Band, kit_id: Int, day: Date) -> Bool {
-  band.receipt is some(receipt) and any loan in receipt.loans {
-    loan.kit_id == kit_id
-      and not (day < loan.out_on)
-      and not (loan.back_on is some(back_on) and back_on < day)
+  band.stock is some(stock) and any checkout in stock.checkouts {
+    checkout.kit_id == kit_id
+      and not (day < checkout.out_on)
+      and not (checkout.back_on is some(back_on) and back_on < day)
   }
 }
 
@@ -100,17 +101,19 @@ pub spec fn uses(report: Report, band: Band) -> Bool {
   report.kind is not :recaptured and report.band == band.number
 }
 
-pub fn Receipt.is_in_kit(self, kit_id: Int, day: Date) -> Bool {
-  @loans.any(loan => loan.kit_id == kit_id and loan.out_on <= day <= (loan.back_on else day))
+pub fn StockRecord.is_in_kit(self, kit_id: Int, day: Date) -> Bool {
+  @checkouts.any(
+    checkout => checkout.kit_id == kit_id and checkout.out_on <= day <= (checkout.back_on else day)
+  )
 }
 
 // A stocktake had the band in a kit at the end of that day, or of a later one.
 pub spec fn was_still_there(band: Band, day: Date) -> Bool {
-  band.receipt is some(receipt) and receipt.last_found_on is some(found_on) and not (found_on < day)
+  band.stock is some(stock) and stock.last_found_on is some(found_on) and not (found_on < day)
 }
 
 pub fn Band.is_found_since(self, day: Date) -> Bool {
-  @receipt?.last_found_on is some(found_on) and found_on >= day
+  @stock?.last_found_on is some(found_on) and found_on >= day
 }
 
 // Returns whether the entry counts, though a stocktake shows that it didn't use this band.
@@ -144,14 +147,14 @@ spec fn puts_on(report: Report, band: Band) -> Bool {
 
 // One of ours has to have been fitted by that day, and any other has to be called foreign.
 spec fn was_on_a_bird(band: Band, report: Report) -> Bool {
-  if band.receipt is none { return report.is_foreign }
+  if band.stock is none { return report.is_foreign }
   any_counted(band, other => puts_on(other, band) and not (report.day < other.day))
 }
 
 // A foreign band has no fitting here, so every sighting of it speaks for the species.
 spec fn is_on_another_species(band: Band, report: Report) -> Bool {
   any_counted(band, other => {
-    (band.receipt is none or puts_on(other, band)) and other.species != report.species
+    (band.stock is none or puts_on(other, band)) and other.species != report.species
   })
 }
 
@@ -197,30 +200,30 @@ pub Problem is Json, Row
 pub fn problems_using(band: Band, report: Report, wearable: List<BandSize>?) -> List<Problem> {
   // An entry has no problem just when the band was in that kit, unused and of the right size.
   claim result.is_empty()
-    == (band.receipt is some(receipt)
+    == (band.stock is some(stock)
       and was_in_kit(band, report.kit_id, report.day)
       and (every entry in band.entries {
         not (entry.standing is :counted and uses(entry.report, band))
       })
-      and (report.size is none or report.size == some(receipt.size))
-      and not (wearable is some(sizes) and not sizes.has(receipt.size)))
+      and (report.size is none or report.size == some(stock.size))
+      and not (wearable is some(sizes) and not sizes.has(stock.size)))
 
   // Each problem is named just when it's there. A leader may waive `unusual_size`, so that one
   // mustn't stand for any other.
-  claim result.has(:not_received) == (band.receipt is none)
-  claim if band.receipt is some(receipt) {
+  claim result.has(:not_received) == (band.stock is none)
+  claim if band.stock is some(stock) {
     result.has(:already_used) == any_counted(band, other => uses(other, band))
       and result.has(:not_in_kit) == not was_in_kit(band, report.kit_id, report.day)
-      and result.has(:other_size) == (report.size is some(size) and size != receipt.size)
-      and result.has(:unusual_size) == (wearable is some(sizes) and not sizes.has(receipt.size))
+      and result.has(:other_size) == (report.size is some(size) and size != stock.size)
+      and result.has(:unusual_size) == (wearable is some(sizes) and not sizes.has(stock.size))
   }
 
-  receipt = band.receipt else return [:not_received]
+  stock = band.stock else return [:not_received]
   var problems = List<Problem>()
   if band.has_counted(other => other.used() == band.number) { problems.push(:already_used) }
-  if not receipt.is_in_kit(report.kit_id, report.day) { problems.push(:not_in_kit) }
-  if report.size is some(size) and size != receipt.size { problems.push(:other_size) }
-  if wearable is some(sizes) and not sizes.has(receipt.size) { problems.push(:unusual_size) }
+  if not stock.is_in_kit(report.kit_id, report.day) { problems.push(:not_in_kit) }
+  if report.size is some(size) and size != stock.size { problems.push(:other_size) }
+  if wearable is some(sizes) and not sizes.has(stock.size) { problems.push(:unusual_size) }
   problems
 }
 
@@ -228,7 +231,7 @@ pub fn problems_using(band: Band, report: Report, wearable: List<BandSize>?) -> 
 // that report.
 pub fn problems_wearing(band: Band, report: Report) -> List<Problem> {
   // A band of ours isn't on a bird until it has been fitted.
-  claim if result.is_empty() and band.receipt is not none {
+  claim if result.is_empty() and band.stock is not none {
     any entry in band.entries {
       entry.standing is :counted
         and entry.report.kind is :fitted | :replaced
@@ -254,8 +257,8 @@ pub fn problems_wearing(band: Band, report: Report) -> List<Problem> {
 
   // Each problem is named just when it's there. A band that wasn't on a bird has no others.
   spec is_on = was_on_a_bird(band, report)
-  claim result.has(:worn_not_received) == (not is_on and band.receipt is none)
-  claim result.has(:not_on_a_bird) == (not is_on and band.receipt is not none)
+  claim result.has(:worn_not_received) == (not is_on and band.stock is none)
+  claim result.has(:not_on_a_bird) == (not is_on and band.stock is not none)
   claim result.has(:other_species) == (is_on and is_on_another_species(band, report))
   claim result.has(:already_replaced) == (is_on and had_come_off(band, report))
   claim result.has(:seen_later) == (is_on and comes_off_too_soon(band, report))
@@ -264,12 +267,14 @@ pub fn problems_wearing(band: Band, report: Report) -> List<Problem> {
   claim not result.has(:unusual_size)
 
   var problems = List<Problem>()
-  if band.receipt is none {
+  if band.stock is none {
     if not report.is_foreign { return [:worn_not_received] }
     if band.has_counted(other => other.species != report.species) { problems.push(:other_species) }
-  } else if not band.has_counted(other => fits(other, band) and other.day <= report.day) {
+  } else if not band.has_counted(other => is_fitting_of(other, band) and other.day <= report.day) {
     return [:not_on_a_bird]
-  } else if band.has_counted(other => fits(other, band) and other.species != report.species) {
+  } else if band.has_counted(
+    other => is_fitting_of(other, band) and other.species != report.species
+  ) {
     problems.push(:other_species)
   }
 
@@ -288,7 +293,8 @@ pub fn problems_wearing(band: Band, report: Report) -> List<Problem> {
   problems
 }
 
-fn fits(report: Report, band: Band) -> Bool {
+// Returns whether it put this band on a bird, as a replacement does with its new one.
+fn is_fitting_of(report: Report, band: Band) -> Bool {
   report.kind is :fitted | :replaced and report.band == band.number
 }
 
@@ -350,7 +356,7 @@ fn problems_beside(band: Band, outline: Band, entry: Entry) -> List<Problem> {
   spec others = Band { ..band, entries: band.entries.filter(other => other.id != entry.id) }
   claim result.is_empty() == could_be_worn(others, entry.report)
 
-  if entry.report.kind is :recaptured and band.receipt is not none {
+  if entry.report.kind is :recaptured and band.stock is not none {
     return problems_wearing(outline.without(entry), entry.report)
   }
 
@@ -359,11 +365,11 @@ fn problems_beside(band: Band, outline: Band, entry: Entry) -> List<Problem> {
 
 // Returns the counted entry that put this band on a bird.
 pub fn Band.fitting(self) -> Entry? {
-  @entries.first_where(entry => entry.standing is :counted and fits(entry.report, self))
+  @entries.first_where(entry => entry.standing is :counted and is_fitting_of(entry.report, self))
 }
 
 spec fn is_outline_of(outline: Band, band: Band) -> Bool {
-  outline.number == band.number and outline.receipt == band.receipt and every entry: Entry {
+  outline.number == band.number and outline.stock == band.stock and every entry: Entry {
     is_decisive = uses(entry.report, band) or entry.report.old_band == some(band.number)
     outline.entries.has(entry)
       == (band.entries.has(entry) and entry.standing is :counted and is_decisive)
@@ -379,7 +385,7 @@ pub fn Band.outline(self) -> Band {
       and (entry.report.used() == @number or entry.report.old_band == @number)
   })
 
-  Band { number: @number, receipt: @receipt, entries }
+  Band { number: @number, stock: @stock, entries }
 }
 
 pub fn Band.without(self, entry: Entry) -> Band {

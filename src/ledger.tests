@@ -8,7 +8,7 @@ test "a band can be used from the day its string goes out to the day it comes ba
   expect using(band("101"), report(:fitted, "101", each(10, 20))) == []
   expect using(band("101"), report(:fitted, "101", each(9, 21))) == [:not_in_kit]
   expect using(band("101"), Report { ..report(:fitted, "101", 10), kit_id: 2 }) == [:not_in_kit]
-  expect using(Band { ..band("101"), receipt: none }, report(:fitted, "101", 10)) == [:not_received]
+  expect using(Band { ..band("101"), stock: none }, report(:fitted, "101", 10)) == [:not_received]
 }
 
 test "only a counted entry uses a band up, even if it's for a later day" {
@@ -49,7 +49,7 @@ test "a band comes off once, and isn't seen after that day" {
 
 test "a band from elsewhere has to be called foreign, and stay on one species" {
   seen = Report { ..report(:recaptured, "999", 12), is_foreign: true }
-  foreign = Band { number: number("999"), receipt: none, entries: [entry(seen)] }
+  foreign = Band { number: number("999"), stock: none, entries: [entry(seen)] }
   expect problems_wearing(foreign, seen) == []
   expect problems_wearing(foreign, report(:recaptured, "999", 12)) == [:worn_not_received]
   expect problems_wearing(foreign, Report { ..seen, species: species("GCKI") }) == [:other_species]

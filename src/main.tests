@@ -17,8 +17,8 @@ fn set_up_station(name: Str) -> Customer {
   _ = scenes.set_catches(2026, [("2026-04-01", "SOSP", 30)])
 
   string = scenes.add_string("1", "{kit}01", 10)
-  _ = scenes.give_back(scenes.lend(string, kit, "2026-08-01").int_at("id"), "2026-08-02")
-  _ = scenes.lend(string, kit, "2026-09-01")
+  _ = scenes.give_back(scenes.check_out(string, kit, "2026-08-01").int_at("id"), "2026-08-02")
+  _ = scenes.check_out(string, kit, "2026-09-01")
   _ = scenes.add_string("1", "{kit}51", 10)
 
   ids = ["01", "08", "08", "09", "08"].map(ending => {

@@ -15,7 +15,7 @@ with Keys, keys.KeyChecks = scenes.station_keys()
 fn with_history(scene: fn([TestClient])) {
   scenes.with_one_string(ann => {
     for first in 10000..16000 by 1000 {
-      _ = scenes.lend(scenes.add_string("1", "{first}", 1000), 1, "2026-09-01")
+      _ = scenes.check_out(scenes.add_string("1", "{first}", 1000), 1, "2026-09-01")
     }
 
     scenes.run_sql("""
@@ -103,7 +103,7 @@ fn begin_trial(bander: TestClient, first: Int) -> Trial {
   (worn, spare) = ("{first}", "{first + 1}")
   held_fitting = fit(bander, spare).int_at("id")
   held_replacement = enter(bander, replacement(worn, "{first + 3}", 12)).int_at("id")
-  _ = scenes.lend(string, 1, "2026-09-01")
+  _ = scenes.check_out(string, 1, "2026-09-01")
   Trial {
     worn,
     spare,

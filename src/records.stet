@@ -9,7 +9,7 @@ import server/row_ids { Id }
 import ./access { Entries, Leader, Member }
 import ./codes { BandNumber, BandSize }
 import ./inputs
-import ./ledger { Band, Entry, Loan, Problem, Receipt, Report, Standing }
+import ./ledger { Band, Checkout, Entry, Problem, Report, Standing, StockRecord }
 
 // An entry as clients see it. `problems` says why it was held, if it ever was.
 pub data EntryView {
@@ -32,11 +32,11 @@ data BandRow is Row {
   last_found_on: Date?,
 }
 
-data LoanRow is Row { string_id: Int, loan: Loan }
+data CheckoutRow is Row { string_id: Int, checkout: Checkout }
 
 // Returns a Band for each number, whether or not it was received. Struck entries are left out.
 pub fn load_bands(edit tx: Tx, numbers: [BandNumber]) -> Map<BandNumber, Band> {
-  var bands = Map.of(numbers, number => (number, Band { number, receipt: none, entries: [] }))
+  var bands = Map.of(numbers, number => (number, Band { number, stock: none, entries: [] }))
   received = tx.all<BandRow>("""
     select band.number, band.string_id, band.position, band_string.size,
       (select day from {access.last_found()}
@@ -46,14 +46,17 @@ pub fn load_bands(edit tx: Tx, numbers: [BandNumber]) -> Map<BandNumber, Band> {
     where band.number = any({numbers})
     """)
   string_ids = Set.of(received.map(band => band.string_id)).keys()
-  loans = tx.all<LoanRow>("select * from {access.checkouts()} where string_id = any({string_ids})")
+  checkouts =
+    tx.all<CheckoutRow>("select * from {access.checkouts()} where string_id = any({string_ids})")
 
   for band in received {
-    bands[band.number].receipt = Receipt {
+    bands[band.number].stock = StockRecord {
       string_id: band.string_id,
       position: band.position,
       size: band.size,
-      loans: loans.filter(each => each.string_id == band.string_id).map(each => each.loan),
+      checkouts: checkouts
+        .filter(each => each.string_id == band.string_id)
+        .map(each => each.checkout),
       last_found_on: band.last_found_on,
     }
   }

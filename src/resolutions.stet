@@ -73,9 +73,12 @@ fn resolve(leader: Leader, edit tx: Tx, resolution: Resolution) -> Resolved {
   var touched = resolution.decisions.map(decision => decision.entry_id)
   if Set.of(touched).size < touched.size { fail inputs.invalid("decisions", "has an entry twice") }
 
-  var entries = List<Entry>()
+  var entries = List<Entry>()  // as they were before the resolution
   for decision in resolution.decisions {
-    entries.push(begin(edit tx, leader, decision, resolution.note))
+    entry = find_decidable(edit tx, decision)
+    record_decision(edit tx, leader, decision, resolution.note)
+    if decision.action is not :accept { settle(edit tx, leader, entry, :struck) }
+    entries.push(entry)
   }
 
   for at, decision in resolution.decisions {
@@ -96,8 +99,8 @@ fn resolve(leader: Leader, edit tx: Tx, resolution: Resolution) -> Resolved {
   }
 }
 
-// Records the decision, and strikes the entry unless it's to be accepted. Returns it as it was.
-fn begin(edit tx: Tx, leader: Leader, decision: Decision, note: Str) -> Entry {
+// Returns the decision's entry, or refuses a decision that doesn't suit it.
+fn find_decidable(edit tx: Tx, decision: Decision) -> Entry {
   if (decision.changes is not none) != (decision.action is :correct) {
     fail inputs.invalid("changes", "is needed for a correction, and only then")
   }
@@ -111,12 +114,14 @@ fn begin(edit tx: Tx, leader: Leader, decision: Decision, note: Str) -> Entry {
     fail error.conflict("Entry {entry.id} already counts.", code: "already_counted")
   }
 
+  entry
+}
+
+fn record_decision(edit tx: Tx, leader: Leader, decision: Decision, note: Str) {
   tx.execute("""
     insert into {access.decisions_for(leader)} (entry_id, action, note, leader_id)
-    values ({entry.id}, {decision.action}, {note}, {access.account_id(leader.id)})
+    values ({decision.entry_id}, {decision.action}, {note}, {access.account_id(leader.id)})
     """)
-  if decision.action is not :accept { settle(edit tx, leader, entry, :struck) }
-  entry
 }
 
 fn settle(edit tx: Tx, leader: Leader, entry: Entry, standing: ledger.Standing) {
@@ -145,7 +150,7 @@ fn accept(edit tx: Tx, leader: Leader, entry: Entry, decision: Decision) {
 
 // Returns the id of the entry that takes this one's place.
 fn correct(edit tx: Tx, leader: Leader, entry: Entry, decision: Decision) -> Int {
-  report = (decision.changes else panic("begin checks for changes")).applied_to(entry.report)
+  report = (decision.changes else panic("find_decidable requires them")).applied_to(entry.report)
   records.check_form(edit tx, report)
   check_can_count(edit tx, report, decision)
   records.add_correction(edit tx, leader, entry, report).id.value

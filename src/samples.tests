@@ -1,7 +1,7 @@
 // Values for the tests of the rules. Days are in September 2026.
 import time { Date }
 import ./codes { BandNumber, BandSize, SpeciesCode }
-import ./ledger { Band, Entry, Kind, Loan, Receipt, Report, Standing }
+import ./ledger { Band, Checkout, Entry, Kind, Report, Standing, StockRecord }
 
 pub fn number(text: Str) -> BandNumber { BandNumber.read(text) else panic("a bad number") }
 pub fn size(text: Str) -> BandSize { BandSize.read(text) else panic("a bad size") }
@@ -29,8 +29,15 @@ pub fn entry(take written: Report, standing: Standing = :counted, id: Int = 1) -
 // Returns a band of size 1 from a string that begins at 101, and was in kit 1 from the 10th to the
 // 20th.
 pub fn band(text: Str, entries: [Entry] = []) -> Band {
-  loan = Loan { kit_id: 1, out_on: september(10), back_on: september(20) }
+  checkout = Checkout { kit_id: 1, out_on: september(10), back_on: september(20) }
   position = (text.to_int() else panic("a bad number")) - 101
-  receipt = Receipt { string_id: 1, position, size: size("1"), loans: [loan], last_found_on: none }
-  Band { number: number(text), receipt, entries }
+  stock = StockRecord {
+    string_id: 1,
+    position,
+    size: size("1"),
+    checkouts: [checkout],
+    last_found_on: none,
+  }
+
+  Band { number: number(text), stock, entries }
 }

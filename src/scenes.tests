@@ -50,7 +50,7 @@ pub fn set_species(code: Str, sizes: [Str]) {
   expect leader().put("/species/{code}", body).status() == 204
 }
 
-pub fn lend(string_id: Int, kit_id: Int, day: Str) -> Reply {
+pub fn check_out(string_id: Int, kit_id: Int, day: Str) -> Reply {
   body = json.object().put("string_id", string_id).put("kit_id", kit_id).put("out_on", day)
   leader().post("/checkouts", body.finish())
 }
@@ -68,7 +68,7 @@ pub fn with_station(scene: fn(TestClient)) {
     set_species("YEWA", ["0", "0A"])
     (dune, marsh) = (add_kit("Dune"), add_kit("Marsh"))
     for (size, first, kit) in [("1", "101", dune), ("0", "201", dune), ("1", "301", marsh)] {
-      expect lend(add_string(size, first, 50), kit, "2026-09-01").status() == 201
+      expect check_out(add_string(size, first, 50), kit, "2026-09-01").status() == 201
     }
 
     scene(add_bander("ann"))
@@ -81,7 +81,7 @@ pub fn with_one_string(scene: fn(TestClient)) {
   with_server(() => {
     set_species("SOSP", ["1"])
     string = deliver("1", "101", 100, "2026-08-01").int_at("id")
-    expect lend(string, add_kit("Dune"), "2026-09-01").status() == 201
+    expect check_out(string, add_kit("Dune"), "2026-09-01").status() == 201
     _ = add_kit("Marsh")
     expect set_catches(2026, [("2026-04-20", "SOSP", 50)]).status() == 204
     scene(add_bander("ann"))

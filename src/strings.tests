@@ -2,7 +2,7 @@ import keys
 import tasks
 import server/scenarios
 import server/test_db
-import ./scenes { add_bander, add_string, leader, deliver, refusal, with_server }
+import ./scenes { add_bander, add_string, deliver, leader, refusal, with_server }
 
 with scenarios
 with Keys, keys.KeyChecks = scenes.station_keys()

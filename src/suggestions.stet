@@ -37,9 +37,9 @@ spec fn is_unused(band: Band) -> Bool {
 }
 
 spec fn is_right_size(band: Band, suspect: Suspect) -> Bool {
-  band.receipt is some(receipt) and match suspect.entry.report.size {
-    some(size) => size == receipt.size
-    none => not (suspect.wearable is some(sizes) and not sizes.has(receipt.size))
+  band.stock is some(stock) and match suspect.entry.report.size {
+    some(size) => size == stock.size
+    none => not (suspect.wearable is some(sizes) and not sizes.has(stock.size))
   }
 }
 
@@ -56,44 +56,44 @@ fn Suspect.could_have_used(self, band: Band) -> Bool {
   claim result == is_plausible(band, self)
 
   report = @entry.report
-  receipt = band.receipt else return false
+  stock = band.stock else return false
   if band.is_found_since(report.day) or @gone.has(band.number) { return false }
 
   is_taken = band.entries.any(other => {
     other.standing is not :struck and other.report.used() == band.number
   })
 
-  fits = if report.size is some(size) {
-    size == receipt.size
+  size_agrees = if report.size is some(size) {
+    size == stock.size
   } else {
-    @wearable.map(sizes => sizes.has(receipt.size)) else true
+    @wearable.map(sizes => sizes.has(stock.size)) else true
   }
 
   came_off = report.worn() == band.number
-  not is_taken and not came_off and fits and receipt.is_in_kit(report.kit_id, report.day)
+  not is_taken and not came_off and size_agrees and stock.is_in_kit(report.kit_id, report.day)
 }
 
 // Bands are taken in order. So this counts how many of the two entries around this one, among those
 // on the band's string, took the bands on either side of it. A string's start counts as one.
 fn Suspect.neighbors(self, band: Band, takings: [Taking]) -> Int {
-  receipt = band.receipt else return 0
+  stock = band.stock else return 0
   moment = (@entry.report.day, @entry.line)
   before = takings.last_where(other => {
-    other.shows_order(receipt.string_id, receipt.position - 1) and (other.day, other.line) < moment
+    other.shows_order(stock.string_id, stock.position - 1) and (other.day, other.line) < moment
   })
 
   after = takings.first_where(other => {
-    other.shows_order(receipt.string_id, receipt.position + 1) and (other.day, other.line) > moment
+    other.shows_order(stock.string_id, stock.position + 1) and (other.day, other.line) > moment
   })
 
-  follows = (before?.position else -1) + 1 == receipt.position
-  precedes = after?.position == receipt.position + 1
+  follows = (before?.position else -1) + 1 == stock.position
+  precedes = after?.position == stock.position + 1
   [follows, precedes].count(is_next => is_next)
 }
 
 // Returns the corrections that would give the entry one of the candidates.
 pub fn Suspect.suggest(self, candidates: [Band], takings: [Taking]) -> List<Suggestion> {
-  // Each names an unused band of a fitting size, which was in that kit that day, hadn't gone
+  // Each names an unused band of the right size, which was in that kit that day, hadn't gone
   // missing, and wasn't found that evening or later.
   claim every suggestion in result {
     suggestion.entry_id == @entry.id
@@ -132,8 +132,8 @@ pub fn Suspect.suggest_for_gap(self, skipped: [Band], takings: [Taking]) -> List
   // No band that the entry can be blamed for is left out.
   claim every band in skipped {
     is_near = slips.between(@entry.report.band, band.number) is not none
-    fits_better = @neighbors(band, takings) > @neighbors(@band, takings)
-    if is_plausible(band, self) and is_near and (fits_better or @names_wrong_band()) {
+    mends_order = @neighbors(band, takings) > @neighbors(@band, takings)
+    if is_plausible(band, self) and is_near and (mends_order or @names_wrong_band()) {
       any suggestion in result { suggestion.band == band.number }
     }
   }

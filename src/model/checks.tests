@@ -4,7 +4,7 @@ import json { Json }
 import server/scenarios { Reply, TestClient }
 import /src/scenes
 import ./draws
-import ./plain { BandString, Difference, Hint, Line, Run, Species, Station, Stay, Stocktake }
+import ./plain { BandString, Checkout, Difference, Hint, Line, Run, Species, Station, Stocktake }
 
 // Returns the items on all the pages of a list.
 fn read_all<T: Json + Owned>(client: TestClient, path: Str) -> List<T> {
@@ -20,7 +20,7 @@ pub fn read_station(client: TestClient) -> Station {
   Station {
     species: read_all<Species>(client, "/species"),
     strings: read_all<BandString>(client, "/strings"),
-    stays: read_all<Stay>(client, "/checkouts"),
+    checkouts: read_all<Checkout>(client, "/checkouts"),
     lines: read_all<Line>(client, "/entries"),
     stocktakes: read_all<Stocktake>(client, "/stocktakes"),
   }

@@ -1,7 +1,7 @@
 // Draws entries, handovers, decisions and stocktakes that suit a plain station. Nothing here calls
 // the server.
 import random { Rng }
-import ./plain { Decision, Ends, Line, Refused, Station, Stay, Verdict }
+import ./plain { Checkout, Decision, Ends, Line, Refused, Station, Verdict }
 
 // The numbers that banders write. 701 is received late if at all, and 702 never is.
 pub const numbers: List<Text> = [
@@ -63,10 +63,14 @@ fn is_refused(change: fn() -> Station fails Refused) -> Bool {
   false
 }
 
-pub type Move = check_out(Stay) | bring_back(Stay, Text) | amend(Stay) | cancel(Stay)
+pub type Move =
+  | check_out(Checkout)
+  | bring_back(Checkout, Text)
+  | amend(Checkout)
+  | cancel(Checkout)
 
 fn any_move(edit rng: Rng, station: Station, kind: Int) -> Move {
-  new = Stay {
+  new = Checkout {
     id: 0,
     string_id: station.strings[rng.below(station.strings.size)].id,
     kit_id: rng.between(1, 2),
@@ -74,24 +78,26 @@ fn any_move(edit rng: Rng, station: Station, kind: Int) -> Move {
     back_on: if rng.chance(0.7) { none } else { pick_day(edit rng) },
   }
 
-  stay = rng.choice(station.stays) else return :check_out(new)
+  checkout = rng.choice(station.checkouts) else return :check_out(new)
   match kind {
-    0 => :cancel(stay)
-    1 | 2 => :bring_back(stay, pick_day(edit rng))
-    3 | 4 => :amend(Stay { ..new, id: stay.id })
+    0 => :cancel(checkout)
+    1 | 2 => :bring_back(checkout, pick_day(edit rng))
+    3 | 4 => :amend(Checkout { ..new, id: checkout.id })
     else => :check_out(new)
   }
 }
 
 pub fn moved(station: Station, move: Move) -> Station {
-  stays = station.stays
+  checkouts = station.checkouts
   match move {
-    :check_out(new) => station.with_stays(stays + [new])
-    :cancel(gone) => station.with_stays(stays.filter(stay => stay.id != gone.id))
-    :amend(new) => station.with_stays(stays.map(stay => if stay.id == new.id { new } else { stay }))
-    :bring_back(stay, day) => {
-      if stay.back_on is not none { fail Refused { status: 409 } }
-      moved(station, :amend(Stay { ..stay, back_on: day }))
+    :check_out(new) => station.with_checkouts(checkouts + [new])
+    :cancel(gone) => station.with_checkouts(checkouts.filter(checkout => checkout.id != gone.id))
+    :amend(new) => {
+      station.with_checkouts(checkouts.map(each => if each.id == new.id { new } else { each }))
+    }
+    :bring_back(checkout, day) => {
+      if checkout.back_on is not none { fail Refused { status: 409 } }
+      moved(station, :amend(Checkout { ..checkout, back_on: day }))
     }
   }
 }

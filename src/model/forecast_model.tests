@@ -278,7 +278,9 @@ fn set_up(edit rng: Rng, question: Question) {
   in_store = pick(edit rng, strings).1
   for (size, first) in strings {
     id = scenes.add_string(size, "{first}", 8)
-    if first != in_store { expect scenes.lend(id, kit, "2020-01-01").status() == 201 }
+    if first != in_store {
+      expect scenes.check_out(id, kit, "2020-01-01").status() == 201
+    }
   }
 }
 

@@ -21,20 +21,20 @@ pub data Line {
 }
 
 pub data BandString { id: Int, size: Text, first: Text, count: Int, received_on: Text }
-pub data Stay { id: Int, string_id: Int, kit_id: Int, out_on: Text, back_on: Text? }
+pub data Checkout { id: Int, string_id: Int, kit_id: Int, out_on: Text, back_on: Text? }
 pub data Species { code: Text, sizes: List<Text> }
 pub data Ends { first: Text, last: Text }
 pub data Stocktake { id: Int, kit_id: Int, day: Text, runs: List<Ends>, is_struck: Bool = false }
 pub Line is Json
 pub BandString is Json
-pub Stay is Json
+pub Checkout is Json
 pub Species is Json
 pub Stocktake is Json
 
 pub data Station {
   species: List<Species>,
   strings: List<BandString>,
-  stays: List<Stay>,
+  checkouts: List<Checkout>,
   lines: List<Line>,
   stocktakes: List<Stocktake>,
 }
@@ -59,16 +59,16 @@ pub fn Station.string_of(self, band: Text) -> BandString? {
 }
 
 pub fn Station.was_in_kit(self, band: Text, kit_id: Int, day: Text) -> Bool {
-  @stays.any(stay => {
-    stay.string_id == @string_of(band)?.id
-      and stay.kit_id == kit_id
-      and stay.out_on <= day <= (stay.back_on else "9999")
+  @checkouts.any(checkout => {
+    checkout.string_id == @string_of(band)?.id
+      and checkout.kit_id == kit_id
+      and checkout.out_on <= day <= (checkout.back_on else "9999")
   })
 }
 
 pub fn Station.kit_with(self, band: Text) -> Int? {
-  @stays.first_where(
-    stay => stay.string_id == @string_of(band)?.id and stay.back_on is none
+  @checkouts.first_where(
+    checkout => checkout.string_id == @string_of(band)?.id and checkout.back_on is none
   )?.kit_id
 }
 
@@ -145,12 +145,14 @@ fn BandString.runs(self, test: fn(Text) -> Bool) -> List<Run> {
 // Returns what's left of one size at the end of that day.
 pub fn Station.left_in(self, kit_id: Int, size: Str, day: Text) -> List<Run> {
   spent = @counted().filter(line => line.day <= day)
-  stays = @stays.filter(stay => {
-    stay.kit_id == kit_id and stay.out_on <= day and day < (stay.back_on else "9999")
+  checkouts = @checkouts.filter(checkout => {
+    checkout.kit_id == kit_id and checkout.out_on <= day and day < (checkout.back_on else "9999")
   })
 
   @strings
-    .filter(string => string.size == size and stays.any(stay => stay.string_id == string.id))
+    .filter(
+      string => string.size == size and checkouts.any(checkout => checkout.string_id == string.id)
+    )
     .flat_map(string => string.runs(band => not spent.any(line => line.uses(band))))
 }
 
@@ -191,10 +193,10 @@ fn Station.was_found_since(self, band: Text, day: Text) -> Bool {
 
 // Returns whether the string went out to the stocktake's kit on its day, or came back from it.
 pub fn Station.has_moved(self, string: BandString, taken: Stocktake) -> Bool {
-  @stays.any(stay => {
-    stay.string_id == string.id
-      and stay.kit_id == taken.kit_id
-      and (stay.out_on == taken.day or stay.back_on == taken.day)
+  @checkouts.any(checkout => {
+    checkout.string_id == string.id
+      and checkout.kit_id == taken.kit_id
+      and (checkout.out_on == taken.day or checkout.back_on == taken.day)
   })
 }
 
@@ -407,25 +409,28 @@ pub fn Station.skip_hints(self, run: Run) -> List<Hint> {
 // A change that the server should refuse, with this status.
 pub data Refused { status: Int }
 
-fn Stay.is_over_by(self, day: Text) -> Bool { @back_on is some(back_on) and back_on <= day }
+fn Checkout.is_over_by(self, day: Text) -> Bool { @back_on is some(back_on) and back_on <= day }
 
 // Returns the station with these checkouts in place of its own.
-pub fn Station.with_stays(self, stays: [Stay]) -> Station {
-  for stay in stays {
-    had_come =
-      @strings.any(string => string.id == stay.string_id and string.received_on <= stay.out_on)
-    if not had_come or (stay.back_on else "9999") < stay.out_on { fail Refused { status: 400 } }
+pub fn Station.with_checkouts(self, checkouts: [Checkout]) -> Station {
+  for checkout in checkouts {
+    had_come = @strings.any(
+      string => string.id == checkout.string_id and string.received_on <= checkout.out_on
+    )
+    if not had_come or (checkout.back_on else "9999") < checkout.out_on {
+      fail Refused { status: 400 }
+    }
   }
 
-  for at, stay in stays {
-    for other in stays[..at].filter(each => each.string_id == stay.string_id) {
-      if not stay.is_over_by(other.out_on) and not other.is_over_by(stay.out_on) {
+  for at, checkout in checkouts {
+    for other in checkouts[..at].filter(each => each.string_id == checkout.string_id) {
+      if not checkout.is_over_by(other.out_on) and not other.is_over_by(checkout.out_on) {
         fail Refused { status: 409 }
       }
     }
   }
 
-  after = Station { ..self, stays }
+  after = Station { ..self, checkouts }
   for line in @counted() {
     if line.kind != "recaptured" and not after.was_in_kit(line.band, line.kit_id, line.day) {
       fail Refused { status: 409 }

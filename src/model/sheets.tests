@@ -14,12 +14,12 @@ with Keys, keys.KeyChecks = scenes.station_keys()
 
 // The string's numbers may cross a hundred. Kit 1 has it from the 10th, and may hand it to kit 2 on
 // the 12th. It may be back in the store by the end.
-fn lend_long_string(edit rng: Rng, hundred: Int) {
+fn check_out_long_string(edit rng: Rng, hundred: Int) {
   id = scenes.add_string("1", "{hundred - rng.below(20)}", 12)
-  var checkout = scenes.lend(id, 1, "2026-09-10").int_at("id")
+  var checkout = scenes.check_out(id, 1, "2026-09-10").int_at("id")
   if rng.chance(0.5) {
     expect scenes.give_back(checkout, "2026-09-12").status() == 200
-    checkout = scenes.lend(id, 2, "2026-09-12").int_at("id")
+    checkout = scenes.check_out(id, 2, "2026-09-12").int_at("id")
   }
 
   if rng.chance(0.5) {
@@ -53,7 +53,7 @@ test "a miscopied sheet gets just the suggestions that the rules give it" (seed:
     var rng = random.new(seed)
     for species in ["SOSP", "YEWA"] { scenes.set_species(species, ["1"]) }
     for name in ["Dune", "Marsh"] { _ = scenes.add_kit(name) }
-    for hundred in [300, 800] { lend_long_string(edit rng, hundred) }
+    for hundred in [300, 800] { check_out_long_string(edit rng, hundred) }
     stocked = read_station(leader())
     for string in stocked.strings { fill_in_sheet(edit rng, stocked, string) }
 

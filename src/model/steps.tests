@@ -6,7 +6,7 @@ import server/scenarios { Reply, TestClient }
 import /src/scenes { leader }
 import ./checks { check_loss, read_supply }
 import ./draws { draw_decisions, draw_line, draw_move, draw_runs, moved, pick, pick_day }
-import ./plain { BandString, Decision, Line, Station, Stay, Stocktake }
+import ./plain { BandString, Checkout, Decision, Line, Station, Stocktake }
 
 // Stocks two kits with a few of `draws.numbers`.
 pub fn set_up() {
@@ -15,7 +15,7 @@ pub fn set_up() {
   _ = scenes.set_catches(2026, [("2026-04-20", "SOSP", 1)])  // so that there's always a forecast
   for name in ["Dune", "Marsh"] { _ = scenes.add_kit(name) }
   for (size, first, count, kit) in [("1", "101", 6, 1), ("0", "201", 3, 1), ("1", "107", 2, 2)] {
-    _ = scenes.lend(scenes.add_string(size, first, count), kit, "2026-09-10")
+    _ = scenes.check_out(scenes.add_string(size, first, count), kit, "2026-09-10")
   }
 }
 
@@ -59,13 +59,15 @@ pub fn record(edit rng: Rng, edit station: Station, crew: [TestClient]) {
   station.lines.push(Line { ..line, id: reply.int_at("id"), standing, recorded_by })
 }
 
-fn terms(stay: Stay) -> Text { json.encode(stay).replace(`"id":` + "{stay.id},", "") }
+fn terms(checkout: Checkout) -> Text {
+  json.encode(checkout).replace(`"id":` + "{checkout.id},", "")
+}
 
 pub fn hand_over(edit rng: Rng, edit station: Station, bander: TestClient) {
   move = draw_move(edit rng, station)
   (reply, success) = match move {
     :check_out(new) => (bander.post("/checkouts", terms(new)), 201)
-    :bring_back(stay, day) => (scenes.give_back(stay.id, day), 200)
+    :bring_back(checkout, day) => (scenes.give_back(checkout.id, day), 200)
     :amend(new) => (leader().put("/checkouts/{new.id}", terms(new)), 200)
     :cancel(gone) => (leader().delete("/checkouts/{gone.id}"), 204)
   }
@@ -76,15 +78,15 @@ pub fn hand_over(edit rng: Rng, edit station: Station, bander: TestClient) {
   }
 
   expect reply.status() == success
-  for edit stay in station.stays {
-    if stay.id == 0 { stay.id = reply.int_at("id") }
+  for edit checkout in station.checkouts {
+    if checkout.id == 0 { checkout.id = reply.int_at("id") }
   }
 }
 
 // Receives a string late, after its number may have been written down, or removes it again.
 pub fn restock(edit rng: Rng, edit station: Station) {
   if station.string_of("701")?.id is some(id) {
-    is_kept = station.stays.any(stay => stay.string_id == id)
+    is_kept = station.checkouts.any(checkout => checkout.string_id == id)
       or station.stocktakes.any(taken => not taken.is_struck and taken.has("701"))
     expect leader().delete("/strings/{id}").status() == if is_kept { 409 } else { 204 }
     if not is_kept { station.strings.retain(string => string.id != id) }
