@@ -33,8 +33,8 @@ fn list(_: Member, edit tx: Tx, _: Only<ShortPaging>, paging: ShortPaging) -> Pa
 }
 
 fn investigate(edit tx: Tx, held: EntryView) -> Conflict {
-  report = held.report.value
-  numbers = report.numbers()
+  written = held.written.value
+  numbers = written.numbers()
   others =
     access.entries().where("(used = any({numbers}) or worn = any({numbers})) and id <> {held.id}")
 
@@ -49,11 +49,11 @@ fn investigate(edit tx: Tx, held: EntryView) -> Conflict {
     """)
   Conflict {
     entry: held,
-    problems_now: records.problems_of(edit tx, report),
+    problems_now: records.problems_of(edit tx, written),
     related,
     related_count: row.required(tx.one<Int>("select count(*) from {others}")),
-    suggestions: if report.used() is some(written) {
-      suggest(edit tx, held.id.value, written)
+    suggestions: if written.used() is some(used) {
+      suggest(edit tx, held.id.value, used)
     } else {
       []
     },

@@ -1,7 +1,7 @@
 import keys
 import server/scenarios { kill, start }
-import ./ledger { Report }
-import ./samples { replacement, report, spoiled }
+import ./ledger { SheetLine }
+import ./samples { replacement, sheet_line, spoiled }
 import ./scenes {
   accepting, correcting, decide, enter, find, fit, suggested, with_one_string, with_station,
 }
@@ -50,7 +50,7 @@ test "suggestions keep to the kit, the size and the day" {
 test "a suggestion has the written size, even if the species can't wear it" {
   with_one_string(ann => {
     _ = scenes.check_out(scenes.add_second_string(size: "2"), 1, "2026-09-01")
-    reply = enter(ann, Report { ..report(:fitted, "701", 12), size: samples.size("2") })
+    reply = enter(ann, SheetLine { ..sheet_line(:fitted, "701", 12), size: samples.size("2") })
     expect scenes.outcome(reply) == "held not_received"
     expect ann.get("/conflicts").json_at("items.0.suggestions")
       == `[{"entry_id":1,"written":"701","band":"201","slip":"look_alike","neighbors":1}]`
@@ -62,7 +62,7 @@ test "a suggestion has the written size, even if the species can't wear it" {
 
 test "there are no suggestions for a band that a bird was already wearing" {
   with_station(ann => {
-    _ = enter(ann, report(:recaptured, "108", 12))
+    _ = enter(ann, sheet_line(:recaptured, "108", 12))
     _ = enter(ann, replacement("109", "101", 12))
     found = ann.get("/conflicts")
     expect suggested(found, 0) == [] and suggested(found, 1) == []

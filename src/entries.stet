@@ -10,7 +10,7 @@ import server/verbs { Verbs }
 import ./access { Member }
 import ./codes { BandNumber }
 import ./inputs { Only, Paging }
-import ./ledger { Action, Report, Standing }
+import ./ledger { Action, SheetLine, Standing }
 import ./records { EntryView }
 
 pub fn add_routes(edit router: http.Router<Text>) {
@@ -20,10 +20,10 @@ pub fn add_routes(edit router: http.Router<Text>) {
 }
 
 // An entry that conflicts is saved too, since its bird has flown and the sheet is all that's left.
-fn record(member: Member, edit tx: Tx, report: Report) -> Created<EntryView> {
-  records.check_form(edit tx, report)
-  problems = records.problems_of(edit tx, report)
-  Created(records.add(edit tx, member, report, problems))
+fn record(member: Member, edit tx: Tx, written: SheetLine) -> Created<EntryView> {
+  records.check_form(edit tx, written)
+  problems = records.problems_of(edit tx, written)
+  Created(records.add(edit tx, member, written, problems))
 }
 
 data Filter is http.Query {

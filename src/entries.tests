@@ -1,7 +1,7 @@
 import keys
 import tasks
 import server/scenarios
-import ./samples { replacement, report, spoiled }
+import ./samples { replacement, sheet_line, spoiled }
 import ./scenes { enter, fit, give_back, outcome, refusal, refuses, with_station }
 
 with scenarios
@@ -14,7 +14,7 @@ test "an entry that conflicts is saved, and held" {
     expect outcome(fit(ann, "999")) == "held not_received"
     expect outcome(fit(ann, "201")) == "held unusual_size"
     expect outcome(fit(ann, "301")) == "held not_in_kit"
-    expect outcome(enter(ann, report(:recaptured, "101", 13))) == "counted"
+    expect outcome(enter(ann, sheet_line(:recaptured, "101", 13))) == "counted"
     expect outcome(enter(ann, replacement("101", "102", 14))) == "counted"
     expect outcome(enter(ann, replacement("101", "103", 14))) == "held already_replaced"
     expect outcome(enter(ann, replacement("104", "104", 14))) == "held not_on_a_bird"
@@ -28,17 +28,17 @@ test "an entry that conflicts is saved, and held" {
 
 test "an entry that makes no sense is refused" {
   with_station(ann => {
-    fitted = report(:fitted, "101", 12)
+    fitted = sheet_line(:fitted, "101", 12)
     wrong = [
-      ("kit_id", Report { ..fitted, kit_id: 99 }),
-      ("day", Report { ..fitted, day: Date { year: 2062, month: 9, day: 12 } }),
-      ("species", Report { ..fitted, species: none }),
-      ("species", Report { ..fitted, species: samples.species("DODO") }),
-      ("species", report(:lost, "101", 12)),
-      ("old_band", Report { ..fitted, kind: :replaced }),
-      ("old_band", Report { ..replacement("101", "102", 12), kind: :recaptured }),
-      ("size", Report { ..fitted, kind: :recaptured, size: samples.size("1") }),
-      ("is_foreign", Report { ..fitted, is_foreign: true }),
+      ("kit_id", SheetLine { ..fitted, kit_id: 99 }),
+      ("day", SheetLine { ..fitted, day: Date { year: 2062, month: 9, day: 12 } }),
+      ("species", SheetLine { ..fitted, species: none }),
+      ("species", SheetLine { ..fitted, species: samples.species("DODO") }),
+      ("species", sheet_line(:lost, "101", 12)),
+      ("old_band", SheetLine { ..fitted, kind: :replaced }),
+      ("old_band", SheetLine { ..replacement("101", "102", 12), kind: :recaptured }),
+      ("size", SheetLine { ..fitted, kind: :recaptured, size: samples.size("1") }),
+      ("is_foreign", SheetLine { ..fitted, is_foreign: true }),
     ]
     for (field, written) in wrong { expect enter(ann, written).text_at("field") == field }
 
@@ -73,7 +73,7 @@ test "a checkout has to cover the days that its bands were used" {
 
 test "a band that's on a bird from elsewhere can't be received as new" {
   with_station(ann => {
-    foreign = Report { ..report(:recaptured, "905", 12), is_foreign: true }
+    foreign = SheetLine { ..sheet_line(:recaptured, "905", 12), is_foreign: true }
     expect outcome(enter(ann, foreign)) == "counted"
     expect refusal(scenes.deliver("1", "901", 10)) == "409 on_a_bird"
   })
@@ -100,22 +100,22 @@ test "the database refuses a counted entry whose band wasn't in the kit, or wasn
     _ = fit(ann, "101", 12)
     _ = enter(ann, replacement("101", "102", 13))
     _ = enter(ann, spoiled(:lost, "103"))
-    expect refuses_counted(report(:fitted, "301", 12))
-    expect refuses_counted(report(:fitted, "999", 12))
+    expect refuses_counted(sheet_line(:fitted, "301", 12))
+    expect refuses_counted(sheet_line(:fitted, "999", 12))
     for band in ["102", "103", "104", "999"] {
-      expect refuses_counted(report(:recaptured, band, 12))
+      expect refuses_counted(sheet_line(:recaptured, band, 12))
     }
 
-    expect refuses_counted(Report { ..report(:recaptured, "104", 12), is_foreign: true })
+    expect refuses_counted(SheetLine { ..sheet_line(:recaptured, "104", 12), is_foreign: true })
     expect refuses_counted(replacement("101", "104", 13))
 
-    expect not refuses_counted(report(:recaptured, "102", 13))
-    expect not refuses_counted(Report { ..report(:recaptured, "999", 12), is_foreign: true })
+    expect not refuses_counted(sheet_line(:recaptured, "102", 13))
+    expect not refuses_counted(SheetLine { ..sheet_line(:recaptured, "999", 12), is_foreign: true })
     expect not refuses_counted(replacement("102", "104", 13))
   })
 }
 
-fn refuses_counted(written: Report) -> Bool {
+fn refuses_counted(written: SheetLine) -> Bool {
   refuses("""
     insert into entry (kind, day, kit_id, band, old_band, species, is_foreign, standing, recorded_by)
     values ({written.kind}, {written.day}, {written.kit_id}, {written.band}, {written.old_band},
@@ -127,10 +127,10 @@ fn refuses_counted(written: Report) -> Bool {
 test "of two sightings at once that can't both be true, one counts and one is held" {
   with_station(ann => {
     _ = fit(ann, "101", 12)
-    foreign = Report { ..report(:recaptured, "999", 12), is_foreign: true }
+    foreign = SheetLine { ..sheet_line(:recaptured, "999", 12), is_foreign: true }
     pairs = [
-      [replacement("101", "102", 13), report(:recaptured, "101", 14)],
-      [foreign, Report { ..foreign, species: samples.species("YEWA") }],
+      [replacement("101", "102", 13), sheet_line(:recaptured, "101", 14)],
+      [foreign, SheetLine { ..foreign, species: samples.species("YEWA") }],
     ]
     for pair in pairs {
       standings = tasks.map_index(2, i => enter(ann, pair[i]).text_at("standing"))

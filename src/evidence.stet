@@ -10,12 +10,12 @@ import ./suggestions { Suspect, Taking }
 
 // The entries have to be ones that use a band. Only the `candidates` may be suggested for them.
 pub fn load_suspects(edit tx: Tx, entries: [Entry], candidates: [BandNumber]) -> List<Suspect> {
-  bands = records.load_bands(edit tx, entries.map(entry => entry.report.band))
+  bands = records.load_bands(edit tx, entries.map(entry => entry.written.band))
   gone = load_gone(edit tx, entries.map(entry => entry.id), candidates)
   var suspects = List<Suspect>()
   for entry in entries {
-    wearable = records.wearable_sizes(edit tx, entry.report)
-    band = bands[entry.report.band].outline().without(entry)
+    wearable = records.wearable_sizes(edit tx, entry.written)
+    band = bands[entry.written.band].outline().without(entry)
     suspects.push(Suspect { entry, band, wearable, gone: gone[entry.id] })
   }
 

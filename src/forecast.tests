@@ -1,6 +1,6 @@
 import keys
 import server/scenarios { kill, start, wait }
-import ./samples { replacement, report }
+import ./samples { replacement, sheet_line }
 import ./scenes { enter, fit, leader, refusal, set_catches, with_station }
 
 with scenarios
@@ -41,7 +41,7 @@ test "a size that the station has none of is ordered too" {
 test "entries count as catches, apart from recaptures, and a day isn't counted twice" {
   with_station(ann => {
     for band in ["101", "102", "999"] { _ = fit(ann, band, 12) }
-    _ = enter(ann, report(:recaptured, "101", 13))
+    _ = enter(ann, sheet_line(:recaptured, "101", 13))
     _ = enter(ann, replacement("102", "103", 14))
     _ = fit(ann, "104", 15)
     _ = scenes.decide([scenes.striking(6)])

@@ -10,7 +10,7 @@ pub type Kind = fitted | recaptured | replaced | lost | destroyed
 pub Kind is Json, Row
 
 // One line of a data sheet, as it was written.
-pub data Report {
+pub data SheetLine {
   kind: Kind,
   day: Date,
   kit_id: Int,
@@ -21,10 +21,10 @@ pub data Report {
   is_foreign: Bool = false,  // whether the bird came with a band from outside our stock
 }
 
-pub Report is Json, Row
+pub SheetLine is Json, Row
 
 // Returns the band that this takes out of stock.
-pub fn Report.used(self) -> BandNumber? {
+pub fn SheetLine.used(self) -> BandNumber? {
   // A recapture uses no band, and anything else uses the one that it names.
   claim if @kind is :recaptured { result is none } else { result == some(@band) }
 
@@ -34,13 +34,13 @@ pub fn Report.used(self) -> BandNumber? {
   }
 }
 
-pub spec fn wears(report: Report, number: BandNumber) -> Bool {
-  (report.kind is :recaptured and report.band == number)
-    or (report.kind is :replaced and report.old_band == some(number))
+pub spec fn wears(written: SheetLine, number: BandNumber) -> Bool {
+  (written.kind is :recaptured and written.band == number)
+    or (written.kind is :replaced and written.old_band == some(number))
 }
 
 // Returns the band that the bird was wearing when it was caught.
-pub fn Report.worn(self) -> BandNumber? {
+pub fn SheetLine.worn(self) -> BandNumber? {
   claim every number: BandNumber { (result == some(number)) == wears(self, number) }
 
   match @kind {
@@ -51,7 +51,7 @@ pub fn Report.worn(self) -> BandNumber? {
 }
 
 // Returns each number that this names, once.
-pub fn Report.numbers(self) -> List<BandNumber> {
+pub fn SheetLine.numbers(self) -> List<BandNumber> {
   claim every number: BandNumber {
     result.count_of(number) == if number == @band or some(number) == @old_band { 1 } else { 0 }
   }
@@ -68,7 +68,7 @@ pub type Action = accept | correct | strike
 pub Action is Json, Row
 
 // `line` orders a day's entries. A correction has the line of the entry that it corrects.
-pub data Entry { id: Int, line: Int, standing: Standing, report: Report }
+pub data Entry { id: Int, line: Int, standing: Standing, written: SheetLine }
 pub Entry is Row
 
 // ## Bands
@@ -97,8 +97,8 @@ pub spec fn was_in_kit(band: Band, kit_id: Int, day: Date) -> Bool {
   }
 }
 
-pub spec fn uses(report: Report, band: Band) -> Bool {
-  report.kind is not :recaptured and report.band == band.number
+pub spec fn uses(written: SheetLine, band: Band) -> Bool {
+  written.kind is not :recaptured and written.band == band.number
 }
 
 pub fn StockRecord.is_in_kit(self, kit_id: Int, day: Date) -> Bool {
@@ -120,12 +120,12 @@ pub fn Band.is_found_since(self, day: Date) -> Bool {
 pub fn Band.contradicts(self, entry: Entry) -> Bool {
   claim result
     == (entry.standing is :counted
-      and uses(entry.report, self)
-      and was_still_there(self, entry.report.day))
+      and uses(entry.written, self)
+      and was_still_there(self, entry.written.day))
 
   entry.standing is :counted
-    and entry.report.used() == @number
-    and @is_found_since(entry.report.day)
+    and entry.written.used() == @number
+    and @is_found_since(entry.written.day)
 }
 
 pub fn Band.is_disputed(self) -> Bool {
@@ -133,48 +133,48 @@ pub fn Band.is_disputed(self) -> Bool {
 }
 
 // Returns whether any counted entry that names this band passes the test.
-fn Band.has_counted(self, test: fn(Report) -> Bool) -> Bool {
-  @entries.any(entry => entry.standing is :counted and test(entry.report))
+fn Band.has_counted(self, test: fn(SheetLine) -> Bool) -> Bool {
+  @entries.any(entry => entry.standing is :counted and test(entry.written))
 }
 
-spec fn any_counted(band: Band, test: fn(Report) -> Bool) -> Bool {
-  any entry in band.entries { entry.standing is :counted and test(entry.report) }
+spec fn any_counted(band: Band, test: fn(SheetLine) -> Bool) -> Bool {
+  any entry in band.entries { entry.standing is :counted and test(entry.written) }
 }
 
-spec fn puts_on(report: Report, band: Band) -> Bool {
-  uses(report, band) and report.kind is not :lost | :destroyed
+spec fn puts_on(written: SheetLine, band: Band) -> Bool {
+  uses(written, band) and written.kind is not :lost | :destroyed
 }
 
 // One of ours has to have been fitted by that day, and any other has to be called foreign.
-spec fn was_on_a_bird(band: Band, report: Report) -> Bool {
-  if band.stock is none { return report.is_foreign }
-  any_counted(band, other => puts_on(other, band) and not (report.day < other.day))
+spec fn was_on_a_bird(band: Band, written: SheetLine) -> Bool {
+  if band.stock is none { return written.is_foreign }
+  any_counted(band, other => puts_on(other, band) and not (written.day < other.day))
 }
 
 // A foreign band has no fitting here, so every sighting of it speaks for the species.
-spec fn is_on_another_species(band: Band, report: Report) -> Bool {
+spec fn is_on_another_species(band: Band, written: SheetLine) -> Bool {
   any_counted(band, other => {
-    (band.stock is none or puts_on(other, band)) and other.species != report.species
+    (band.stock is none or puts_on(other, band)) and other.species != written.species
   })
 }
 
 // A band may still be seen on the day that it comes off, but it only comes off once.
-spec fn had_come_off(band: Band, report: Report) -> Bool {
+spec fn had_come_off(band: Band, written: SheetLine) -> Bool {
   any_counted(band, other => {
-    other.old_band == some(band.number) and (report.kind is :replaced or other.day < report.day)
+    other.old_band == some(band.number) and (written.kind is :replaced or other.day < written.day)
   })
 }
 
-spec fn comes_off_too_soon(band: Band, report: Report) -> Bool {
-  report.kind is :replaced
-    and any_counted(band, other => wears(other, band.number) and report.day < other.day)
+spec fn comes_off_too_soon(band: Band, written: SheetLine) -> Bool {
+  written.kind is :replaced
+    and any_counted(band, other => wears(other, band.number) and written.day < other.day)
 }
 
-spec fn could_be_worn(band: Band, report: Report) -> Bool {
-  was_on_a_bird(band, report)
-    and not is_on_another_species(band, report)
-    and not had_come_off(band, report)
-    and not comes_off_too_soon(band, report)
+spec fn could_be_worn(band: Band, written: SheetLine) -> Bool {
+  was_on_a_bird(band, written)
+    and not is_on_another_species(band, written)
+    and not had_come_off(band, written)
+    and not comes_off_too_soon(band, written)
 }
 
 // ## Conflicts
@@ -195,17 +195,17 @@ pub type Problem =
 
 pub Problem is Json, Row
 
-// Returns why `report` can't have taken `band` out of stock. `wearable` is its species' sizes, or
+// Returns why `written` can't have taken `band` out of stock. `wearable` is its species' sizes, or
 // none if no bird was involved.
-pub fn problems_using(band: Band, report: Report, wearable: List<BandSize>?) -> List<Problem> {
+pub fn problems_using(band: Band, written: SheetLine, wearable: List<BandSize>?) -> List<Problem> {
   // An entry has no problem just when the band was in that kit, unused and of the right size.
   claim result.is_empty()
     == (band.stock is some(stock)
-      and was_in_kit(band, report.kit_id, report.day)
+      and was_in_kit(band, written.kit_id, written.day)
       and (every entry in band.entries {
-        not (entry.standing is :counted and uses(entry.report, band))
+        not (entry.standing is :counted and uses(entry.written, band))
       })
-      and (report.size is none or report.size == some(stock.size))
+      and (written.size is none or written.size == some(stock.size))
       and not (wearable is some(sizes) and not sizes.has(stock.size)))
 
   // Each problem is named just when it's there. A leader may waive `unusual_size`, so that one
@@ -213,80 +213,80 @@ pub fn problems_using(band: Band, report: Report, wearable: List<BandSize>?) -> 
   claim result.has(:not_received) == (band.stock is none)
   claim if band.stock is some(stock) {
     result.has(:already_used) == any_counted(band, other => uses(other, band))
-      and result.has(:not_in_kit) == not was_in_kit(band, report.kit_id, report.day)
-      and result.has(:other_size) == (report.size is some(size) and size != stock.size)
+      and result.has(:not_in_kit) == not was_in_kit(band, written.kit_id, written.day)
+      and result.has(:other_size) == (written.size is some(size) and size != stock.size)
       and result.has(:unusual_size) == (wearable is some(sizes) and not sizes.has(stock.size))
   }
 
   stock = band.stock else return [:not_received]
   var problems = List<Problem>()
   if band.has_counted(other => other.used() == band.number) { problems.push(:already_used) }
-  if not stock.is_in_kit(report.kit_id, report.day) { problems.push(:not_in_kit) }
-  if report.size is some(size) and size != stock.size { problems.push(:other_size) }
+  if not stock.is_in_kit(written.kit_id, written.day) { problems.push(:not_in_kit) }
+  if written.size is some(size) and size != stock.size { problems.push(:other_size) }
   if wearable is some(sizes) and not sizes.has(stock.size) { problems.push(:unusual_size) }
   problems
 }
 
-// Returns why the bird in `report` can't have been wearing `band`, whose entries mustn't include
-// that report.
-pub fn problems_wearing(band: Band, report: Report) -> List<Problem> {
+// Returns why the bird in `written` can't have been wearing `band`, whose entries mustn't include
+// that line.
+pub fn problems_wearing(band: Band, written: SheetLine) -> List<Problem> {
   // A band of ours isn't on a bird until it has been fitted.
   claim if result.is_empty() and band.stock is not none {
     any entry in band.entries {
       entry.standing is :counted
-        and entry.report.kind is :fitted | :replaced
-        and entry.report.band == band.number
-        and not (report.day < entry.report.day)
+        and entry.written.kind is :fitted | :replaced
+        and entry.written.band == band.number
+        and not (written.day < entry.written.day)
     }
   }
 
   // One old band never uses up two new ones.
-  claim if result.is_empty() and report.kind is :replaced {
+  claim if result.is_empty() and written.kind is :replaced {
     every entry in band.entries {
-      not (entry.standing is :counted and entry.report.old_band == some(band.number))
+      not (entry.standing is :counted and entry.written.old_band == some(band.number))
     }
   }
 
   // A bird never changes its species, even by being called foreign.
   claim if result.is_empty() {
-    not any_counted(band, other => puts_on(other, band) and other.species != report.species)
+    not any_counted(band, other => puts_on(other, band) and other.species != written.species)
   }
 
   // A sighting that could be true is never held, and any other is.
-  claim result.is_empty() == could_be_worn(band, report)
+  claim result.is_empty() == could_be_worn(band, written)
 
   // Each problem is named just when it's there. A band that wasn't on a bird has no others.
-  spec is_on = was_on_a_bird(band, report)
+  spec is_on = was_on_a_bird(band, written)
   claim result.has(:worn_not_received) == (not is_on and band.stock is none)
   claim result.has(:not_on_a_bird) == (not is_on and band.stock is not none)
-  claim result.has(:other_species) == (is_on and is_on_another_species(band, report))
-  claim result.has(:already_replaced) == (is_on and had_come_off(band, report))
-  claim result.has(:seen_later) == (is_on and comes_off_too_soon(band, report))
+  claim result.has(:other_species) == (is_on and is_on_another_species(band, written))
+  claim result.has(:already_replaced) == (is_on and had_come_off(band, written))
+  claim result.has(:seen_later) == (is_on and comes_off_too_soon(band, written))
 
   // None of them is the one that a leader may waive.
   claim not result.has(:unusual_size)
 
   var problems = List<Problem>()
   if band.stock is none {
-    if not report.is_foreign { return [:worn_not_received] }
-    if band.has_counted(other => other.species != report.species) { problems.push(:other_species) }
-  } else if not band.has_counted(other => is_fitting_of(other, band) and other.day <= report.day) {
+    if not written.is_foreign { return [:worn_not_received] }
+    if band.has_counted(other => other.species != written.species) { problems.push(:other_species) }
+  } else if not band.has_counted(other => is_fitting_of(other, band) and other.day <= written.day) {
     return [:not_on_a_bird]
   } else if band.has_counted(
-    other => is_fitting_of(other, band) and other.species != report.species
+    other => is_fitting_of(other, band) and other.species != written.species
   ) {
     problems.push(:other_species)
   }
 
-  takes_off = report.kind is :replaced
+  takes_off = written.kind is :replaced
   if band.has_counted(
-    other => other.old_band == band.number and (takes_off or other.day < report.day)
+    other => other.old_band == band.number and (takes_off or other.day < written.day)
   ) {
     problems.push(:already_replaced)
   }
 
   if takes_off
-      and band.has_counted(other => other.worn() == band.number and report.day < other.day) {
+      and band.has_counted(other => other.worn() == band.number and written.day < other.day) {
     problems.push(:seen_later)
   }
 
@@ -294,8 +294,8 @@ pub fn problems_wearing(band: Band, report: Report) -> List<Problem> {
 }
 
 // Returns whether it put this band on a bird, as a replacement does with its new one.
-fn is_fitting_of(report: Report, band: Band) -> Bool {
-  report.kind is :fitted | :replaced and report.band == band.number
+fn is_fitting_of(written: SheetLine, band: Band) -> Bool {
+  written.kind is :fitted | :replaced and written.band == band.number
 }
 
 // Sheets come in in any order. Two sightings of a band that can't both be true are never both
@@ -309,9 +309,9 @@ pub proof fn sightings_clash_in_either_order(
 ) {
   require every entry in [a, b] {
     entry.standing is :counted
-      and wears(entry.report, band.number)
-      and (entry.report.old_band is none or entry.report.kind is :replaced)
-      and could_be_worn(band, entry.report)
+      and wears(entry.written, band.number)
+      and (entry.written.old_band is none or entry.written.kind is :replaced)
+      and could_be_worn(band, entry.written)
   }
 
   require with_a == Band { ..band, entries: with_a.entries }
@@ -319,14 +319,14 @@ pub proof fn sightings_clash_in_either_order(
   require with_b == Band { ..band, entries: with_b.entries }
     and with_b.entries == band.entries + [b]
 
-  claim could_be_worn(with_a, b.report) == could_be_worn(with_b, a.report)
+  claim could_be_worn(with_a, b.written) == could_be_worn(with_b, a.written)
 }
 
 spec fn is_unfounded(entry: Entry, band: Band) -> Bool {
   others = Band { ..band, entries: band.entries.filter(other => other.id != entry.id) }
   entry.standing is :counted
-    and wears(entry.report, band.number)
-    and not could_be_worn(others, entry.report)
+    and wears(entry.written, band.number)
+    and not could_be_worn(others, entry.written)
 }
 
 // Returns the counted entries that have a bird wearing this band and can't be true, with why not.
@@ -343,7 +343,7 @@ pub fn unfounded(band: Band) -> List<(Entry, List<Problem>)> {
 
   outline = band.outline()
   band.entries.filter_map(entry => {
-    if entry.standing is not :counted or entry.report.worn() != band.number { return none }
+    if entry.standing is not :counted or entry.written.worn() != band.number { return none }
     problems = problems_beside(band, outline, entry)
     if problems.is_empty() { none } else { (entry, problems) }
   })
@@ -354,23 +354,23 @@ pub fn unfounded(band: Band) -> List<(Entry, List<Problem>)> {
 fn problems_beside(band: Band, outline: Band, entry: Entry) -> List<Problem> {
   proved require is_outline_of(outline, band)
   spec others = Band { ..band, entries: band.entries.filter(other => other.id != entry.id) }
-  claim result.is_empty() == could_be_worn(others, entry.report)
+  claim result.is_empty() == could_be_worn(others, entry.written)
 
-  if entry.report.kind is :recaptured and band.stock is not none {
-    return problems_wearing(outline.without(entry), entry.report)
+  if entry.written.kind is :recaptured and band.stock is not none {
+    return problems_wearing(outline.without(entry), entry.written)
   }
 
-  problems_wearing(band.without(entry), entry.report)
+  problems_wearing(band.without(entry), entry.written)
 }
 
 // Returns the counted entry that put this band on a bird.
 pub fn Band.fitting(self) -> Entry? {
-  @entries.first_where(entry => entry.standing is :counted and is_fitting_of(entry.report, self))
+  @entries.first_where(entry => entry.standing is :counted and is_fitting_of(entry.written, self))
 }
 
 spec fn is_outline_of(outline: Band, band: Band) -> Bool {
   outline.number == band.number and outline.stock == band.stock and every entry: Entry {
-    is_decisive = uses(entry.report, band) or entry.report.old_band == some(band.number)
+    is_decisive = uses(entry.written, band) or entry.written.old_band == some(band.number)
     outline.entries.has(entry)
       == (band.entries.has(entry) and entry.standing is :counted and is_decisive)
   }
@@ -382,7 +382,7 @@ pub fn Band.outline(self) -> Band {
 
   entries = @entries.filter(entry => {
     entry.standing is :counted
-      and (entry.report.used() == @number or entry.report.old_band == @number)
+      and (entry.written.used() == @number or entry.written.old_band == @number)
   })
 
   Band { number: @number, stock: @stock, entries }

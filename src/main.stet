@@ -28,13 +28,13 @@ import ./strings
 import ./withdrawals
 
 // Whichever route saves a bander's entry, it has just been judged in the same transaction.
-claim before records.add(_, _, report, problems) inside db.change {
-  last records.problems_of(_, report) returned found and found == problems
+claim before records.add(_, _, written, problems) inside db.change {
+  last records.problems_of(_, written) returned found and found == problems
 }
 
 // So has a correction, and it has no problem but one that a leader may waive.
-claim before records.add_correction(_, _, _, report) inside db.change {
-  last records.problems_of(_, report) returned found
+claim before records.add_correction(_, _, _, written) inside db.change {
+  last records.problems_of(_, written) returned found
     and found.all(problem => problem is :unusual_size)
 }
 

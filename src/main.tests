@@ -2,7 +2,7 @@
 import server/access_test { Customer }
 import server/request_search
 import server/scenarios
-import ./ledger { Report }
+import ./ledger { SheetLine }
 import ./samples
 import ./scenes { add_bander, leader, with_server }
 
@@ -22,14 +22,16 @@ fn set_up_station(name: Str) -> Customer {
   _ = scenes.add_string("1", "{kit}51", 10)
 
   ids = ["01", "08", "08", "09", "08"].map(ending => {
-    scenes.enter(bander, Report { ..samples.report(:fitted, "{kit}{ending}", 12), kit_id: kit })
-      .int_at("id")
+    scenes.enter(bander, SheetLine {
+      ..samples.sheet_line(:fitted, "{kit}{ending}", 12),
+      kit_id: kit,
+    }).int_at("id")
   })
 
   _ = scenes.decide([scenes.striking(ids[0])])
   _ = scenes.decide([scenes.accepting(ids[2], allow_unusual_size: true), scenes.striking(ids[1])])
   _ = scenes.decide([scenes.correcting(ids[3], "{kit}03")])
-  mistake = Report { ..samples.report(:fitted, "{kit}04", 12), kit_id: kit }
+  mistake = SheetLine { ..samples.sheet_line(:fitted, "{kit}04", 12), kit_id: kit }
   _ = scenes.withdraw(bander, scenes.enter(bander, mistake).int_at("id"))
   _ = scenes.strike_stocktake(scenes.find(bander, [("{kit}51", "{kit}60")], 12, kit).int_at("id"))
   _ = scenes.find(bander, [("{kit}05", "{kit}10")], 12, kit)

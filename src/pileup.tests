@@ -2,8 +2,8 @@
 // client keeps retrying without an idempotency key.
 import keys
 import server/scenarios
-import ./ledger { Report }
-import ./samples { replacement, report, spoiled }
+import ./ledger { SheetLine }
+import ./samples { replacement, sheet_line, spoiled }
 import ./scenes { decide, enter, fit, leader, with_station }
 
 with scenarios
@@ -32,7 +32,7 @@ test "a skip blames a number's counted entry and its earliest held ones, 20 in a
     _ = fit(ann, "101")
 
     // Entries 2 to 26 are from a kit that didn't have the string, so they take none of the places.
-    repeat(enter(ann, Report { ..report(:fitted, "103", 13), kit_id: 2 }).int_at("id"), 24)
+    repeat(enter(ann, SheetLine { ..sheet_line(:fitted, "103", 13), kit_id: 2 }).int_at("id"), 24)
 
     // Entries 27 to 51 are held for their old band, and so the one that counts has a later id.
     repeat(enter(ann, replacement("999", "103", 13)).int_at("id"), 24)
@@ -53,8 +53,8 @@ test "a page of conflicts doesn't repeat all of a number's entries beside each o
 test "a conflict with too many related entries keeps those that it clashes with" {
   with_station(ann => {
     _ = fit(ann, "101", 12)
-    repeat(enter(ann, report(:recaptured, "101", 13)).int_at("id"), 150)
-    latest = enter(ann, report(:recaptured, "101", 15)).int_at("id")
+    repeat(enter(ann, sheet_line(:recaptured, "101", 13)).int_at("id"), 150)
+    latest = enter(ann, sheet_line(:recaptured, "101", 15)).int_at("id")
     _ = enter(ann, replacement("101", "102", 14))
     repeat(fit(ann, "101", 16).int_at("id"), 150)
 
@@ -72,7 +72,7 @@ test "struck entries are the first to be left out of a conflict's related ones" 
     _ = scenes.withdraw(ann, fit(ann, "101").int_at("id"))
     repeat(1, 9)
     for _ in 11..=12 { _ = fit(ann, "101") }
-    repeat(enter(ann, report(:recaptured, "101", 11)).int_at("id"), 96)  // 13 to 109 are held.
+    repeat(enter(ann, sheet_line(:recaptured, "101", 11)).int_at("id"), 96)  // 13 to 109 are held.
 
     found = ann.get("/conflicts?limit=1")
     expect found.int_at("items.0.entry.id") == 12 and found.int_at("items.0.related_count") == 108
@@ -84,7 +84,7 @@ test "struck entries are the first to be left out of a conflict's related ones" 
 test "a fitting can be corrected after thousands of recaptures" {
   with_station(ann => {
     _ = fit(ann, "101", 12)
-    _ = enter(ann, report(:recaptured, "101", 13))
+    _ = enter(ann, sheet_line(:recaptured, "101", 13))
     repeat(2, 6000)
     expect decide([`{"entry_id":1,"action":"correct","changes":{"size":"1"}}`]).status() == 200
   })
@@ -94,7 +94,7 @@ test "a fitting can be withdrawn after someone else's thousands of recaptures" {
   set_time_limit(120s)
   with_station(ann => {
     _ = fit(ann, "101", 12)
-    _ = enter(leader(), report(:recaptured, "101", 13))
+    _ = enter(leader(), sheet_line(:recaptured, "101", 13))
     repeat(2, 6000)
     expect scenes.withdraw(ann, 1).status() == 200
     expect ann.get("/entries?standing=counted").json_at("items") == "[]"
@@ -105,14 +105,14 @@ test "every route copes with thousands of any kind of entry about one band" {
   set_time_limit(120s)
   with_station(ann => {
     for band in ["101", "103"] { _ = fit(ann, band) }
-    _ = enter(ann, report(:recaptured, "101", 11))
+    _ = enter(ann, sheet_line(:recaptured, "101", 11))
     line = each(
-      report(:fitted, "101", 13),
-      report(:fitted, "702", 13),
+      sheet_line(:fitted, "101", 13),
+      sheet_line(:fitted, "702", 13),
       spoiled(:lost, "101", 13),
-      report(:recaptured, "101", 13),
-      report(:recaptured, "102", 13),
-      Report { ..report(:recaptured, "702", 13), is_foreign: true },
+      sheet_line(:recaptured, "101", 13),
+      sheet_line(:recaptured, "102", 13),
+      SheetLine { ..sheet_line(:recaptured, "702", 13), is_foreign: true },
       replacement("101", "103", 13),
     )
 

@@ -3,7 +3,7 @@
 import keys
 import tasks
 import server/scenarios { TestClient }
-import ./ledger { Report }
+import ./ledger { SheetLine }
 import ./samples { replacement }
 import ./scenes { correcting, decide, enter, fit, on_hand, outcome, refusal }
 
@@ -117,19 +117,19 @@ fn begin_trial(bander: TestClient, first: Int) -> Trial {
 
 // Returns what the caller is told, without any ids.
 fn Trial.send(self, bander: TestClient, call: Call) -> Text {
-  off_foreign = Report { ..replacement(@foreign, @spare, 12), is_foreign: true }
+  off_foreign = SheetLine { ..replacement(@foreign, @spare, 12), is_foreign: true }
   reply = match call {
     :fit_spare => fit(bander, @spare)
     :lose_spare => enter(bander, samples.spoiled(:lost, @spare))
     :accept_fitting => decide([scenes.accepting(@held_fitting)])
     :correct_to_spare => decide([correcting(@fitting, @spare)])
-    :recapture_later => enter(bander, samples.report(:recaptured, @worn, 13))
+    :recapture_later => enter(bander, samples.sheet_line(:recaptured, @worn, 13))
     :replace_with_spare => enter(bander, replacement(@worn, @spare, 12))
     :replace_with_other => enter(bander, replacement(@worn, @other, 12))
     :accept_replacement => decide([scenes.accepting(@held_replacement)])
     :replace_foreign => enter(bander, off_foreign)
     :replace_foreign_with_other => {
-      enter(bander, Report { ..off_foreign, band: samples.number(@other) })
+      enter(bander, SheetLine { ..off_foreign, band: samples.number(@other) })
     }
     :withdraw_fitting => scenes.withdraw(bander, @fitting)
     :strike_fitting => decide([scenes.striking(@fitting)])

@@ -9,14 +9,14 @@ import server/row_ids { Id }
 import ./access { Entries, Leader, Member }
 import ./codes { BandNumber, BandSize }
 import ./inputs
-import ./ledger { Band, Checkout, Entry, Problem, Report, Standing, StockRecord }
+import ./ledger { Band, Checkout, Entry, Problem, SheetLine, Standing, StockRecord }
 
 // An entry as clients see it. `problems` says why it was held, if it ever was.
 pub data EntryView {
   id: Id<Entries>,
   standing: Standing,
   problems: List<Problem>,
-  report: Flat<Report>,
+  written: Flat<SheetLine>,
   corrects: Int?,  // the struck entry whose place this took
   recorded_by: Int,
   recorded_at: Moment,
@@ -67,7 +67,7 @@ pub fn load_bands(edit tx: Tx, numbers: [BandNumber]) -> Map<BandNumber, Band> {
     order by day, line
     """)
   for entry in entries {
-    for number in entry.report.numbers() {
+    for number in entry.written.numbers() {
       if edit bands.get(number) is some(band) { band.entries.push(entry) }
     }
   }
@@ -75,56 +75,56 @@ pub fn load_bands(edit tx: Tx, numbers: [BandNumber]) -> Map<BandNumber, Band> {
   bands
 }
 
-// Returns the sizes that the report's species can wear, or none if it has no species.
-pub fn wearable_sizes(edit tx: Tx, report: Report) -> List<BandSize>? {
-  code = try report.species
+// Returns the sizes that the line's species can wear, or none if it has no species.
+pub fn wearable_sizes(edit tx: Tx, written: SheetLine) -> List<BandSize>? {
+  code = try written.species
   tx.one<List<BandSize>>("select sizes from {access.species()} where code = {code}")
     else fail inputs.invalid("species", "isn't one of the station's species")
 }
 
-// Returns what stops a report that isn't counted yet from being counted.
-pub fn problems_of(edit tx: Tx, report: Report) -> List<Problem> {
-  wearable = wearable_sizes(edit tx, report)
-  bands = load_bands(edit tx, report.numbers())
+// Returns what stops a sheet line that isn't counted yet from being counted.
+pub fn problems_of(edit tx: Tx, written: SheetLine) -> List<Problem> {
+  wearable = wearable_sizes(edit tx, written)
+  bands = load_bands(edit tx, written.numbers())
   var problems = List<Problem>()
-  if report.used() is some(number) {
-    problems.append(ledger.problems_using(bands[number], report, wearable))
+  if written.used() is some(number) {
+    problems.append(ledger.problems_using(bands[number], written, wearable))
   }
 
-  if report.worn() is some(number) {
-    problems.append(ledger.problems_wearing(bands[number], report))
+  if written.worn() is some(number) {
+    problems.append(ledger.problems_wearing(bands[number], written))
   }
 
   problems
 }
 
-// Refuses a report that's incomplete or makes no sense, whatever the other entries say.
-pub fn check_form(edit tx: Tx, report: Report) {
-  inputs.check_kit(edit tx, report.kit_id)
-  inputs.check_has_come("day", report.day)
-  if (report.species is none) != (report.kind is :lost | :destroyed) {
+// Refuses a sheet line that's incomplete or makes no sense, whatever the other entries say.
+pub fn check_form(edit tx: Tx, written: SheetLine) {
+  inputs.check_kit(edit tx, written.kit_id)
+  inputs.check_has_come("day", written.day)
+  if (written.species is none) != (written.kind is :lost | :destroyed) {
     fail inputs.invalid("species", "is needed for a bird, and only then")
   }
 
-  if (report.old_band is not none) != (report.kind is :replaced) {
+  if (written.old_band is not none) != (written.kind is :replaced) {
     fail inputs.invalid("old_band", "is needed for a replacement, and only then")
   }
 
-  if report.size is not none and report.used() is none {
+  if written.size is not none and written.used() is none {
     fail inputs.invalid("size", "is only for a band that's taken from the kit")
   }
 
-  if report.is_foreign and report.worn() is none {
+  if written.is_foreign and written.worn() is none {
     fail inputs.invalid("is_foreign", "is only for a bird that already had a band")
   }
 }
 
-// Call this before saving or counting a report. If another call has done that for one of its
-// numbers since this transaction began, this one is run again, and so judges the report afresh.
+// Call this before saving or counting an entry. If another call has done that for one of its
+// numbers since this transaction began, this one is run again, and so judges it afresh.
 // Being serializable isn't enough, since a unique index may refuse the entry first. Nor is a lock
 // that writes nothing, since the transaction would go on with what it had read.
-pub fn lock_numbers(edit tx: Tx, report: Report) {
-  for number in report.numbers().sorted() {
+pub fn lock_numbers(edit tx: Tx, written: SheetLine) {
+  for number in written.numbers().sorted() {
     tx.execute("""
       insert into {access.number_locks()} (number) values ({number})
       on conflict (number) do update set number = excluded.number
@@ -132,18 +132,18 @@ pub fn lock_numbers(edit tx: Tx, report: Report) {
   }
 }
 
-// Saves a report, which is held if it has any problems.
-pub fn add(edit tx: Tx, member: Member, report: Report, problems: [Problem]) -> EntryView {
+// Saves a sheet line as an entry, which is held if it has any problems.
+pub fn add(edit tx: Tx, member: Member, written: SheetLine, problems: [Problem]) -> EntryView {
   standing: Standing = if problems.is_empty() { :counted } else { :held }
-  insert(edit tx, access.entries_for(member), report, """
+  insert(edit tx, access.entries_for(member), written, """
     standing = {standing}, problems = {problems}::text[],
     recorded_by = {access.account_id(member.id)}
     """)
 }
 
-// Saves a counted report in the place of a struck one.
-pub fn add_correction(edit tx: Tx, leader: Leader, struck: Entry, report: Report) -> EntryView {
-  insert(edit tx, access.entries_to_settle(leader), report, """
+// Saves a counted entry in the place of a struck one.
+pub fn add_correction(edit tx: Tx, leader: Leader, struck: Entry, written: SheetLine) -> EntryView {
+  insert(edit tx, access.entries_to_settle(leader), written, """
     standing = 'counted', corrects = {struck.id}, line = {struck.line},
     recorded_by = {access.account_id(leader.id)}
     """)
@@ -152,15 +152,15 @@ pub fn add_correction(edit tx: Tx, leader: Leader, struck: Entry, report: Report
 fn insert(
   edit tx: Tx,
   entries: sql.Writable<Entries, sql.Everyone>,
-  report: Report,
+  written: SheetLine,
   other_columns: sql.Assign<Entries, sql.Everyone>,
 ) -> EntryView {
-  lock_numbers(edit tx, report)
+  lock_numbers(edit tx, written)
   row.required(tx.execute_one<EntryView>("""
     insert into {entries}
-    set kind = {report.kind}, day = {report.day}, kit_id = {report.kit_id}, band = {report.band},
-      old_band = {report.old_band}, species = {report.species}, size = {report.size},
-      is_foreign = {report.is_foreign}, {other_columns}
+    set kind = {written.kind}, day = {written.day}, kit_id = {written.kit_id}, band = {written.band},
+      old_band = {written.old_band}, species = {written.species}, size = {written.size},
+      is_foreign = {written.is_foreign}, {other_columns}
     returning *
     """))
 }

@@ -10,7 +10,7 @@ import server/verbs { Verbs }
 import ./access { Entries, Leader }
 import ./codes { BandNumber, BandSize, SpeciesCode }
 import ./inputs { Note }
-import ./ledger { Action, Entry, Kind, Problem, Report }
+import ./ledger { Action, Entry, Kind, Problem, SheetLine }
 import ./records { EntryView }
 
 pub fn add_routes(edit router: http.Router<Text>) { router.change("POST /resolutions", resolve) }
@@ -29,16 +29,16 @@ data Changes {
 
 Changes is Json { null_is_none = false }
 
-fn Changes.applied_to(self, report: Report) -> Report {
-  Report {
-    kind: @kind else report.kind,
-    day: @day else report.day,
-    kit_id: @kit_id else report.kit_id,
-    band: @band else report.band,
-    old_band: @old_band else report.old_band,
-    species: @species else report.species,
-    size: @size else report.size,
-    is_foreign: @is_foreign.map(given => given else false) else report.is_foreign,
+fn Changes.applied_to(self, written: SheetLine) -> SheetLine {
+  SheetLine {
+    kind: @kind else written.kind,
+    day: @day else written.day,
+    kit_id: @kit_id else written.kit_id,
+    band: @band else written.band,
+    old_band: @old_band else written.old_band,
+    species: @species else written.species,
+    size: @size else written.size,
+    is_foreign: @is_foreign.map(given => given else false) else written.is_foreign,
   }
 }
 
@@ -61,13 +61,13 @@ fn resolve(leader: Leader, edit tx: Tx, resolution: Resolution) -> Resolved {
   // A held entry is only counted if it has no problem but one that a leader may waive.
   claim before settle(_, _, entry, standing) {
     standing is :struck
-      or (last records.problems_of(_, entry.report) returned found
+      or (last records.problems_of(_, entry.written) returned found
         and found.all(problem => problem is :unusual_size))
   }
 
   // If another call takes its band meanwhile, this one is run again.
   claim before settle(_, _, entry, standing) {
-    standing is :struck or records.lock_numbers(_, entry.report) called
+    standing is :struck or records.lock_numbers(_, entry.written) called
   }
 
   var touched = resolution.decisions.map(decision => decision.entry_id)
@@ -89,8 +89,12 @@ fn resolve(leader: Leader, edit tx: Tx, resolution: Resolution) -> Resolved {
     }
   }
 
-  freed =
-    entries.filter_map(entry => if entry.standing is :counted { entry.report.used() } else { none })
+  freed = entries.filter_map(entry => if entry.standing is :counted {
+    entry.written.used()
+  } else {
+    none
+  })
+
   touched.append(hold_unfounded(edit tx, access.entries_to_settle(leader), freed))
   Resolved {
     entries: tx.all<EntryView>(
@@ -134,8 +138,8 @@ fn settle(edit tx: Tx, leader: Leader, entry: Entry, standing: ledger.Standing) 
 }
 
 // A leader can vouch for a bird with an odd leg, but can't make two entries both true.
-fn check_can_count(edit tx: Tx, report: Report, decision: Decision) {
-  problems = records.problems_of(edit tx, report)
+fn check_can_count(edit tx: Tx, written: SheetLine, decision: Decision) {
+  problems = records.problems_of(edit tx, written)
     .filter(problem => not (problem is :unusual_size and decision.allow_unusual_size))
   if problems.first() is some(problem) {
     fail error.conflict("Entry {decision.entry_id} would still conflict.", code: "{problem}")
@@ -143,17 +147,17 @@ fn check_can_count(edit tx: Tx, report: Report, decision: Decision) {
 }
 
 fn accept(edit tx: Tx, leader: Leader, entry: Entry, decision: Decision) {
-  check_can_count(edit tx, entry.report, decision)
-  records.lock_numbers(edit tx, entry.report)
+  check_can_count(edit tx, entry.written, decision)
+  records.lock_numbers(edit tx, entry.written)
   settle(edit tx, leader, entry, :counted)
 }
 
 // Returns the id of the entry that takes this one's place.
 fn correct(edit tx: Tx, leader: Leader, entry: Entry, decision: Decision) -> Int {
-  report = (decision.changes else panic("find_decidable requires them")).applied_to(entry.report)
-  records.check_form(edit tx, report)
-  check_can_count(edit tx, report, decision)
-  records.add_correction(edit tx, leader, entry, report).id.value
+  written = (decision.changes else panic("find_decidable requires them")).applied_to(entry.written)
+  records.check_form(edit tx, written)
+  check_can_count(edit tx, written, decision)
+  records.add_correction(edit tx, leader, entry, written).id.value
 }
 
 // Holds the entries that have a bird wearing a band whose fitting is now struck, or no longer
@@ -171,7 +175,7 @@ pub fn hold_unfounded(
         set standing = 'held', problems = {problems}::text[] where id = {entry.id}
         """)
       held.push(entry.id)
-      if entry.report.used() is some(new_band) { freed.push(new_band) }
+      if entry.written.used() is some(new_band) { freed.push(new_band) }
     }
   }
 
@@ -182,7 +186,7 @@ pub fn hold_unfounded(
 // They all agree, but nothing says how the bird got its first band.
 fn find_unfounded(edit tx: Tx, number: BandNumber) -> List<(Entry, List<Problem>)> {
   band = records.load_bands(edit tx, [number])[number]
-  if band.fitting() is some(fitting) and closes_ring(edit tx, fitting.report) {
+  if band.fitting() is some(fitting) and closes_ring(edit tx, fitting.written) {
     return [(fitting, [:not_on_a_bird])]
   }
 
@@ -191,11 +195,11 @@ fn find_unfounded(edit tx: Tx, number: BandNumber) -> List<(Entry, List<Problem>
 
 // Follows a bird's bands back. Each is replaced only once, so the trail can't loop without coming
 // back to its start.
-fn closes_ring(edit tx: Tx, fitting: Report) -> Bool {
+fn closes_ring(edit tx: Tx, fitting: SheetLine) -> Bool {
   var earlier = fitting.old_band
   while earlier is some(number) {
     if number == fitting.band { return true }
-    earlier = records.load_bands(edit tx, [number])[number].fitting()?.report.old_band
+    earlier = records.load_bands(edit tx, [number])[number].fitting()?.written.old_band
   }
 
   false

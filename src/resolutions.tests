@@ -2,8 +2,8 @@ import json
 import keys
 import tasks
 import server/scenarios
-import ./ledger { Report }
-import ./samples { replacement, report }
+import ./ledger { SheetLine }
+import ./samples { replacement, sheet_line }
 import ./scenes {
   accepting, correcting, decide, enter, fit, refusal, refuses, standings, striking, with_station,
 }
@@ -59,7 +59,7 @@ fn clearing(id: Int, field: Str) -> Text {
 
 test "a correction that clears is_foreign is judged as one of our birds" {
   with_station(ann => {
-    _ = enter(ann, Report { ..report(:recaptured, "999", 12), is_foreign: true })
+    _ = enter(ann, SheetLine { ..sheet_line(:recaptured, "999", 12), is_foreign: true })
     reply = decide([clearing(1, "is_foreign")])
     expect reply.status() == 409 and reply.text_at("code") == "worn_not_received"
   })
@@ -68,7 +68,12 @@ test "a correction that clears is_foreign is judged as one of our birds" {
 test "a null in a correction clears its field, or is refused if the entry needs that" {
   with_station(ann => {
     _ = fit(ann, "101", 12)
-    written = Report { ..replacement("101", "102", 13), size: samples.size("1"), is_foreign: true }
+    written = SheetLine {
+      ..replacement("101", "102", 13),
+      size: samples.size("1"),
+      is_foreign: true,
+    }
+
     _ = enter(ann, written)
     field = each(json.parse(json.encode(written)).root().entries().map(entry => copy entry.name))
 
@@ -94,7 +99,7 @@ test "entries that rested on a struck fitting are held again, down a line of rep
   with_station(ann => {
     _ = fit(ann, "101", 12)
     _ = enter(ann, replacement("101", "102", 13))
-    _ = enter(ann, report(:recaptured, "102", 14))
+    _ = enter(ann, sheet_line(:recaptured, "102", 14))
     _ = decide([`{"entry_id":1,"action":"correct","changes":{"day":"2026-09-11"}}`])
     expect standings() == "struck counted counted counted"
 
@@ -110,7 +115,7 @@ test "replacements can't vouch for each other in a ring, even on one day" {
     _ = fit(ann, "101", 12)
     _ = enter(ann, replacement("101", "102", 12))
     _ = enter(ann, replacement("102", "103", 12))
-    _ = enter(ann, report(:recaptured, "101", 12))
+    _ = enter(ann, sheet_line(:recaptured, "101", 12))
     _ = enter(ann, replacement("103", "101", last_day))
     expect standings() == "counted counted counted counted held"
 
@@ -138,7 +143,7 @@ test "a recapture that comes in while its fitting's species is corrected ends up
       (if i == 0 {
         decide([correction])
       } else {
-        enter(ann, report(:recaptured, "101", 13))
+        enter(ann, sheet_line(:recaptured, "101", 13))
       }).status()
     }))
 

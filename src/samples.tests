@@ -1,29 +1,29 @@
 // Values for the tests of the rules. Days are in September 2026.
 import time { Date }
 import ./codes { BandNumber, BandSize, SpeciesCode }
-import ./ledger { Band, Checkout, Entry, Kind, Report, Standing, StockRecord }
+import ./ledger { Band, Checkout, Entry, Kind, SheetLine, Standing, StockRecord }
 
 pub fn number(text: Str) -> BandNumber { BandNumber.read(text) else panic("a bad number") }
 pub fn size(text: Str) -> BandSize { BandSize.read(text) else panic("a bad size") }
 pub fn species(text: Str) -> SpeciesCode { SpeciesCode.read(text) else panic("a bad species") }
 pub fn september(day: Int) -> Date { Date.of(2026, 9, day) else panic("a bad day") }
 
-// Returns a report from kit 1 about a sparrow.
-pub fn report(kind: Kind, band: Str, day: Int) -> Report {
-  Report { kind, day: september(day), kit_id: 1, band: number(band), species: species("SOSP") }
+// Returns a sheet line from kit 1 about a sparrow.
+pub fn sheet_line(kind: Kind, band: Str, day: Int) -> SheetLine {
+  SheetLine { kind, day: september(day), kit_id: 1, band: number(band), species: species("SOSP") }
 }
 
-pub fn replacement(old_band: Str, band: Str, day: Int) -> Report {
-  Report { ..report(:replaced, band, day), old_band: number(old_band) }
+pub fn replacement(old_band: Str, band: Str, day: Int) -> SheetLine {
+  SheetLine { ..sheet_line(:replaced, band, day), old_band: number(old_band) }
 }
 
-// Returns a report of a band that was lost or destroyed, which has no bird.
-pub fn spoiled(kind: Kind, band: Str, day: Int = 12) -> Report {
-  Report { ..report(kind, band, day), species: none }
+// Returns a sheet line about a band that was lost or destroyed, which has no bird.
+pub fn spoiled(kind: Kind, band: Str, day: Int = 12) -> SheetLine {
+  SheetLine { ..sheet_line(kind, band, day), species: none }
 }
 
-pub fn entry(take written: Report, standing: Standing = :counted, id: Int = 1) -> Entry {
-  Entry { id, line: id, standing, report: written }
+pub fn entry(take written: SheetLine, standing: Standing = :counted, id: Int = 1) -> Entry {
+  Entry { id, line: id, standing, written }
 }
 
 // Returns a band of size 1 from a string that begins at 101, and was in kit 1 from the 10th to the

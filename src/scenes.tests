@@ -7,7 +7,7 @@ import server/db { Schema }
 import server/scenarios { Reply, TestClient, as_user }
 import server/test_db
 import ./database
-import ./ledger { Report }
+import ./ledger { SheetLine }
 import ./main as program
 import ./samples
 
@@ -93,12 +93,12 @@ pub fn add_second_string(size: Str = "1") -> Int {
   deliver(size, "201", 100, "2026-08-01").int_at("id")
 }
 
-pub fn enter(bander: TestClient, report: Report) -> Reply {
-  bander.post("/entries", json.encode(report))
+pub fn enter(bander: TestClient, written: SheetLine) -> Reply {
+  bander.post("/entries", json.encode(written))
 }
 
 pub fn fit(bander: TestClient, band: Str, day: Int = 12) -> Reply {
-  enter(bander, samples.report(:fitted, band, day))
+  enter(bander, samples.sheet_line(:fitted, band, day))
 }
 
 pub fn fit_run(bander: TestClient, first: Int, last: Int) {

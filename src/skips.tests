@@ -1,7 +1,7 @@
 import keys
 import server/scenarios
-import ./ledger { Report }
-import ./samples { replacement, report, spoiled }
+import ./ledger { SheetLine }
+import ./samples { replacement, sheet_line, spoiled }
 import ./scenes {
   correcting, decide, enter, find, fit, on_hand, skipped, suggested, with_one_string, with_station,
 }
@@ -39,7 +39,7 @@ test "a band that was simply passed over casts no doubt on its neighbors" {
 test "a skipped number points to a held entry from its kit, and not to another kit's" {
   with_station(ann => {
     for band in ["101", "102", "104", "105", "703"] { _ = fit(ann, band) }
-    _ = enter(ann, Report { ..report(:fitted, "903", 12), kit_id: 2 })
+    _ = enter(ann, SheetLine { ..sheet_line(:fitted, "903", 12), kit_id: 2 })
     expect suggested(ann.get("/skips")) == ["5:103"]
   })
 }
@@ -134,7 +134,7 @@ test "a skip keeps its suggestions after its string goes back to the store" {
 
 test "a band that only a held recapture names is on hand, and may be suggested once it's skipped" {
   with_one_string(ann => {
-    _ = enter(ann, report(:recaptured, "103", 12))
+    _ = enter(ann, sheet_line(:recaptured, "103", 12))
     expect on_hand(ann) == 100
     for band in ["101", "102", "703", "104"] { _ = fit(ann, band) }
 

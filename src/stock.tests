@@ -1,6 +1,6 @@
 import keys
 import server/scenarios
-import ./samples { replacement, report, spoiled }
+import ./samples { replacement, sheet_line, spoiled }
 import ./scenes { enter, fit, status_of, with_station }
 
 with scenarios
@@ -27,7 +27,7 @@ test "a recapture uses no band" {
   with_station(ann => {
     _ = fit(ann, "101")
     before = ann.get("/stock").body
-    for band in ["101", "102", "999"] { _ = enter(ann, report(:recaptured, band, 13)) }
+    for band in ["101", "102", "999"] { _ = enter(ann, sheet_line(:recaptured, band, 13)) }
     expect ann.get("/stock").body == before
     expect ann.get("/bands/101").int_at("entries.size") == 2
   })

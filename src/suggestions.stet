@@ -3,7 +3,7 @@ import json { Json }
 import sql { Row }
 import time { Date }
 import ./codes { BandNumber, BandSize }
-import ./ledger { Band, Entry, Report, uses, was_in_kit, was_still_there, wears }
+import ./ledger { Band, Entry, SheetLine, uses, was_in_kit, was_still_there, wears }
 import ./slips { Slip }
 
 // An entry that uses a band, with that band's outline and the sizes that its species can wear.
@@ -33,11 +33,11 @@ pub Suggestion is Json
 
 // Not even a held entry says that the band was used.
 spec fn is_unused(band: Band) -> Bool {
-  every entry in band.entries { entry.standing is :struck or not uses(entry.report, band) }
+  every entry in band.entries { entry.standing is :struck or not uses(entry.written, band) }
 }
 
 spec fn is_right_size(band: Band, suspect: Suspect) -> Bool {
-  band.stock is some(stock) and match suspect.entry.report.size {
+  band.stock is some(stock) and match suspect.entry.written.size {
     some(size) => size == stock.size
     none => not (suspect.wearable is some(sizes) and not sizes.has(stock.size))
   }
@@ -45,9 +45,9 @@ spec fn is_right_size(band: Band, suspect: Suspect) -> Bool {
 
 spec fn is_plausible(band: Band, suspect: Suspect) -> Bool {
   is_unused(band)
-    and not wears(suspect.entry.report, band.number)
-    and was_in_kit(band, suspect.entry.report.kit_id, suspect.entry.report.day)
-    and not was_still_there(band, suspect.entry.report.day)
+    and not wears(suspect.entry.written, band.number)
+    and was_in_kit(band, suspect.entry.written.kit_id, suspect.entry.written.day)
+    and not was_still_there(band, suspect.entry.written.day)
     and not suspect.gone.has(band.number)
     and is_right_size(band, suspect)
 }
@@ -55,29 +55,29 @@ spec fn is_plausible(band: Band, suspect: Suspect) -> Bool {
 fn Suspect.could_have_used(self, band: Band) -> Bool {
   claim result == is_plausible(band, self)
 
-  report = @entry.report
+  written = @entry.written
   stock = band.stock else return false
-  if band.is_found_since(report.day) or @gone.has(band.number) { return false }
+  if band.is_found_since(written.day) or @gone.has(band.number) { return false }
 
   is_taken = band.entries.any(other => {
-    other.standing is not :struck and other.report.used() == band.number
+    other.standing is not :struck and other.written.used() == band.number
   })
 
-  size_agrees = if report.size is some(size) {
+  size_agrees = if written.size is some(size) {
     size == stock.size
   } else {
     @wearable.map(sizes => sizes.has(stock.size)) else true
   }
 
-  came_off = report.worn() == band.number
-  not is_taken and not came_off and size_agrees and stock.is_in_kit(report.kit_id, report.day)
+  came_off = written.worn() == band.number
+  not is_taken and not came_off and size_agrees and stock.is_in_kit(written.kit_id, written.day)
 }
 
 // Bands are taken in order. So this counts how many of the two entries around this one, among those
 // on the band's string, took the bands on either side of it. A string's start counts as one.
 fn Suspect.neighbors(self, band: Band, takings: [Taking]) -> Int {
   stock = band.stock else return 0
-  moment = (@entry.report.day, @entry.line)
+  moment = (@entry.written.day, @entry.line)
   before = takings.last_where(other => {
     other.shows_order(stock.string_id, stock.position - 1) and (other.day, other.line) < moment
   })
@@ -102,14 +102,14 @@ pub fn Suspect.suggest(self, candidates: [Band], takings: [Taking]) -> List<Sugg
 
   // No such band is left out, if it's one slip from what was written.
   claim every band in candidates {
-    if is_plausible(band, self) and slips.between(@entry.report.band, band.number) is not none {
+    if is_plausible(band, self) and slips.between(@entry.written.band, band.number) is not none {
       any suggestion in result {
         suggestion.band == band.number and suggestion.neighbors == @neighbors(band, takings)
       }
     }
   }
 
-  written = @entry.report.band
+  written = @entry.written.band
   var found = List<Suggestion>()
   for band in candidates {
     if not @could_have_used(band) { continue }
@@ -131,7 +131,7 @@ pub fn Suspect.suggest_for_gap(self, skipped: [Band], takings: [Taking]) -> List
 
   // No band that the entry can be blamed for is left out.
   claim every band in skipped {
-    is_near = slips.between(@entry.report.band, band.number) is not none
+    is_near = slips.between(@entry.written.band, band.number) is not none
     mends_order = @neighbors(band, takings) > @neighbors(@band, takings)
     if is_plausible(band, self) and is_near and (mends_order or @names_wrong_band()) {
       any suggestion in result { suggestion.band == band.number }
@@ -145,7 +145,8 @@ pub fn Suspect.suggest_for_gap(self, skipped: [Band], takings: [Taking]) -> List
 // Returns whether the band that the entry names can't be the one that was used.
 pub fn Suspect.names_wrong_band(self) -> Bool {
   if @band.contradicts(@entry) { return true }
-  @entry.standing is :held and not ledger.problems_using(@band, @entry.report, @wearable).is_empty()
+  @entry.standing is :held
+    and not ledger.problems_using(@band, @entry.written, @wearable).is_empty()
 }
 
 // Puts the likeliest first: those that mend the order best, and then those with a common slip.

@@ -58,7 +58,7 @@ fn strike(edit tx: Tx, member: Member, entry: EntryView, note: Str) {
   tx.must_change(
     "update {access.own_entries(member)} set standing = 'struck' where id = {entry.id}"
   )
-  if entry.report.value.used() is some(freed) {
+  if entry.written.value.used() is some(freed) {
     _ = resolutions.hold_unfounded(edit tx, access.entries_for(member), [freed])
   }
 }

@@ -1,7 +1,7 @@
 import keys
 import tasks
 import server/scenarios { TestClient }
-import ./samples { replacement, report, spoiled }
+import ./samples { replacement, sheet_line, spoiled }
 import ./scenes {
   add_bander, decide, enter, fit, fit_run, leader, on_hand, refusal, skipped, standings, status_of,
   with_one_string, withdraw,
@@ -140,7 +140,7 @@ test "anyone's entries that rested on a withdrawn fitting are held, down a line 
     bo = add_bander("bo")
     _ = fit(ann, "101")
     _ = enter(bo, replacement("101", "102", 13))
-    _ = enter(bo, report(:recaptured, "102", 14))
+    _ = enter(bo, sheet_line(:recaptured, "102", 14))
     expect withdraw(ann, 1).status() == 200
     expect standings() == "struck held held"
     expect scenes.outcome(bo.get("/entries/3")) == "held not_on_a_bird"
@@ -184,7 +184,7 @@ test "a recapture that comes in while its fitting is withdrawn ends up held" {
       (if i == 0 {
         withdraw(ann, 1)
       } else {
-        enter(leader(), report(:recaptured, "101", 13))
+        enter(leader(), sheet_line(:recaptured, "101", 13))
       }).status()
     }))
 
@@ -196,7 +196,7 @@ test "a recapture that's withdrawn along with its fitting either goes first or s
   with_one_string(ann => {
     members = [ann, add_bander("bo")]
     _ = fit(ann, "101")
-    _ = enter(members[1], report(:recaptured, "101", 13))
+    _ = enter(members[1], sheet_line(:recaptured, "101", 13))
     statuses =
       simulate(only: [], () => tasks.map_index(2, i => withdraw(members[i], i + 1).status()))
     expect (statuses == [200, 200] and standings() == "struck struck")
