@@ -259,7 +259,7 @@ struck ones.
 - src/model/forecast_model.tests compares the whole forecast, and then receives its order and asks again.
   That covers counting the catches, the fittings and `on_hand`, finding each bird's size, and
   replaying each year both ways. It also checks the forecast against the bands really used.
-- src/slips.tests compares which slip is recognized, with every digit written for every other.
+- src/rules/slips.tests compares which slip is recognized, with every digit written for every other.
 
 **Only tested, on examples:** rings of replacements, the limits on `related` and on how many repeats
 of a number are blamed for a skip, which runs are refused, each route's query parameters, who may

@@ -9,23 +9,23 @@ import server/config
 import server/db { Db, Tx }
 import server/http
 import ./access { Role }
-import ./accounts
-import ./checkouts
-import ./conflicts
 import ./database
-import ./differences
-import ./entries
-import ./forecast
-import ./kits
-import ./past_catches
-import ./records
-import ./resolutions
-import ./skips
-import ./species
-import ./stock
-import ./stocktakes
-import ./strings
-import ./withdrawals
+import ./queries/records
+import ./routes/accounts
+import ./routes/checkouts
+import ./routes/conflicts
+import ./routes/differences
+import ./routes/entries
+import ./routes/forecast
+import ./routes/kits
+import ./routes/past_catches
+import ./routes/resolutions
+import ./routes/skips
+import ./routes/species
+import ./routes/stock
+import ./routes/stocktakes
+import ./routes/strings
+import ./routes/withdrawals
 
 // Whichever route saves a bander's entry, it has just been judged in the same transaction.
 claim before records.add(_, _, written, problems) inside db.change {

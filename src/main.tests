@@ -2,9 +2,9 @@
 import server/access_test { Customer }
 import server/request_search
 import server/scenarios
-import ./ledger { SheetLine }
 import ./samples
 import ./scenes { add_bander, leader, with_server }
+import ./rules/ledger { SheetLine }
 
 with scenarios
 with Keys, KeyChecks = scenes.station_keys()

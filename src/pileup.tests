@@ -2,9 +2,9 @@
 // client keeps retrying without an idempotency key.
 import keys
 import server/scenarios
-import ./ledger { SheetLine }
 import ./samples { replacement, sheet_line, spoiled }
 import ./scenes { decide, enter, fit, leader, with_station }
+import ./rules/ledger { SheetLine }
 
 with scenarios
 with Keys, keys.KeyChecks = scenes.station_keys()

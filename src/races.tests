@@ -3,9 +3,9 @@
 import keys
 import tasks
 import server/scenarios { TestClient }
-import ./ledger { SheetLine }
 import ./samples { replacement }
 import ./scenes { correcting, decide, enter, fit, on_hand, outcome, refusal }
+import ./rules/ledger { SheetLine }
 
 with scenarios
 with Keys, keys.KeyChecks = scenes.station_keys()

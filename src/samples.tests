@@ -1,7 +1,7 @@
 // Values for the tests of the rules. Days are in September 2026.
 import time { Date }
-import ./codes { BandNumber, BandSize, SpeciesCode }
-import ./ledger { Band, Checkout, Entry, Kind, SheetLine, Standing, StockRecord }
+import ./rules/codes { BandNumber, BandSize, SpeciesCode }
+import ./rules/ledger { Band, Checkout, Entry, Kind, SheetLine, Standing, StockRecord }
 
 pub fn number(text: Str) -> BandNumber { BandNumber.read(text) else panic("a bad number") }
 pub fn size(text: Str) -> BandSize { BandSize.read(text) else panic("a bad size") }

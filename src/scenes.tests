@@ -7,7 +7,7 @@ import server/db { Schema }
 import server/scenarios { Reply, TestClient, as_user }
 import server/test_db
 import ./database
-import ./ledger { SheetLine }
+import ./rules/ledger { SheetLine }
 import ./main as program
 import ./samples
 

@@ -2,7 +2,7 @@
 import format { Flat }
 import json { Json }
 import server/scenarios { Reply, TestClient }
-import /src/scenes
+import ../scenes
 import ./draws
 import ./plain { BandString, Checkout, Difference, Hint, Line, Run, Species, Station, Stocktake }
 

@@ -5,7 +5,7 @@ import keys
 import random { Rng }
 import time { Date }
 import server/scenarios
-import /src/scenes { leader }
+import ../scenes { leader }
 
 with scenarios
 with Keys, keys.KeyChecks = scenes.station_keys()

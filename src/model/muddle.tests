@@ -4,7 +4,7 @@
 import keys
 import random
 import server/scenarios
-import /src/scenes
+import ../scenes
 import ./checks {
   check_conflicts, check_differences, check_kits, check_on_hand, check_skips, check_statuses,
   check_story, read_station,

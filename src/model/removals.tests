@@ -3,7 +3,7 @@
 import keys
 import random
 import server/scenarios { Reply, TestClient }
-import /src/scenes { leader }
+import ../scenes { leader }
 import ./checks { read_station }
 import ./steps
 

@@ -3,7 +3,7 @@
 import keys
 import random { Rng }
 import server/scenarios
-import /src/scenes { leader }
+import ../scenes { leader }
 import ./checks { check_conflicts, check_differences, check_skips, read_station }
 import ./draws
 import ./plain { BandString, Line, Station }

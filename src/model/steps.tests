@@ -3,7 +3,7 @@
 import json
 import random { Rng }
 import server/scenarios { Reply, TestClient }
-import /src/scenes { leader }
+import ../scenes { leader }
 import ./checks { check_loss, read_supply }
 import ./draws { draw_decisions, draw_line, draw_move, draw_runs, moved, pick, pick_day }
 import ./plain { BandString, Checkout, Decision, Line, Station, Stocktake }

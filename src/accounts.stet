@@ -1,48 +1,0 @@
-// A leader adds and lists accounts, and hands out their tokens.
-import error
-import json { Json }
-import sql { Row }
-import server/auth
-import server/db { Page, Tx }
-import server/http { Created }
-import server/row
-import server/verbs { Verbs }
-import ./access { Leader, Role }
-import ./inputs { Name, Only, Paging }
-
-pub fn add_routes(edit router: http.Router<Text>) {
-  router.change("POST /accounts", add_account)
-  router.read("GET /accounts", list)
-
-  // A token is never stored, so a retry can't be sent the same one. It gets a new one.
-  router.change("POST /accounts/:id/token", replace_token, key: :ignored)
-}
-
-data NewAccount is Json { name: Name, role: Role }
-data Added is Json, Row { id: Int }
-
-fn add_account(leader: Leader, edit tx: Tx, new: NewAccount) -> Created<Added> {
-  Created(row.required(tx.execute_one<Added>("""
-    insert into {access.accounts_for(leader)} (name, role) values ({new.name}, {new.role})
-    returning *
-    """)))
-}
-
-data Account is Json, Row { id: Int, name: Text, role: Role }
-
-fn list(leader: Leader, _: Only<Paging>, paging: Paging) -> Page<Account> {
-  db.page<Account>(access.accounts_for(leader), "id", paging.page())
-}
-
-// The account's last token stops working. `must_change` fails with 404 if no row matches.
-fn replace_token(leader: Leader, edit tx: Tx, id: Int) -> http.Response {
-  if id == access.admin_id {
-    fail error.conflict("Change ADMIN_TOKEN to end the admin's token.", code: "token_is_a_setting")
-  }
-
-  token = auth.new_token()
-  tx.must_change(
-    "update {access.accounts_for(leader)} set token_hash = {token.hash} where id = {id}"
-  )
-  http.json_with_token(201, "token", token)
-}

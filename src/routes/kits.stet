@@ -1,0 +1,86 @@
+// The kits that banders carry to the nets, and the bands that are left in each.
+import error
+import json { Json }
+import sql { Row }
+import time { Date }
+import server/db { Page, Tx }
+import server/http { Created }
+import server/row_ids { Id }
+import server/verbs { Verbs }
+import ../access { Checkouts, Kits, Leader, Member }
+import ../inputs { Name, Only, Paging }
+import ../rules/codes { BandNumber, BandSize }
+
+pub fn add_routes(edit router: http.Router<Text>) {
+  router.change("POST /kits", add_kit)
+  router.read("GET /kits", list)
+  router.query("GET /kits/:id/contents", show_contents)
+}
+
+data NewKit is Json { name: Name }
+data Kit is Json, Row { id: Id<Kits>, name: Text }
+
+fn add_kit(leader: Leader, edit tx: Tx, new: NewKit) -> Created<Kit> {
+  kit = tx.execute_one<Kit>("""
+    insert into {access.kits_for(leader)} (name) values ({new.name})
+    on conflict (name) do nothing returning *
+    """)
+    else fail error.conflict("Another kit has that name.", code: "name_taken")
+
+  Created(kit)
+}
+
+fn list(_: Member, _: Only<Paging>, paging: Paging) -> Page<Kit> {
+  db.page<Kit>(access.kits(), "id", paging.page())
+}
+
+pub data KitBand is Row { size: BandSize, string_id: Int, position: Int, number: BandNumber }
+
+// Returns the bands that the books have left on those checkouts' strings at the end of that day.
+pub fn bands_left(checkouts: sql.Rows<Checkouts>, day: Date) -> sql.Rows<KitBand> {
+  """
+    select band_string.size, band.string_id, band.position, band.number
+    from {access.strings()} join {access.bands()} on band.string_id = band_string.id
+    where band_string.id in (select string_id from {checkouts})
+      and not exists (
+        select 1 from {access.entries()}
+        where entry.used = band.number and entry.standing = 'counted' and entry.day <= {day})
+    """
+}
+
+fn contents(kit_id: Int, day: Date) -> sql.Rows<KitBand> {
+  still_out = access.checkouts()
+    .where("kit_id = {kit_id} and out_on <= {day} and (back_on is null or back_on > {day})")
+  bands_left(still_out, day)
+}
+
+// Unused bands that are next to each other on a string.
+data Run is Json, Row { string_id: Int, first: BandNumber, last: BandNumber, count: Int }
+data SizedRun is Row { size: BandSize, run: Run }
+data SizeContents is Json { size: BandSize, count: Int, runs: List<Run> }
+data Contents is Json { sizes: List<SizeContents> }
+
+// Asks for the contents at the end of that day. With no day, all that's recorded counts.
+data AsOf is http.Query { day: Date = Date { year: 9999, month: 12, day: 31 } }
+
+fn show_contents(_: Member, edit tx: Tx, id: Int, _: Only<AsOf>, as_of: AsOf) -> Contents {
+  _ = error.found(tx.find<Kit>(access.kits(), id))
+
+  // Along a run, position and rank go up together, so their difference tells runs apart.
+  runs = tx.all<SizedRun>("""
+    select size, string_id, min(number) as first, max(number) as last, count(*) as count
+    from (
+      select *, position - rank() over (partition by string_id order by position) as run
+      from {contents(id, as_of.day)} contents
+    ) unused
+    group by size, string_id, run order by size, string_id, run
+    """)
+
+  sizes = runs.chunks_by(each => each.size).map(same => SizeContents {
+    size: same[0].size,
+    count: same.sum(each => each.run.count),
+    runs: same.map(each => each.run),
+  })
+
+  Contents { sizes }
+}
