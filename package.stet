@@ -8,3 +8,6 @@ limits src/main.stet
   // One file says which rows a statement can reach.
   only src/access may use server/tables
   nobody may use db.unchecked
+
+  // What routes share goes in src/queries or src/rules.
+  only src/main may use src/routes/

@@ -1,15 +1,58 @@
-// Loads what's needed to suggest corrections.
+// Suggests corrections, by loading the evidence that rules/suggestions.stet weighs.
 import sql { Row }
 import server/db { Tx }
 import ../access
-import ../routes/stocktakes
 import ../rules/codes { BandNumber }
 import ../rules/ledger { Band, Entry }
-import ../rules/suggestions { Suspect, Taking }
+import ../rules/slips
+import ../rules/suggestions { Suggestion, Suspect, Taking }
+import ./missing
 import ./records
+import ./runs { Run }
+
+// Returns the suggestions for a held or contradicted entry, which uses the band `written`. When a
+// number is repeated, the entry that came first is as likely to be the wrong one.
+pub fn suggest_for_entry(edit tx: Tx, entry_id: Int, written: BandNumber) -> List<Suggestion> {
+  entries = tx.all<Entry>("""
+    select * from {access.entries()}
+    where used = {written} and (id = {entry_id} or standing = 'counted')
+    """)
+  near = slips.near(written)
+  suspects = load_suspects(edit tx, entries, near)
+  if not suspects.any(suspect => suspect.names_wrong_band()) { return [] }
+
+  candidates = records.load_bands(edit tx, near).values()
+  takings = load_takings(edit tx, candidates)
+  suggestions.ranked(suspects.flat_map(suspect => suspect.suggest(candidates, takings)))
+}
+
+// Of the entries that have one number, only this many are blamed for a skip, beginning with the one
+// that counts. The rest are held, so they get suggestions as conflicts.
+const max_repeats = 20
+
+// Returns the suggestions for a run of skipped or missing bands. Only its ends are tried, since a
+// band from its middle would leave a gap on both sides.
+pub fn suggest_for_gap(edit tx: Tx, run: Run) -> List<Suggestion> {
+  ends = records.load_bands(edit tx, [run.first, run.last]).values()
+  miscopies = ends.flat_map(band => slips.near(band.number))
+  entries = tx.all<Entry>("""
+    select * from (
+      select entry.*, row_number() over (partition by used order by standing = 'held', id) as repeats
+      from {access.entries()}
+      where used = any({miscopies}) and standing <> 'struck' and exists (
+        select 1 from {access.checkouts()}
+        where checkout.string_id = {run.string_id} and checkout.kit_id = entry.kit_id
+          and entry.day between checkout.out_on and coalesce(checkout.back_on, entry.day))
+    ) nearby where repeats <= {max_repeats}
+    """)
+
+  suspects = load_suspects(edit tx, entries, [run.first, run.last])
+  takings = load_takings(edit tx, ends + suspects.map(suspect => suspect.band))
+  suggestions.ranked(suspects.flat_map(suspect => suspect.suggest_for_gap(ends, takings)))
+}
 
 // The entries have to be ones that use a band. Only the `candidates` may be suggested for them.
-pub fn load_suspects(edit tx: Tx, entries: [Entry], candidates: [BandNumber]) -> List<Suspect> {
+fn load_suspects(edit tx: Tx, entries: [Entry], candidates: [BandNumber]) -> List<Suspect> {
   bands = records.load_bands(edit tx, entries.map(entry => entry.written.band))
   gone = load_gone(edit tx, entries.map(entry => entry.id), candidates)
   var suspects = List<Suspect>()
@@ -34,7 +77,7 @@ fn load_gone(edit tx: Tx, entry_ids: [Int], numbers: [BandNumber]) -> Map<Int, L
         where stocktake.kit_id = entry.kit_id and stocktake.day < entry.day
           and not stocktake.is_struck
         order by stocktake.day desc limit 1) latest
-      join {stocktakes.compared()} compared on compared.stocktake_id = latest.id
+      join {missing.compared()} compared on compared.stocktake_id = latest.id
       join {access.bands()} on band.string_id = compared.string_id
     where entry.id = any({entry_ids}) and band.number = any({numbers}) and not exists (
       select 1 from {access.found_runs()}
@@ -49,7 +92,7 @@ fn load_gone(edit tx: Tx, entry_ids: [Int], numbers: [BandNumber]) -> Map<Int, L
 
 // Returns the order in which these bands' strings were used. A held entry from a kit that didn't
 // have the string says nothing about that.
-pub fn load_takings(edit tx: Tx, bands: [Band]) -> List<Taking> {
+fn load_takings(edit tx: Tx, bands: [Band]) -> List<Taking> {
   string_ids = Set.of(bands.filter_map(band => band.stock?.string_id)).keys()
   tx.all<Taking>("""
     select entry.day, entry.line, band.string_id, band.position,

@@ -8,9 +8,7 @@ import ../access { Member }
 import ../inputs { Only, ShortPaging }
 import ../queries/evidence
 import ../queries/records { EntryView }
-import ../rules/codes { BandNumber }
-import ../rules/ledger { Entry, Problem }
-import ../rules/slips
+import ../rules/ledger { Problem }
 import ../rules/suggestions { Suggestion }
 
 pub fn add_routes(edit router: http.Router<Text>) {
@@ -53,25 +51,9 @@ fn investigate(edit tx: Tx, held: EntryView) -> Conflict {
     related,
     related_count: row.required(tx.one<Int>("select count(*) from {others}")),
     suggestions: if written.used() is some(used) {
-      suggest(edit tx, held.id.value, used)
+      evidence.suggest_for_entry(edit tx, held.id.value, used)
     } else {
       []
     },
   }
-}
-
-// Returns the suggestions for a held or contradicted entry, which uses the band `written`. When a
-// number is repeated, the entry that came first is as likely to be the wrong one.
-pub fn suggest(edit tx: Tx, entry_id: Int, written: BandNumber) -> List<Suggestion> {
-  entries = tx.all<Entry>("""
-    select * from {access.entries()}
-    where used = {written} and (id = {entry_id} or standing = 'counted')
-    """)
-  near = slips.near(written)
-  suspects = evidence.load_suspects(edit tx, entries, near)
-  if not suspects.any(suspect => suspect.names_wrong_band()) { return [] }
-
-  candidates = records.load_bands(edit tx, near).values()
-  takings = evidence.load_takings(edit tx, candidates)
-  suggestions.ranked(suspects.flat_map(suspect => suspect.suggest(candidates, takings)))
 }

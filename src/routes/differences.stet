@@ -3,16 +3,17 @@ import error
 import format { Flat }
 import json { Json }
 import sql { Row }
+import time { Date }
 import server/db { Page, Tx }
 import server/http
 import server/verbs { Verbs }
 import ../access { Member }
 import ../inputs { Only, ShortPaging }
+import ../queries/contents
+import ../queries/evidence
+import ../queries/missing
+import ../queries/runs { Run }
 import ../rules/suggestions { Suggestion }
-import ./conflicts
-import ./kits
-import ./skips { Run }
-import ./stocktakes { Stocktake }
 
 pub fn add_routes(edit router: http.Router<Text>) {
   router.with(
@@ -20,6 +21,8 @@ pub fn add_routes(edit router: http.Router<Text>) {
     group => group.query("GET /stocktakes/:id/differences", list),
   )
 }
+
+data Stocktake is Row { id: Int, day: Date, is_struck: Bool }
 
 type Kind = missing | still_there | stray
 Kind is Json, Row
@@ -52,7 +55,7 @@ fn list(
 fn differences(stocktake: Stocktake) -> sql.Rows<Difference> {
   expected = access.checkouts().where("""
     id in (
-      select checkout_id from {stocktakes.compared()} compared where stocktake_id = {stocktake.id})
+      select checkout_id from {missing.compared()} compared where stocktake_id = {stocktake.id})
     """)
 
   """
@@ -68,7 +71,7 @@ fn differences(stocktake: Stocktake) -> sql.Rows<Difference> {
           select string_id, position, number, bool_or(was_found) as was_found
           from (
             select string_id, position, number, false as was_found
-            from {kits.bands_left(expected, stocktake.day)} expected
+            from {contents.bands_left(expected, stocktake.day)} expected
             union all
             select band.string_id, band.position, band.number, true
             from {access.found_runs()} join {access.bands()} on band.string_id = found_run.string_id
@@ -89,9 +92,10 @@ fn differences(stocktake: Stocktake) -> sql.Rows<Difference> {
 fn suggest(edit tx: Tx, difference: Difference) -> List<Suggestion> {
   run = difference.run.value
   match difference.kind {
-    :missing => skips.suggest(edit tx, run)
+    :missing => evidence.suggest_for_gap(edit tx, run)
     :still_there => {
-      conflicts.suggest(edit tx, difference.entry_id else panic("an entry uses it"), run.first)
+      entry_id = difference.entry_id else panic("an entry uses it")
+      evidence.suggest_for_entry(edit tx, entry_id, run.first)
     }
     :stray => []
   }

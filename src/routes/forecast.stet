@@ -8,11 +8,10 @@ import server/http
 import server/verbs { Verbs }
 import ../access { Member }
 import ../inputs { Only }
+import ../queries/supply
 import ../rules/calendar { Days, plus_years }
 import ../rules/codes { BandSize, SpeciesCode }
 import ../rules/demand { Advice, Catch, Demand, Percent, Shares, StringLength, taken_by }
-import ./skips
-import ./stocktakes
 
 pub fn add_routes(edit router: http.Router<Text>) {
   router.with(http.Options { cpu: 5s }, group => group.query("GET /forecast", show))
@@ -65,7 +64,7 @@ fn show(_: Member, edit tx: Tx, _: Only<Question>, question: Question) -> Foreca
     fail error.conflict("No earlier year has catches on those days.", code: "no_earlier_seasons")
   }
 
-  sizes = outlooks(load_on_hand(edit tx), needs, question, today)
+  sizes = outlooks(supply.load_on_hand(edit tx), needs, question, today)
   Forecast { from: today, through: question.through, seasons, sizes }
 }
 
@@ -210,29 +209,4 @@ fn load_shares(edit tx: Tx) -> Shares {
   Map.of(tx.all<Wearer>("select code, sizes from {access.species()}"), wearer => {
     (wearer.code, demand.shares(wearer.sizes, fitted.get(wearer.code) else Map()))
   })
-}
-
-data OnHand is Row { size: BandSize, count: Size }
-
-// Counts the unused bands in the store and the kits. One that was skipped, or that a held entry
-// says was used, may well be gone, so it's left out. So is one that has gone missing, because a
-// stocktake was compared with its string after the last day that it was found.
-fn load_on_hand(edit tx: Tx) -> Map<BandSize, Size> {
-  unused = skips.unused(edit tx)
-
-  // With `not exists`, Postgres expects so much work that it spends a second compiling this.
-  counts = tx.all<OnHand>("""
-    select band_string.size, sum(alike.count)::bigint as count
-    from (
-      select string_id, last_found_on, count(*) as count from {unused} unused
-      where not is_skipped group by string_id, last_found_on
-    ) alike join {access.strings()} on band_string.id = alike.string_id
-    where (
-      select 1 from {stocktakes.compared()} compared
-      where compared.string_id = alike.string_id
-        and compared.day > coalesce(alike.last_found_on, '-infinity')
-      limit 1) is null
-    group by band_string.size
-    """)
-  Map.of(counts, each => (each.size, each.count))
 }

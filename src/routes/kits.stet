@@ -7,8 +7,9 @@ import server/db { Page, Tx }
 import server/http { Created }
 import server/row_ids { Id }
 import server/verbs { Verbs }
-import ../access { Checkouts, Kits, Leader, Member }
+import ../access { Kits, Leader, Member }
 import ../inputs { Name, Only, Paging }
+import ../queries/contents
 import ../rules/codes { BandNumber, BandSize }
 
 pub fn add_routes(edit router: http.Router<Text>) {
@@ -34,26 +35,6 @@ fn list(_: Member, _: Only<Paging>, paging: Paging) -> Page<Kit> {
   db.page<Kit>(access.kits(), "id", paging.page())
 }
 
-pub data KitBand is Row { size: BandSize, string_id: Int, position: Int, number: BandNumber }
-
-// Returns the bands that the books have left on those checkouts' strings at the end of that day.
-pub fn bands_left(checkouts: sql.Rows<Checkouts>, day: Date) -> sql.Rows<KitBand> {
-  """
-    select band_string.size, band.string_id, band.position, band.number
-    from {access.strings()} join {access.bands()} on band.string_id = band_string.id
-    where band_string.id in (select string_id from {checkouts})
-      and not exists (
-        select 1 from {access.entries()}
-        where entry.used = band.number and entry.standing = 'counted' and entry.day <= {day})
-    """
-}
-
-fn contents(kit_id: Int, day: Date) -> sql.Rows<KitBand> {
-  still_out = access.checkouts()
-    .where("kit_id = {kit_id} and out_on <= {day} and (back_on is null or back_on > {day})")
-  bands_left(still_out, day)
-}
-
 // Unused bands that are next to each other on a string.
 data Run is Json, Row { string_id: Int, first: BandNumber, last: BandNumber, count: Int }
 data SizedRun is Row { size: BandSize, run: Run }
@@ -71,7 +52,7 @@ fn show_contents(_: Member, edit tx: Tx, id: Int, _: Only<AsOf>, as_of: AsOf) ->
     select size, string_id, min(number) as first, max(number) as last, count(*) as count
     from (
       select *, position - rank() over (partition by string_id order by position) as run
-      from {contents(id, as_of.day)} contents
+      from {contents.of_kit(id, as_of.day)} contents
     ) unused
     group by size, string_id, run order by size, string_id, run
     """)

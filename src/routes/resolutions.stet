@@ -2,16 +2,16 @@
 // entry and adds another in its place.
 import error
 import json { Json }
-import sql
 import time { Date }
 import server/db { Tx }
 import server/http
 import server/verbs { Verbs }
-import ../access { Entries, Leader }
+import ../access { Leader }
 import ../inputs { Note }
 import ../queries/records { EntryView }
+import ../queries/unfounded
 import ../rules/codes { BandNumber, BandSize, SpeciesCode }
-import ../rules/ledger { Action, Entry, Kind, Problem, SheetLine }
+import ../rules/ledger { Action, Entry, Kind, SheetLine }
 
 pub fn add_routes(edit router: http.Router<Text>) { router.change("POST /resolutions", resolve) }
 
@@ -95,7 +95,7 @@ fn resolve(leader: Leader, edit tx: Tx, resolution: Resolution) -> Resolved {
     none
   })
 
-  touched.append(hold_unfounded(edit tx, access.entries_to_settle(leader), freed))
+  touched.append(unfounded.hold(edit tx, access.entries_to_settle(leader), freed))
   Resolved {
     entries: tx.all<EntryView>(
       "select * from {access.entries()} where id = any({touched}) order by id"
@@ -158,49 +158,4 @@ fn correct(edit tx: Tx, leader: Leader, entry: Entry, decision: Decision) -> Int
   records.check_form(edit tx, written)
   check_can_count(edit tx, written, decision)
   records.add_correction(edit tx, leader, entry, written).id.value
-}
-
-// Holds the entries that have a bird wearing a band whose fitting is now struck, or no longer
-// agrees with them. If that's a replacement, its new band's entries follow. Returns their ids.
-pub fn hold_unfounded(
-  edit tx: Tx,
-  entries: sql.Writable<Entries, sql.Everyone>,
-  take freed: List<BandNumber>,
-) -> List<Int> {
-  var held = List<Int>()
-  while freed.pop() is some(number) {
-    for (entry, problems) in find_unfounded(edit tx, number) {
-      tx.must_change("""
-        update {entries}
-        set standing = 'held', problems = {problems}::text[] where id = {entry.id}
-        """)
-      held.push(entry.id)
-      if entry.written.used() is some(new_band) { freed.push(new_band) }
-    }
-  }
-
-  held
-}
-
-// Replacements on one day can form a ring, in which each takes off the band that the last put on.
-// They all agree, but nothing says how the bird got its first band.
-fn find_unfounded(edit tx: Tx, number: BandNumber) -> List<(Entry, List<Problem>)> {
-  band = records.load_bands(edit tx, [number])[number]
-  if band.fitting() is some(fitting) and closes_ring(edit tx, fitting.written) {
-    return [(fitting, [:not_on_a_bird])]
-  }
-
-  ledger.unfounded(band)
-}
-
-// Follows a bird's bands back. Each is replaced only once, so the trail can't loop without coming
-// back to its start.
-fn closes_ring(edit tx: Tx, fitting: SheetLine) -> Bool {
-  var earlier = fitting.old_band
-  while earlier is some(number) {
-    if number == fitting.band { return true }
-    earlier = records.load_bands(edit tx, [number])[number].fitting()?.written.old_band
-  }
-
-  false
 }

@@ -7,7 +7,7 @@ import server/verbs { Verbs }
 import ../access { Member }
 import ../inputs { Note }
 import ../queries/records { EntryView }
-import ./resolutions
+import ../queries/unfounded
 
 pub fn add_routes(edit router: http.Router<Text>) {
   router.change("POST /entries/:id/withdraw", take_back)
@@ -59,6 +59,6 @@ fn strike(edit tx: Tx, member: Member, entry: EntryView, note: Str) {
     "update {access.own_entries(member)} set standing = 'struck' where id = {entry.id}"
   )
   if entry.written.value.used() is some(freed) {
-    _ = resolutions.hold_unfounded(edit tx, access.entries_for(member), [freed])
+    _ = unfounded.hold(edit tx, access.entries_for(member), [freed])
   }
 }
