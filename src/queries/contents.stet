@@ -1,25 +1,24 @@
 // The bands that the books have left in a kit.
-import sql { Row }
+import sql
 import time { Date }
-import ../access { Checkouts }
-import ../rules/codes { BandNumber, BandSize }
+import ../access
+import ./runs { PlacedBand }
 
-pub data KitBand is Row { size: BandSize, string_id: Int, position: Int, number: BandNumber }
+// Returns the unused bands of the strings that the kit still has at the end of that day.
+pub fn of_kit(kit_id: Int, day: Date) -> sql.Rows<PlacedBand> {
+  still_out = access.checkouts()
+    .where("kit_id = {kit_id} and out_on <= {day} and (back_on is null or back_on > {day})")
+  bands_left(still_out, day)
+}
 
 // Returns the bands that the books have left on those checkouts' strings at the end of that day.
-pub fn bands_left(checkouts: sql.Rows<Checkouts>, day: Date) -> sql.Rows<KitBand> {
+pub fn bands_left(checkouts: sql.Rows<access.Checkouts>, day: Date) -> sql.Rows<PlacedBand> {
   """
-    select band_string.size, band.string_id, band.position, band.number
+    select band.string_id, band_string.size, band.position, band.number
     from {access.strings()} join {access.bands()} on band.string_id = band_string.id
     where band_string.id in (select string_id from {checkouts})
       and not exists (
         select 1 from {access.entries()}
         where entry.used = band.number and entry.standing = 'counted' and entry.day <= {day})
     """
-}
-
-pub fn of_kit(kit_id: Int, day: Date) -> sql.Rows<KitBand> {
-  still_out = access.checkouts()
-    .where("kit_id = {kit_id} and out_on <= {day} and (back_on is null or back_on > {day})")
-  bands_left(still_out, day)
 }

@@ -41,8 +41,7 @@ pub fn suggest_for_gap(edit tx: Tx, run: Run) -> List<Suggestion> {
       from {access.entries()}
       where used = any({miscopies}) and standing <> 'struck' and exists (
         select 1 from {access.checkouts()}
-        where checkout.string_id = {run.string_id} and checkout.kit_id = entry.kit_id
-          and entry.day between checkout.out_on and coalesce(checkout.back_on, entry.day))
+        where checkout.string_id = {run.string_id} and {covers_entry()})
     ) nearby where repeats <= {max_repeats}
     """)
 
@@ -100,8 +99,17 @@ fn load_takings(edit tx: Tx, bands: [Band]) -> List<Taking> {
     from {access.bands()} join {access.entries()} on entry.used = band.number
     where band.string_id = any({string_ids}) and entry.standing <> 'struck' and exists (
       select 1 from {access.checkouts()}
-      where checkout.string_id = band.string_id and checkout.kit_id = entry.kit_id
-        and entry.day between checkout.out_on and coalesce(checkout.back_on, entry.day))
+      where checkout.string_id = band.string_id and {covers_entry()})
     order by entry.day, entry.line
     """)
+}
+
+type OnCheckoutAndEntry {}
+
+// Says that the entry's kit had the checkout's string on the entry's day.
+fn covers_entry() -> sql.Fragment<OnCheckoutAndEntry> {
+  """
+    checkout.kit_id = entry.kit_id
+      and entry.day between checkout.out_on and coalesce(checkout.back_on, entry.day)
+    """
 }

@@ -6,8 +6,9 @@ import ../access
 import ../rules/codes { BandNumber, BandSize }
 import ./last_found
 import ./missing
+import ./runs { PlacedBand }
 
-pub data Unused is Row {
+data Unused is Row {
   string_id: Int,
   position: Int,
   number: BandNumber,
@@ -19,7 +20,7 @@ pub data Unused is Row {
 // after the first day that a later band on its string went on a bird. A band can be lost or
 // destroyed anywhere on its string, so those say nothing about the others, and nor does a
 // contradicted entry.
-pub fn unused(edit tx: Tx) -> sql.Rows<Unused> {
+fn unused(edit tx: Tx) -> sql.Rows<Unused> {
   // After some years most strings are used up, and it's much quicker to leave those out first.
   string_ids = tx.all<Int>("""
     select distinct string_id from {access.bands()}
@@ -45,6 +46,15 @@ pub fn unused(edit tx: Tx) -> sql.Rows<Unused> {
       where band.string_id = any({string_ids})
     ) known
     where is_unused
+    """
+}
+
+pub fn skipped(edit tx: Tx) -> sql.Rows<PlacedBand> {
+  bands = unused(edit tx)
+  """
+    select string_id, size, position, number
+    from {bands} unused join {access.strings()} on band_string.id = unused.string_id
+    where is_skipped
     """
 }
 

@@ -10,6 +10,7 @@ import server/verbs { Verbs }
 import ../access { Kits, Leader, Member }
 import ../inputs { Name, Only, Paging }
 import ../queries/contents
+import ../queries/runs
 import ../rules/codes { BandNumber, BandSize }
 
 pub fn add_routes(edit router: http.Router<Text>) {
@@ -35,10 +36,10 @@ fn list(_: Member, _: Only<Paging>, paging: Paging) -> Page<Kit> {
   db.page<Kit>(access.kits(), "id", paging.page())
 }
 
-// Unused bands that are next to each other on a string.
-data Run is Json, Row { string_id: Int, first: BandNumber, last: BandNumber, count: Int }
-data SizedRun is Row { size: BandSize, run: Run }
-data SizeContents is Json { size: BandSize, count: Int, runs: List<Run> }
+// A run's size is shown once, above all the runs that have it.
+data RunView is Json, Row { string_id: Int, first: BandNumber, last: BandNumber, count: Int }
+data SizedRun is Row { size: BandSize, run: RunView }
+data SizeContents is Json { size: BandSize, count: Int, runs: List<RunView> }
 data Contents is Json { sizes: List<SizeContents> }
 
 // Asks for the contents at the end of that day. With no day, all that's recorded counts.
@@ -47,17 +48,9 @@ data AsOf is http.Query { day: Date = Date { year: 9999, month: 12, day: 31 } }
 fn show_contents(_: Member, edit tx: Tx, id: Int, _: Only<AsOf>, as_of: AsOf) -> Contents {
   _ = error.found(tx.find<Kit>(access.kits(), id))
 
-  // Along a run, position and rank go up together, so their difference tells runs apart.
-  runs = tx.all<SizedRun>("""
-    select size, string_id, min(number) as first, max(number) as last, count(*) as count
-    from (
-      select *, position - rank() over (partition by string_id order by position) as run
-      from {contents.of_kit(id, as_of.day)} contents
-    ) unused
-    group by size, string_id, run order by size, string_id, run
-    """)
-
-  sizes = runs.chunks_by(each => each.size).map(same => SizeContents {
+  left = runs.of(contents.of_kit(id, as_of.day))
+  sized = tx.all<SizedRun>("select * from {left} run order by size, string_id, first")
+  sizes = sized.chunks_by(each => each.size).map(same => SizeContents {
     size: same[0].size,
     count: same.sum(each => each.run.count),
     runs: same.map(each => each.run),

@@ -38,12 +38,12 @@ data Stocktake {
 
 Stocktake is Json, Row
 
-data Run is Json, Row { first: BandNumber, last: BandNumber }
-data StocktakeView is Json { stocktake: Flat<Stocktake>, runs: List<Run> }
+data Ends is Json, Row { first: BandNumber, last: BandNumber }
+data StocktakeView is Json { stocktake: Flat<Stocktake>, runs: List<Ends> }
 StocktakeView is row_ids.Searchable { skip runs }  // They last as long as their stocktake.
 
 data Place is Row { number: BandNumber, string_id: Int, position: Int }
-data PlacedRun is Row { run: Run, string_id: Int, first_position: Int, last_position: Int }
+data PlacedRun is Row { ends: Ends, string_id: Int, first_position: Int, last_position: Int }
 data RunRow is Row { stocktake_id: Int, line: Int, placed: PlacedRun }
 
 fn PlacedRun.overlaps(self, other: PlacedRun) -> Bool {
@@ -70,7 +70,7 @@ fn record(member: Member, edit tx: Tx, new: NewStocktake) -> Created<StocktakeVi
 
   _ = tx.insert_all(access.found_runs_for(member), rows)
   last_found.add(edit tx, member, stocktake.id.value)
-  Created(StocktakeView { stocktake: Flat(stocktake), runs: runs.map(placed => placed.run) })
+  Created(StocktakeView { stocktake: Flat(stocktake), runs: runs.map(placed => placed.ends) })
 }
 
 // Finds where each run is on its string, or refuses them all.
@@ -87,7 +87,7 @@ fn place_runs(edit tx: Tx, written: [WrittenRun]) -> List<PlacedRun> {
     }
 
     placed = PlacedRun {
-      run: Run { first: first.number, last: last.number },
+      ends: Ends { first: first.number, last: last.number },
       string_id: first.string_id,
       first_position: first.position,
       last_position: last.position,
@@ -128,8 +128,8 @@ fn with_runs(edit tx: Tx, stocktakes: [Stocktake]) -> List<StocktakeView> {
     "select * from {access.found_runs()} where stocktake_id = any({ids}) order by line"
   )
 
-  var runs = Map.of(ids, id => (id, List<Run>()))
-  for each in rows { runs[each.stocktake_id].push(each.placed.run) }
+  var runs = Map.of(ids, id => (id, List<Ends>()))
+  for each in rows { runs[each.stocktake_id].push(each.placed.ends) }
   stocktakes.map(each => StocktakeView { stocktake: Flat(each), runs: runs[each.id.value] })
 }
 
