@@ -8,15 +8,11 @@ import ./runs { PlacedBand }
 pub fn of_kit(kit_id: Int, day: Date) -> sql.Rows<PlacedBand> {
   still_out = access.checkouts()
     .where("kit_id = {kit_id} and out_on <= {day} and (back_on is null or back_on > {day})")
-  bands_left(still_out, day)
-}
 
-// Returns the bands that the books have left on those checkouts' strings at the end of that day.
-pub fn bands_left(checkouts: sql.Rows<access.Checkouts>, day: Date) -> sql.Rows<PlacedBand> {
   """
     select band.string_id, band_string.size, band.position, band.number
     from {access.strings()} join {access.bands()} on band.string_id = band_string.id
-    where band_string.id in (select string_id from {checkouts})
+    where band_string.id in (select string_id from {still_out})
       and not exists (
         select 1 from {access.entries()}
         where entry.used = band.number and entry.standing = 'counted' and entry.day <= {day})

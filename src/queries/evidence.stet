@@ -1,5 +1,5 @@
 // Suggests corrections, by loading the evidence that rules/suggestions.stet weighs.
-import sql { Row }
+import sql
 import server/db { Tx }
 import ../access
 import ../rules/codes { BandNumber }
@@ -53,7 +53,7 @@ pub fn suggest_for_gap(edit tx: Tx, run: Run) -> List<Suggestion> {
 // The entries have to be ones that use a band. Only the `candidates` may be suggested for them.
 fn load_suspects(edit tx: Tx, entries: [Entry], candidates: [BandNumber]) -> List<Suspect> {
   bands = records.load_bands(edit tx, entries.map(entry => entry.written.band))
-  gone = load_gone(edit tx, entries.map(entry => entry.id), candidates)
+  gone = missing.load_before(edit tx, entries.map(entry => entry.id), candidates)
   var suspects = List<Suspect>()
   for entry in entries {
     wearable = records.wearable_sizes(edit tx, entry.written)
@@ -62,31 +62,6 @@ fn load_suspects(edit tx: Tx, entries: [Entry], candidates: [BandNumber]) -> Lis
   }
 
   suspects
-}
-
-data Gone is Row { entry_id: Int, number: BandNumber }
-
-// Returns each entry's `Suspect.gone`, from among those numbers.
-fn load_gone(edit tx: Tx, entry_ids: [Int], numbers: [BandNumber]) -> Map<Int, List<BandNumber>> {
-  rows = tx.all<Gone>("""
-    select entry.id as entry_id, band.number
-    from {access.entries()}
-      cross join lateral (
-        select stocktake.id from {access.stocktakes()}
-        where stocktake.kit_id = entry.kit_id and stocktake.day < entry.day
-          and not stocktake.is_struck
-        order by stocktake.day desc limit 1) latest
-      join {missing.compared()} compared on compared.stocktake_id = latest.id
-      join {access.bands()} on band.string_id = compared.string_id
-    where entry.id = any({entry_ids}) and band.number = any({numbers}) and not exists (
-      select 1 from {access.found_runs()}
-      where found_run.stocktake_id = latest.id and found_run.string_id = band.string_id
-        and band.position between found_run.first_position and found_run.last_position)
-    """)
-
-  var gone = Map.of(entry_ids, id => (id, List<BandNumber>()))
-  for each in rows { gone[each.entry_id].push(each.number) }
-  gone
 }
 
 // Returns the order in which these bands' strings were used. A held entry from a kit that didn't

@@ -7,12 +7,11 @@ import time { Date }
 import server/db { Page, Tx }
 import server/http
 import server/verbs { Verbs }
-import ../access { Member }
+import ../access { Entries, Member }
 import ../inputs { Only, ShortPaging }
-import ../queries/contents
 import ../queries/evidence
 import ../queries/missing
-import ../queries/runs { Run }
+import ../queries/runs { PlacedBand, Run }
 import ../rules/suggestions { Suggestion }
 
 pub fn add_routes(edit router: http.Router<Text>) {
@@ -50,43 +49,42 @@ fn list(
   Page { items, next: page.next }
 }
 
-// A band differs if it's on just one of the two sides. Along a run, position and rank go up
-// together, so their difference tells runs apart.
+// Each band that's `still_there` is listed by itself, since it has an entry of its own.
 fn differences(stocktake: Stocktake) -> sql.Rows<Difference> {
-  expected = access.checkouts().where("""
-    id in (
-      select checkout_id from {missing.compared()} compared where stocktake_id = {stocktake.id})
-    """)
-
   """
-    select kind, string_id, size, min(number) as first, max(number) as last, count(*) as count,
-      entry_id
-    from (
-      select *, position - rank() over (partition by string_id, kind order by position) as run
-      from (
-        select odd.*, band_string.size, entry.id as entry_id,
-          case when not odd.was_found then 'missing'
-            when entry.id is not null then 'still_there' else 'stray' end as kind
-        from (
-          select string_id, position, number, bool_or(was_found) as was_found
-          from (
-            select string_id, position, number, false as was_found
-            from {contents.bands_left(expected, stocktake.day)} expected
-            union all
-            select band.string_id, band.position, band.number, true
-            from {access.found_runs()} join {access.bands()} on band.string_id = found_run.string_id
-              and band.position between found_run.first_position and found_run.last_position
-            where found_run.stocktake_id = {stocktake.id}
-          ) sides
-          group by string_id, position, number having count(*) = 1
-        ) odd
-          join {access.strings()} on band_string.id = odd.string_id
-          left join {access.entries()} on entry.used = odd.number and entry.standing = 'counted'
-            and entry.day <= {stocktake.day}
-      ) sorted
-    ) ranked
-    group by kind, string_id, size, run, entry_id
+    select 'missing' as kind, run.*, null::bigint as entry_id
+    from {runs.of(missing.from_stocktake(stocktake.id))} run
+    union all
+    select 'stray', run.*, null from {runs.of(strays_in(stocktake))} run
+    union all
+    select 'still_there', string_id, found.size, number, number, 1, entry.id
+    from {found_in(stocktake)} found join {counted_by(stocktake.day)} on entry.used = found.number
     """
+}
+
+// Returns the unused bands that it found on strings that it isn't compared with.
+fn strays_in(stocktake: Stocktake) -> sql.Rows<PlacedBand> {
+  """
+    select * from {found_in(stocktake)} found
+    where string_id not in (
+        select string_id from {missing.compared()} compared where stocktake_id = {stocktake.id})
+      and not exists (select 1 from {counted_by(stocktake.day)} where entry.used = found.number)
+    """
+}
+
+fn found_in(stocktake: Stocktake) -> sql.Rows<PlacedBand> {
+  """
+    select found_run.string_id, band_string.size, band.position, band.number
+    from {access.found_runs()}
+      join {access.strings()} on band_string.id = found_run.string_id
+      join {access.bands()} on band.string_id = band_string.id
+        and band.position between found_run.first_position and found_run.last_position
+    where found_run.stocktake_id = {stocktake.id}
+    """
+}
+
+fn counted_by(day: Date) -> sql.Rows<Entries> {
+  access.entries().where("standing = 'counted' and day <= {day}")
 }
 
 fn suggest(edit tx: Tx, difference: Difference) -> List<Suggestion> {
