@@ -5,7 +5,7 @@ import ../access
 import ../rules/codes { BandNumber }
 import ../rules/ledger { Band, Entry }
 import ../rules/slips
-import ../rules/suggestions { Suggestion, Suspect, Taking }
+import ../rules/suggestions { Evidence, Suggestion, Suspect, Taking }
 import ./missing
 import ./records
 import ./runs { Run }
@@ -17,13 +17,11 @@ pub fn suggest_for_entry(edit tx: Tx, entry_id: Int, written: BandNumber) -> Lis
     select * from {access.entries()}
     where used = {written} and (id = {entry_id} or standing = 'counted')
     """)
-  near = slips.near(written)
-  suspects = load_suspects(edit tx, entries, near)
+  suspects = load_suspects(edit tx, entries)
   if not suspects.any(suspect => suspect.names_wrong_band()) { return [] }
 
-  candidates = records.load_bands(edit tx, near).values()
-  takings = load_takings(edit tx, candidates)
-  suggestions.ranked(suspects.flat_map(suspect => suspect.suggest(candidates, takings)))
+  candidates = records.load_bands(edit tx, slips.near(written)).values()
+  load(edit tx, suspects, candidates).explain_number()
 }
 
 // Of the entries that have one number, only this many are blamed for a skip, beginning with the one
@@ -45,29 +43,35 @@ pub fn suggest_for_gap(edit tx: Tx, run: Run) -> List<Suggestion> {
     ) nearby where repeats <= {max_repeats}
     """)
 
-  suspects = load_suspects(edit tx, entries, [run.first, run.last])
-  takings = load_takings(edit tx, ends + suspects.map(suspect => suspect.band))
-  suggestions.ranked(suspects.flat_map(suspect => suspect.suggest_for_gap(ends, takings)))
+  suspects = load_suspects(edit tx, entries)
+  load(edit tx, suspects, ends).explain_gap()
 }
 
-// The entries have to be ones that use a band. Only the `candidates` may be suggested for them.
-fn load_suspects(edit tx: Tx, entries: [Entry], candidates: [BandNumber]) -> List<Suspect> {
+fn load(edit tx: Tx, take suspects: List<Suspect>, take candidates: List<Band>) -> Evidence {
+  entry_ids = suspects.map(suspect => suspect.entry.id)
+  absent = missing.load_before(edit tx, entry_ids, candidates.map(band => band.number))
+  string_ids = candidates.filter_map(band => band.stock?.string_id)
+    + suspects.filter_map(suspect => suspect.band.stock?.string_id)
+  takings = load_takings(edit tx, Set.of(string_ids).keys())
+  Evidence { suspects, candidates, missing: absent, takings }
+}
+
+// The entries have to be ones that use a band.
+fn load_suspects(edit tx: Tx, entries: [Entry]) -> List<Suspect> {
   bands = records.load_bands(edit tx, entries.map(entry => entry.written.band))
-  gone = missing.load_before(edit tx, entries.map(entry => entry.id), candidates)
   var suspects = List<Suspect>()
   for entry in entries {
     wearable = records.wearable_sizes(edit tx, entry.written)
     band = bands[entry.written.band].outline().without(entry)
-    suspects.push(Suspect { entry, band, wearable, gone: gone[entry.id] })
+    suspects.push(Suspect { entry, band, wearable })
   }
 
   suspects
 }
 
-// Returns the order in which these bands' strings were used. A held entry from a kit that didn't
-// have the string says nothing about that.
-fn load_takings(edit tx: Tx, bands: [Band]) -> List<Taking> {
-  string_ids = Set.of(bands.filter_map(band => band.stock?.string_id)).keys()
+// Returns the order in which these strings were used. A held entry from a kit that didn't have the
+// string says nothing about that.
+fn load_takings(edit tx: Tx, string_ids: [Int]) -> List<Taking> {
   tx.all<Taking>("""
     select entry.day, entry.line, band.string_id, band.position,
       entry.kind in ('lost', 'destroyed') as is_spoiled

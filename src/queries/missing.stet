@@ -5,6 +5,7 @@ import time { Date }
 import server/db { Tx }
 import ../access
 import ../rules/codes { BandNumber }
+import ../rules/suggestions { Missing }
 import ./runs { PlacedBand }
 
 pub data Compared is Row { stocktake_id: Int, day: Date, string_id: Int }
@@ -51,16 +52,9 @@ pub fn from_stocktake(id: Int) -> sql.Rows<PlacedBand> {
     """
 }
 
-data Gone is Row { entry_id: Int, number: BandNumber }
-
-// Returns, for each entry, those of the numbers that were missing from its kit's latest stocktake
-// before its day.
-pub fn load_before(
-  edit tx: Tx,
-  entry_ids: [Int],
-  numbers: [BandNumber],
-) -> Map<Int, List<BandNumber>> {
-  rows = tx.all<Gone>("""
+// Returns which of the numbers were missing from the stocktake before each entry.
+pub fn load_before(edit tx: Tx, entry_ids: [Int], numbers: [BandNumber]) -> Set<Missing> {
+  Set.of(tx.all<Missing>("""
     select entry.id as entry_id, missing.number
     from {access.entries()}
       cross join lateral (
@@ -70,9 +64,5 @@ pub fn load_before(
         order by stocktake.day desc limit 1) previous
       join {bands()} missing on missing.stocktake_id = previous.id
     where entry.id = any({entry_ids}) and missing.number = any({numbers})
-    """)
-
-  var gone = Map.of(entry_ids, id => (id, List<BandNumber>()))
-  for each in rows { gone[each.entry_id].push(each.number) }
-  gone
+    """))
 }

@@ -7,9 +7,7 @@ import ./ledger { Band, Entry, SheetLine, uses, was_in_kit, was_still_there, wea
 import ./slips { Slip }
 
 // An entry that uses a band, with that band's outline and the sizes that its species can wear.
-// `gone` has the bands that had already left its kit: the kit's latest stocktake before that day
-// was compared with their string, and didn't find them.
-pub data Suspect { entry: Entry, band: Band, wearable: List<BandSize>?, gone: List<BandNumber> }
+pub data Suspect { entry: Entry, band: Band, wearable: List<BandSize>? }
 
 // An entry's claim to have taken a band off a string. Lists of these are in order of day and line.
 pub data Taking { day: Date, line: Int, string_id: Int, position: Int, is_spoiled: Bool }
@@ -19,6 +17,19 @@ pub Taking is Row
 // order if it's at the position where the order would have it.
 fn Taking.shows_order(self, string_id: Int, expected: Int) -> Bool {
   @string_id == string_id and (not @is_spoiled or @position == expected)
+}
+
+// A band that was missing from the latest stocktake of that entry's kit before its day.
+pub data Missing { entry_id: Int, number: BandNumber }
+pub Missing is Row
+
+// The entries that may have been miscopied, the bands that they may have meant, and what the
+// stocktakes and the other entries say about those.
+pub data Evidence {
+  suspects: List<Suspect>,
+  candidates: List<Band>,
+  missing: Set<Missing>,
+  takings: List<Taking>,
 }
 
 pub data Suggestion {
@@ -43,21 +54,22 @@ spec fn is_right_size(band: Band, suspect: Suspect) -> Bool {
   }
 }
 
-spec fn is_plausible(band: Band, suspect: Suspect) -> Bool {
+spec fn is_plausible(band: Band, suspect: Suspect, evidence: Evidence) -> Bool {
   is_unused(band)
     and not wears(suspect.entry.written, band.number)
     and was_in_kit(band, suspect.entry.written.kit_id, suspect.entry.written.day)
     and not was_still_there(band, suspect.entry.written.day)
-    and not suspect.gone.has(band.number)
+    and not evidence.missing.has(Missing { entry_id: suspect.entry.id, number: band.number })
     and is_right_size(band, suspect)
 }
 
-fn Suspect.could_have_used(self, band: Band) -> Bool {
-  claim result == is_plausible(band, self)
+fn Suspect.could_have_used(self, band: Band, evidence: Evidence) -> Bool {
+  claim result == is_plausible(band, self, evidence)
 
   written = @entry.written
   stock = band.stock else return false
-  if band.is_found_since(written.day) or @gone.has(band.number) { return false }
+  if band.is_found_since(written.day) { return false }
+  if evidence.missing.has(Missing { entry_id: @entry.id, number: band.number }) { return false }
 
   is_taken = band.entries.any(other => {
     other.standing is not :struck and other.written.used() == band.number
@@ -92,54 +104,58 @@ fn Suspect.neighbors(self, band: Band, takings: [Taking]) -> Int {
 }
 
 // Returns the corrections that would give the entry one of the candidates.
-pub fn Suspect.suggest(self, candidates: [Band], takings: [Taking]) -> List<Suggestion> {
+fn Suspect.suggest(self, evidence: Evidence) -> List<Suggestion> {
   // Each names an unused band of the right size, which was in that kit that day, hadn't gone
   // missing, and wasn't found that evening or later.
   claim every suggestion in result {
-    suggestion.entry_id == @entry.id
-      and any band in candidates { band.number == suggestion.band and is_plausible(band, self) }
+    suggestion.entry_id == @entry.id and any band in evidence.candidates {
+      band.number == suggestion.band and is_plausible(band, self, evidence)
+    }
   }
 
   // No such band is left out, if it's one slip from what was written.
-  claim every band in candidates {
-    if is_plausible(band, self) and slips.between(@entry.written.band, band.number) is not none {
+  claim every band in evidence.candidates {
+    if is_plausible(band, self, evidence)
+        and slips.between(@entry.written.band, band.number) is not none {
       any suggestion in result {
-        suggestion.band == band.number and suggestion.neighbors == @neighbors(band, takings)
+        suggestion.band == band.number
+          and suggestion.neighbors == @neighbors(band, evidence.takings)
       }
     }
   }
 
   written = @entry.written.band
   var found = List<Suggestion>()
-  for band in candidates {
-    if not @could_have_used(band) { continue }
+  for band in evidence.candidates {
+    if not @could_have_used(band, evidence) { continue }
     slip = slips.between(written, band.number) else continue
-    neighbors = @neighbors(band, takings)
+    neighbors = @neighbors(band, evidence.takings)
     found.push(Suggestion { entry_id: @entry.id, written, band: band.number, slip, neighbors })
   }
 
   found
 }
 
-// Like `suggest`, for bands that were skipped. Most entries near a gap are one digit from it, so an
-// entry that may be right is only blamed if the skipped band would fit the order better.
-pub fn Suspect.suggest_for_gap(self, skipped: [Band], takings: [Taking]) -> List<Suggestion> {
+// Like `suggest`, for candidates that were skipped or are missing. Most entries near a gap are one
+// digit from it, so an entry that may be right is only blamed if the band would mend the order.
+fn Suspect.suggest_for_gap(self, evidence: Evidence) -> List<Suggestion> {
   claim every suggestion in result {
-    suggestion.entry_id == @entry.id
-      and any band in skipped { band.number == suggestion.band and is_plausible(band, self) }
+    suggestion.entry_id == @entry.id and any band in evidence.candidates {
+      band.number == suggestion.band and is_plausible(band, self, evidence)
+    }
   }
 
   // No band that the entry can be blamed for is left out.
-  claim every band in skipped {
+  claim every band in evidence.candidates {
     is_near = slips.between(@entry.written.band, band.number) is not none
-    mends_order = @neighbors(band, takings) > @neighbors(@band, takings)
-    if is_plausible(band, self) and is_near and (mends_order or @names_wrong_band()) {
+    mends_order = @neighbors(band, evidence.takings) > @neighbors(@band, evidence.takings)
+    if is_plausible(band, self, evidence) and is_near and (mends_order or @names_wrong_band()) {
       any suggestion in result { suggestion.band == band.number }
     }
   }
 
-  least = if @names_wrong_band() { 0 } else { @neighbors(@band, takings) + 1 }
-  @suggest(skipped, takings).filter(suggestion => suggestion.neighbors >= least)
+  least = if @names_wrong_band() { 0 } else { @neighbors(@band, evidence.takings) + 1 }
+  @suggest(evidence).filter(suggestion => suggestion.neighbors >= least)
 }
 
 // Returns whether the band that the entry names can't be the one that was used.
@@ -150,9 +166,19 @@ pub fn Suspect.names_wrong_band(self) -> Bool {
 }
 
 // Puts the likeliest first: those that mend the order best, and then those with a common slip.
-pub fn ranked(found: [Suggestion]) -> List<Suggestion> {
+fn ranked(found: [Suggestion]) -> List<Suggestion> {
   // Ranking neither adds a suggestion nor loses one.
   claim is_permutation(result, found)
 
   found.sorted_by(each => (-each.neighbors, Int(each.slip), each.entry_id, each.band.code[..]))
+}
+
+// Returns the suggestions for a number that can't be right on one of the suspects' entries.
+pub fn Evidence.explain_number(self) -> List<Suggestion> {
+  ranked(@suspects.flat_map(suspect => suspect.suggest(self)))
+}
+
+// Returns the suggestions for a gap, whose ends are the candidates.
+pub fn Evidence.explain_gap(self) -> List<Suggestion> {
+  ranked(@suspects.flat_map(suspect => suspect.suggest_for_gap(self)))
 }

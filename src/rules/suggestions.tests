@@ -5,12 +5,12 @@ fn suspect(written: SheetLine, id: Int = 1) -> Suspect {
     entry: entry(written, :held, id),
     band: band(written.band.code),
     wearable: some([size("1")]),
-    gone: [],
   }
 }
 
 fn suggested(who: Suspect, candidates: [Band], takings: [Taking] = []) -> Text {
-  ranked(who.suggest(candidates, takings)).map(found => "{found.band}/{found.neighbors}").join(" ")
+  evidence = Evidence { suspects: [who], candidates, missing: Set(), takings }
+  evidence.explain_number().map(found => "{found.band}/{found.neighbors}").join(" ")
 }
 
 test "a suggestion is an unused band that was in that kit that day" {
