@@ -1,7 +1,10 @@
+import json
 import keys
 import tasks
 import server/scenarios
+import ../samples
 import ../scenes { add_bander, add_kit, add_string, give_back, leader, refusal, with_server }
+import ../rules/ledger { SheetLine }
 
 with scenarios
 with Keys, keys.KeyChecks = scenes.station_keys()
@@ -18,6 +21,21 @@ test "a string is in one kit at a time, but may change kits during a day" {
     expect scenes.check_out(string, marsh, "2026-09-05").status() == 201
     expect leader().get("/checkouts?string_id={string}").int_at("items.size") == 2
     expect leader().get("/checkouts?kit_id={dune}").int_at("items.size") == 1
+  })
+}
+
+test "any number of kits can have a string on the day that it goes out" {
+  scenes.with_one_string(ann => {
+    for name in ["Cove", "Reef"] { _ = add_kit(name) }
+    for kit_id in 2..=4 {
+      terms = json.object().put("string_id", 1).put("kit_id", kit_id).put("out_on", "2026-09-01")
+      expect ann.post("/checkouts", terms.put("back_on", "2026-09-01").finish()).status() == 201
+    }
+
+    for kit_id in 1..=4 {
+      written = SheetLine { ..samples.sheet_line(:fitted, "10{kit_id}", 1), kit_id }
+      expect scenes.outcome(scenes.enter(ann, written)) == "counted"
+    }
   })
 }
 
