@@ -5,6 +5,7 @@ import ../access
 import ./runs { PlacedBand }
 
 // Returns the unused bands of the strings that the kit still has at the end of that day.
+// `missing.bands` has to agree with this about which are unused.
 pub fn of_kit(kit_id: Int, day: Date) -> sql.Rows<PlacedBand> {
   still_out = access.checkouts()
     .where("kit_id = {kit_id} and out_on <= {day} and (back_on is null or back_on > {day})")

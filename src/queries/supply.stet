@@ -64,11 +64,11 @@ data OnHand is Row { size: BandSize, count: Size }
 // says was used, may well be gone, so it's left out. So is one that's missing from a stocktake,
 // unless it was found on that day or later.
 //
-// This has to agree with `missing.bands`, which would be too slow here, since it has a
-// row for each band on every night that it was missed. For an unused band, it comes to the same to
-// ask whether a stocktake was compared with its string after the last day that it was found. That's
-// asked once for all of a string's bands that share that day. src/model/muddle.tests compares both
-// with the plain station, which has one definition.
+// This has to agree with `missing.bands`, which would be too slow here, since it has a row for each
+// band on every night that it was missed. For an unused band, it comes to the same to ask whether a
+// stocktake was compared with its string after the last day that it was found. That's asked once
+// for all of a string's bands that share that day. src/model/muddle.tests compares both with the
+// plain station, which has one definition.
 pub fn load_on_hand(edit tx: Tx) -> Map<BandSize, Size> {
   bands = unused(edit tx)
 
